@@ -1,0 +1,25 @@
+# Notes
+
+## Open questions
+SPEC.md is a brief, and gives no policy wording. These are the readings that were chosen. Each
+changes what is paid, so the insurer should confirm them.
+
+1. **What if several deductibles apply to one event?** Only one is taken: the one that would take
+   the most from the objects that it covers, measured before any of the policy's terms is applied.
+2. **When is a set broken?** When a member is a total loss. A member that is restored doesn't break
+   it, even if it has lost value.
+3. **Is the insured value an agreed value?** It's taken to be. So there is no market value, no cut
+   for underinsurance and no deduction for salvage.
+4. **Can a policy move the cap at the insured value?** No. It comes before all of the stated terms.
+5. **Who remembers earlier events?** The caller. One call settles one whole event, so yearly limits,
+   and values that an earlier loss lowered, have to be up to date in the policy that is passed in.
+
+## Rules that must always hold
+1. No object is paid above its insured value.
+2. Loss to a set is never counted twice: no object loses more value than it had, and one that is paid
+   as a total loss gets nothing more for its set.
+3. The deductible is taken once per event.
+4. Paid and unpaid amounts add up to the assessed loss, to the cent.
+5. Every reduction names the clause of the policy that made it.
+6. No limit is exceeded, and limits apply in the policy's stated order, each taking no more than it
+   has to.

@@ -1,0 +1,1 @@
+// Settles an art insurance claim for one event.
