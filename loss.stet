@@ -1,0 +1,49 @@
+// Works out what one object has lost, before the policy takes anything off.
+
+import ./money { Amount, Money, Rate, percent_of }
+
+// What the assessor found on one object.
+pub type Damage =
+  // It can be restored for `cost`, and will then be worth `depreciation` percent less than before.
+  | restorable(cost: Amount, depreciation: Rate)
+  // It can't be restored at any price.
+  | destroyed
+
+// How an object's own damage is settled.
+pub type Outcome =
+  | undamaged
+  | restored
+  // A total loss, because the cost and the lost value together would reach the policy's threshold.
+  | not_worth_restoring(cost: Amount, lost_value: Amount, threshold: Amount)
+  // A total loss, because it can't be restored.
+  | destroyed
+
+// What an object has lost. Its amounts add up to the assessed loss.
+pub data Loss {
+  outcome: Outcome,
+  // Zero unless the object is restored.
+  restoration_cost: Amount = 0,
+  // The value that its own damage took, which for a total loss is all of it.
+  lost_value: Amount = 0,
+}
+
+// Chooses between restoration and total loss. `total_loss_at` is a percentage of `value`.
+pub fn own_loss(value: Amount, damage: Damage?, total_loss_at: Rate) -> Loss {
+  claim result.restoration_cost + result.lost_value <= value
+
+  found = damage else return Loss { outcome: :undamaged }
+  match found {
+    :destroyed => Loss { outcome: :destroyed, lost_value: value }
+    :restorable(cost, depreciation) => {
+      lost_value = percent_of(value, depreciation)
+      threshold = percent_of(value, total_loss_at)
+
+      // This subtracts, since adding to a huge estimate could overflow.
+      if cost >= threshold - lost_value {
+        Loss { outcome: :not_worth_restoring(cost, lost_value, threshold), lost_value: value }
+      } else {
+        Loss { outcome: :restored, restoration_cost: cost, lost_value }
+      }
+    }
+  }
+}

@@ -1,0 +1,19 @@
+// Exact amounts and percentages. All the amounts in one call are in the policy's currency.
+
+// Francs and cents, or any other currency with two decimal places.
+pub type Money = Decimal(2)
+pub type Amount = Money where it >= 0
+
+// A percentage with two decimal places, so that 12.5 is an eighth.
+pub type Percent = Decimal(2)
+pub type Rate = Percent where 0 <= it <= 100
+
+const hundred_percent: Percent = 100
+
+// Returns that percentage of the amount, to the nearest cent. Half a cent is rounded up.
+pub fn percent_of(amount: Amount, rate: Rate) -> Amount {
+  claim result <= amount
+  claim result.units == (amount.units * rate.units + 5000) / 10_000
+
+  amount.mul_div_decimal(rate, hundred_percent, :half_up) else never
+}
