@@ -1,1 +1,16 @@
 // Settles an art insurance claim for one event.
+
+import ./assess { assess }
+import ./findings { Findings }
+import ./policy { Policy }
+import ./problem { Problem }
+import ./settlement { ObjectSettlement, Settlement }
+
+// Settles all the damage that one event did.
+export fn settle(policy: Policy, findings: Findings) -> Settlement fails Problem {
+  policy.check()
+  findings.check(policy)
+
+  losses = assess(policy, findings)
+  Settlement(List.filled_by(losses.size, i => ObjectSettlement(policy.objects[i], losses[i])))
+}

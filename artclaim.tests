@@ -1,0 +1,44 @@
+import ./money { Money }
+import ./policy { max_total_cents }
+import ./samples { destroyed, insured, policy_for, restorable }
+
+test "every insured object is settled, in the policy's order" {
+  policy = policy_for([insured("drawing", 400), insured("bust", 700), insured("painting", 1000)])
+  findings = Findings { objects: [restorable("painting", 50, 10), destroyed("drawing")] }
+  settlement = settle(policy, findings)
+  expect settlement.objects.map(line => line.object) == ["drawing", "bust", "painting"]
+  expect settlement.objects.map(line => line.paid) == [400, 0, 150]
+  expect settlement.assessed == 550 and settlement.paid == 550
+}
+
+test "the policy's threshold decides on a total loss" {
+  policy = Policy { ..policy_for([insured("painting", 1000)]), total_loss_at: 60 }
+  expect settle(policy, Findings { objects: [restorable("painting", 500, 10)] }).paid == 1000
+}
+
+test "nothing is paid if nothing is insured" {
+  expect settle(policy_for([]), Findings { objects: [] }).paid == 0
+}
+
+test "an object that's listed twice is refused" {
+  policy = policy_for([insured("a", 1), insured("b", 1), insured("a", 2)])
+  expect settle(policy, Findings { objects: [] }) fails :object_listed_twice("a")
+}
+
+test "a finding for an unknown object is refused" {
+  expect settle(policy_for([insured("a", 1)]), Findings {
+    objects: [destroyed("A")],
+  }) fails :unknown_object("A")
+}
+
+test "a second finding for an object is refused" {
+  findings = Findings { objects: [destroyed("a"), restorable("a", 1, 0)] }
+  expect settle(policy_for([insured("a", 9)]), findings) fails :object_assessed_twice("a")
+}
+
+test "values are refused only when their sum could overflow" {
+  largest = insured("a", Money.units(max_total_cents))
+  findings = Findings { objects: [destroyed("a")] }
+  expect settle(policy_for([largest]), findings).paid == largest.insured_value
+  expect settle(policy_for([largest, insured("b", 0.01)]), findings) fails :values_too_large
+}
