@@ -1,0 +1,43 @@
+//! Settles the claim for one burst pipe, and prints the working.
+mod statement;
+
+use std::error::Error;
+use stet_artclaim::{settle, Damage, Findings, InsuredObject, ObjectFinding, Policy};
+
+type Result<T> = std::result::Result<T, Box<dyn Error>>;
+
+fn policy() -> Result<Policy> {
+    let object = |id: &str, value: &str| -> Result<InsuredObject> {
+        Ok(InsuredObject { id: id.into(), insured_value: value.parse()? })
+    };
+
+    Ok(Policy {
+        objects: vec![
+            object("drawing", "40000")?,
+            object("painting", "250000")?,
+            object("left vase", "30000")?,
+            object("right vase", "30000")?,
+        ],
+        total_loss_at: "100".parse()?,
+    })
+}
+
+fn findings() -> Result<Findings> {
+    let restorable = |cost: &str, depreciation: &str| -> Result<Damage> {
+        Ok(Damage::Restorable { cost: cost.parse()?, depreciation: depreciation.parse()? })
+    };
+
+    Ok(Findings {
+        objects: vec![
+            ObjectFinding { object: "drawing".into(), damage: restorable("18000", "60")? },
+            ObjectFinding { object: "painting".into(), damage: restorable("12500", "10")? },
+            ObjectFinding { object: "left vase".into(), damage: Damage::Destroyed },
+        ],
+    })
+}
+
+fn main() -> Result<()> {
+    let settlement = settle(&policy()?, &findings()?)?;
+    statement::print(&settlement);
+    Ok(())
+}

@@ -1,0 +1,42 @@
+//! Prints a settlement for the policyholder.
+use stet_artclaim::{Money, ObjectSettlement, Outcome, Settlement};
+
+pub fn print(settlement: &Settlement) {
+    for line in settlement.objects.iter().filter(|line| line.assessed.units() > 0) {
+        print_object(line);
+        println!();
+    }
+
+    println!("Whole event");
+    row("Assessed loss", settlement.assessed);
+    row("Paid", settlement.paid);
+}
+
+fn print_object(line: &ObjectSettlement) {
+    println!("{}: {}", line.object, describe(&line.loss.outcome));
+    for (label, amount) in
+        [("Restoration", line.loss.restoration_cost), ("Lost value", line.loss.lost_value)]
+    {
+        if amount.units() > 0 {
+            row(label, amount);
+        }
+    }
+
+    row("Assessed loss", line.assessed);
+    row("Paid", line.paid);
+}
+
+fn describe(outcome: &Outcome) -> String {
+    match outcome {
+        Outcome::Undamaged => "undamaged".into(),
+        Outcome::Restored => "restored".into(),
+        Outcome::Destroyed => "total loss, destroyed".into(),
+        Outcome::NotWorthRestoring { cost, lost_value, threshold } => {
+            format!("total loss, since {cost} to restore and {lost_value} lost reach {threshold}")
+        }
+    }
+}
+
+fn row(label: &str, amount: Money) {
+    println!("  {label:<40}{:>12}", amount.to_string());
+}

@@ -1,0 +1,52 @@
+//! Checks what crosses the boundary between Rust and the library. The rules are tested in Stet.
+use stet_artclaim::*;
+
+fn money(text: &str) -> Money {
+    text.parse().unwrap()
+}
+
+fn vase(id: &str, value: &str) -> InsuredObject {
+    InsuredObject { id: id.into(), insured_value: money(value) }
+}
+
+fn policy(objects: Vec<InsuredObject>) -> Policy {
+    Policy::with_defaults(objects)
+}
+
+fn findings(object: &str, damage: Damage) -> Findings {
+    Findings { objects: vec![ObjectFinding { object: object.into(), damage }] }
+}
+
+fn is_rejected(policy: &Policy, findings: &Findings) -> bool {
+    matches!(
+        settle(policy, findings),
+        Err(stet::Error::Call(error)) if error.kind == stet::ErrorKind::InvalidArgument
+    )
+}
+
+#[test]
+fn amounts_and_names_come_back_exactly() {
+    let policy = policy(vec![vase("Gefäss Nº 1", "1234.56")]);
+    let settlement = settle(&policy, &findings("Gefäss Nº 1", Damage::Destroyed)).unwrap();
+    assert_eq!(settlement.objects[0].object, "Gefäss Nº 1");
+    assert_eq!(settlement.paid, money("1234.56"));
+}
+
+#[test]
+fn a_problem_arrives_as_its_own_type_with_a_message() {
+    let result = settle(&policy(vec![vase("a", "1")]), &findings("b", Damage::Destroyed));
+    let Err(stet::Error::Failed(problem)) = result else { panic!("{result:?}") };
+    assert_eq!(problem, Problem::UnknownObject("b".into()));
+    assert_eq!(problem.to_string(), "the policy doesn't list the object \"b\"");
+}
+
+#[test]
+fn a_number_outside_its_range_is_rejected() {
+    assert!(is_rejected(&policy(vec![vase("a", "0")]), &findings("a", Damage::Destroyed)));
+
+    for (cost, depreciation) in [("-0.01", "0"), ("0", "-0.01"), ("0", "100.01")] {
+        let damage =
+            Damage::Restorable { cost: money(cost), depreciation: depreciation.parse().unwrap() };
+        assert!(is_rejected(&policy(vec![vase("a", "1")]), &findings("a", damage)));
+    }
+}
