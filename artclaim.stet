@@ -12,5 +12,9 @@ export fn settle(policy: Policy, findings: Findings) -> Settlement fails Problem
   findings.check(policy)
 
   losses = assess(policy, findings)
-  Settlement(List.filled_by(losses.size, i => ObjectSettlement(policy.objects[i], losses[i])))
+  lines = List.filled_by(losses.size, i => {
+    ObjectSettlement(policy.objects[i], losses[i], policy.insured_value_clause)
+  })
+
+  Settlement(lines)
 }

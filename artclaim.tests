@@ -1,6 +1,7 @@
 import ./money { Money }
 import ./policy { max_total_cents }
-import ./samples { destroyed, insured, policy_for, restorable }
+import ./samples { destroyed, if_broken, insured, member, policy_for, restorable }
+import ./settlement { Reduction }
 
 test "every insured object is settled, in the policy's order" {
   policy = policy_for([insured("drawing", 400), insured("bust", 700), insured("painting", 1000)])
@@ -41,4 +42,37 @@ test "values are refused only when their sum could overflow" {
   findings = Findings { objects: [destroyed("a")] }
   expect settle(policy_for([largest]), findings).paid == largest.insured_value
   expect settle(policy_for([largest, insured("b", 0.01)]), findings) fails :values_too_large
+}
+
+const vases = policy_for([member("left", 1000, "vases"), member("right", 1000, "vases")])
+
+test "a survivor's restoration and lost value are paid only up to its insured value" {
+  findings = Findings {
+    objects: [destroyed("left"), restorable("right", 600, 10)],
+    sets: [if_broken("vases", 50)],
+  }
+
+  settlement = settle(vases, findings)
+  survivor = settlement.objects[1]
+  expect survivor.assessed == 1150 and survivor.paid == 1000 and survivor.unpaid == 150
+  expect survivor.reductions == [Reduction { clause: "value", amount: 150 }]
+  expect settlement.assessed == 2150 and settlement.paid == 2000 and settlement.unpaid == 150
+}
+
+test "a set with one member is refused" {
+  policy = policy_for([member("left", 1, "vases"), member("right", 1, "Vases")])
+  expect settle(policy, Findings { objects: [] }) fails :set_of_one("vases")
+}
+
+test "a finding for an unknown set is refused" {
+  expect settle(vases, Findings { objects: [], sets: [if_broken("urns", 5)] }) fails :unknown_set(
+    "urns"
+  )
+}
+
+test "a second finding for a set is refused" {
+  expect settle(vases, Findings {
+    objects: [],
+    sets: [if_broken("vases", 5), if_broken("vases", 5)],
+  }) fails :set_assessed_twice("vases")
 }

@@ -1,15 +1,22 @@
 // What the assessor found after one event.
 
 import ./loss { Damage }
+import ./money { Rate }
 import ./policy { Policy, first_repeat }
 import ./problem { Problem }
 
 pub data ObjectFinding { object: Text, damage: Damage }
 
+// If the set is broken, each surviving member loses `depreciation` percent of the value that it has
+// left. The assessor can give this without knowing whether a member will be a total loss.
+pub data SetFinding { set: Text, depreciation: Rate }
+
 // All that one event did.
 pub data Findings {
   // One finding for each damaged object, in any order.
   objects: List<ObjectFinding>,
+  // One finding for each set that may be broken, in any order.
+  sets: List<SetFinding> = [],
 }
 
 // Fails unless each finding is about something that the policy insures, and is the only one.
@@ -18,4 +25,12 @@ pub fn Findings.check(self, policy: Policy) fails Problem {
   assessed = @objects.map(finding => finding.object)
   if assessed.first_where(id => not insured.has(id)) is some(id) { fail :unknown_object(id) }
   if first_repeat(assessed) is some(id) { fail :object_assessed_twice(id) }
+
+  insured_sets = Set.of(policy.objects.filter_map(object => object.set))
+  assessed_sets = @sets.map(finding => finding.set)
+  if assessed_sets.first_where(name => not insured_sets.has(name)) is some(name) {
+    fail :unknown_set(name)
+  }
+
+  if first_repeat(assessed_sets) is some(name) { fail :set_assessed_twice(name) }
 }

@@ -18,6 +18,11 @@ pub type Outcome =
   // A total loss, because it can't be restored.
   | destroyed
 
+pub table is_total_loss(outcome: Outcome) -> Bool {
+  :undamaged or :restored                => false
+  :not_worth_restoring(..) or :destroyed => true
+}
+
 // What an object has lost. Its amounts add up to the assessed loss.
 pub data Loss {
   outcome: Outcome,
@@ -25,6 +30,8 @@ pub data Loss {
   restoration_cost: Amount = 0,
   // The value that its own damage took, which for a total loss is all of it.
   lost_value: Amount = 0,
+  // The further value that it lost by surviving in a broken set.
+  set_loss: Amount = 0,
 }
 
 // Chooses between restoration and total loss. `total_loss_at` is a percentage of `value`.
@@ -46,4 +53,12 @@ pub fn own_loss(value: Amount, damage: Damage?, total_loss_at: Rate) -> Loss {
       }
     }
   }
+}
+
+// Adds what a survivor loses because its set is broken. The rate applies only to the value that the
+// object's own damage left, so that no value is lost twice.
+pub fn Loss.in_broken_set(self, value: Amount, depreciation: Rate) -> Loss {
+  require @lost_value <= value
+
+  Loss { ..self, set_loss: percent_of(value - @lost_value, depreciation) }
 }

@@ -1,6 +1,6 @@
 // Short ways to write the policies and findings that tests need.
 
-import ./findings { ObjectFinding }
+import ./findings { ObjectFinding, SetFinding }
 import ./money { Amount, Rate }
 import ./policy { InsuredObject, InsuredValue, Policy }
 
@@ -8,10 +8,18 @@ pub fn insured(id: Str, insured_value: InsuredValue) -> InsuredObject {
   InsuredObject { id, insured_value }
 }
 
-pub fn policy_for(objects: [InsuredObject]) -> Policy { Policy { objects } }
+pub fn member(id: Str, insured_value: InsuredValue, set: Str) -> InsuredObject {
+  InsuredObject { id, insured_value, set }
+}
+
+pub fn policy_for(objects: [InsuredObject]) -> Policy {
+  Policy { objects, insured_value_clause: "value" }
+}
 
 pub fn destroyed(object: Str) -> ObjectFinding { ObjectFinding { object, damage: :destroyed } }
 
 pub fn restorable(object: Str, cost: Amount, depreciation: Rate) -> ObjectFinding {
   ObjectFinding { object, damage: :restorable(cost, depreciation) }
 }
+
+pub fn if_broken(set: Str, depreciation: Rate) -> SetFinding { SetFinding { set, depreciation } }

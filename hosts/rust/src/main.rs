@@ -2,22 +2,23 @@
 mod statement;
 
 use std::error::Error;
-use stet_artclaim::{settle, Damage, Findings, InsuredObject, ObjectFinding, Policy};
+use stet_artclaim::{settle, Damage, Findings, InsuredObject, ObjectFinding, Policy, SetFinding};
 
 type Result<T> = std::result::Result<T, Box<dyn Error>>;
 
 fn policy() -> Result<Policy> {
-    let object = |id: &str, value: &str| -> Result<InsuredObject> {
-        Ok(InsuredObject { id: id.into(), insured_value: value.parse()? })
+    let object = |id: &str, value: &str, set: Option<&str>| -> Result<InsuredObject> {
+        Ok(InsuredObject { id: id.into(), insured_value: value.parse()?, set: set.map(Into::into) })
     };
 
     Ok(Policy {
         objects: vec![
-            object("drawing", "40000")?,
-            object("painting", "250000")?,
-            object("left vase", "30000")?,
-            object("right vase", "30000")?,
+            object("drawing", "40000", None)?,
+            object("painting", "250000", None)?,
+            object("left vase", "30000", Some("vases"))?,
+            object("right vase", "30000", Some("vases"))?,
         ],
+        insured_value_clause: "Art. 8 Insured value".into(),
         total_loss_at: "100".parse()?,
     })
 }
@@ -33,6 +34,7 @@ fn findings() -> Result<Findings> {
             ObjectFinding { object: "painting".into(), damage: restorable("12500", "10")? },
             ObjectFinding { object: "left vase".into(), damage: Damage::Destroyed },
         ],
+        sets: vec![SetFinding { set: "vases".into(), depreciation: "40".parse()? }],
     })
 }
 

@@ -9,20 +9,27 @@ pub fn print(settlement: &Settlement) {
 
     println!("Whole event");
     row("Assessed loss", settlement.assessed);
+    row("Unpaid", settlement.unpaid);
     row("Paid", settlement.paid);
 }
 
 fn print_object(line: &ObjectSettlement) {
     println!("{}: {}", line.object, describe(&line.loss.outcome));
-    for (label, amount) in
-        [("Restoration", line.loss.restoration_cost), ("Lost value", line.loss.lost_value)]
-    {
+    for (label, amount) in [
+        ("Restoration", line.loss.restoration_cost),
+        ("Lost value", line.loss.lost_value),
+        ("Lost by breaking the set", line.loss.set_loss),
+    ] {
         if amount.units() > 0 {
             row(label, amount);
         }
     }
 
     row("Assessed loss", line.assessed);
+    for reduction in &line.reductions {
+        row(&format!("Less {}", reduction.clause), reduction.amount);
+    }
+
     row("Paid", line.paid);
 }
 

@@ -14,6 +14,12 @@ left vase: total loss, destroyed
   Assessed loss                               30000.00
   Paid                                        30000.00
 
+right vase: undamaged
+  Lost by breaking the set                    12000.00
+  Assessed loss                               12000.00
+  Paid                                        12000.00
+
 Whole event
-  Assessed loss                              107500.00
-  Paid                                       107500.00
+  Assessed loss                              119500.00
+  Unpaid                                          0.00
+  Paid                                       119500.00

@@ -6,15 +6,15 @@ fn money(text: &str) -> Money {
 }
 
 fn vase(id: &str, value: &str) -> InsuredObject {
-    InsuredObject { id: id.into(), insured_value: money(value) }
+    InsuredObject::with_defaults(id.into(), money(value))
 }
 
 fn policy(objects: Vec<InsuredObject>) -> Policy {
-    Policy::with_defaults(objects)
+    Policy::with_defaults(objects, "Art. 8".into())
 }
 
 fn findings(object: &str, damage: Damage) -> Findings {
-    Findings { objects: vec![ObjectFinding { object: object.into(), damage }] }
+    Findings::with_defaults(vec![ObjectFinding { object: object.into(), damage }])
 }
 
 fn is_rejected(policy: &Policy, findings: &Findings) -> bool {
@@ -49,4 +49,10 @@ fn a_number_outside_its_range_is_rejected() {
             Damage::Restorable { cost: money(cost), depreciation: depreciation.parse().unwrap() };
         assert!(is_rejected(&policy(vec![vase("a", "1")]), &findings("a", damage)));
     }
+}
+
+#[test]
+fn a_clause_without_a_name_is_rejected() {
+    let policy = Policy::with_defaults(vec![vase("a", "1")], " ".into());
+    assert!(is_rejected(&policy, &findings("a", Damage::Destroyed)));
 }
