@@ -5,6 +5,7 @@ import ./findings { Findings }
 import ./policy { Policy }
 import ./problem { Problem }
 import ./settlement { ObjectSettlement, Settlement }
+import ./terms { apply_terms }
 
 // Settles all the damage that one event did.
 export fn settle(policy: Policy, findings: Findings) -> Settlement fails Problem {
@@ -12,9 +13,10 @@ export fn settle(policy: Policy, findings: Findings) -> Settlement fails Problem
   findings.check(policy)
 
   losses = assess(policy, findings)
-  lines = List.filled_by(losses.size, i => {
+  var lines = List.filled_by(losses.size, i => {
     ObjectSettlement(policy.objects[i], losses[i], policy.insured_value_clause)
   })
 
-  Settlement(lines)
+  steps = apply_terms(edit lines, policy.terms)
+  Settlement(lines, steps)
 }

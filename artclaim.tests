@@ -1,6 +1,6 @@
 import ./money { Money }
 import ./policy { max_total_cents }
-import ./samples { destroyed, if_broken, insured, member, policy_for, restorable }
+import ./samples { destroyed, if_broken, insured, limit, member, only, policy_for, restorable }
 import ./settlement { Reduction }
 
 test "every insured object is settled, in the policy's order" {
@@ -55,7 +55,7 @@ test "a survivor's restoration and lost value are paid only up to its insured va
   settlement = settle(vases, findings)
   survivor = settlement.objects[1]
   expect survivor.assessed == 1150 and survivor.paid == 1000 and survivor.unpaid == 150
-  expect survivor.reductions == [Reduction { clause: "value", amount: 150 }]
+  expect survivor.reductions == [Reduction { clause: "value", term: none, amount: 150 }]
   expect settlement.assessed == 2150 and settlement.paid == 2000 and settlement.unpaid == 150
 }
 
@@ -75,4 +75,9 @@ test "a second finding for a set is refused" {
     objects: [],
     sets: [if_broken("vases", 5), if_broken("vases", 5)],
   }) fails :set_assessed_twice("vases")
+}
+
+test "a term for an unknown object is refused" {
+  policy = Policy { ..vases, terms: [limit("all", 5), limit("some", 5, only(["left", "rihgt"]))] }
+  expect settle(policy, Findings { objects: [] }) fails :unknown_object("rihgt")
 }

@@ -17,3 +17,12 @@ pub fn percent_of(amount: Amount, rate: Rate) -> Amount {
 
   amount.mul_div_decimal(rate, hundred_percent, :half_up) else never
 }
+
+// Shares `total` in proportion to `dues`, to the cent. Each share is rounded down, and the cents
+// that are left go to the shares that lost the most by that, or in a tie to the earlier one.
+pub fn share_pro_rata(total: Amount, dues: [Amount]) -> List<Amount> {
+  if total == 0 { return List.filled(dues.size, Amount(0)) }
+
+  shares = total.split_by_weights(dues.map(due => due.units)) else panic("something is due")
+  shares.map(share => Amount(share))
+}

@@ -1,6 +1,6 @@
 // What is insured, and on what terms.
 
-import ./money { Money, Rate }
+import ./money { Amount, Money, Rate }
 import ./problem { Problem }
 
 pub type InsuredValue = Money where it > 0, "an insured value has to be above zero"
@@ -17,10 +17,32 @@ pub data InsuredObject {
   set: Text? = none,
 }
 
+// The objects that a term applies to. Limits are nested by giving one a part of another's objects,
+// such as the works on paper in an insured room. Scopes may also overlap.
+pub type Scope = all_objects | objects(Set<Text>)
+
+pub fn Scope.covers(self, object: Str) -> Bool {
+  match self {
+    :all_objects => true
+    :objects(ids) => ids.has(object)
+  }
+}
+
+pub type TermKind =
+  // The most that's paid for all the objects in the scope together.
+  | limit
+  // The most that's paid for any one object in the scope.
+  | limit_per_object
+
+// A provision that can lower what's paid for one event.
+pub data Term { clause: Clause, kind: TermKind, amount: Amount, scope: Scope }
+
 pub data Policy {
   objects: List<InsuredObject>,
   // The clause which says that no object is paid above its insured value.
   insured_value_clause: Clause,
+  // These are applied in order, each to what the earlier ones left.
+  terms: List<Term> = [],
   // An object is a total loss if its restoration cost and its depreciation together reach this
   // percentage of its insured value.
   total_loss_at: Rate = 100,
@@ -33,10 +55,24 @@ pub const max_total_cents = Int.max_value() / 2
 // Fails if the policy contradicts itself.
 pub fn Policy.check(self) fails Problem {
   if first_repeat(@objects.map(object => object.id)) is some(id) { fail :object_listed_twice(id) }
+  if @unknown_in_terms() is some(id) { fail :unknown_object(id) }
   if @set_of_one() is some(name) { fail :set_of_one(name) }
   if @objects.sum(object => i128(object.insured_value.units)) > max_total_cents {
     fail :values_too_large
   }
+}
+
+// Returns an object that a term names, but that isn't insured.
+fn Policy.unknown_in_terms(self) -> Text? {
+  insured = Set.of(@objects.map(object => object.id))
+  for term in @terms {
+    :objects(ids) = term.scope else continue
+    for id in ids {
+      if not insured.has(id) { return id }
+    }
+  }
+
+  none
 }
 
 // Returns the name of a set that has only one member.

@@ -7,7 +7,7 @@ pub type Problem =
   | set_of_one(Text)
   // The insured values add up to more than can be worked with in 64 bits.
   | values_too_large
-  // A finding names this object, which the policy doesn't list.
+  // A finding or a term names this object, which the policy doesn't list.
   | unknown_object(Text)
   // This object has more than one finding.
   | object_assessed_twice(Text)

@@ -2,7 +2,7 @@
 
 import ./findings { ObjectFinding, SetFinding }
 import ./money { Amount, Rate }
-import ./policy { InsuredObject, InsuredValue, Policy }
+import ./policy { InsuredObject, InsuredValue, Policy, Scope, Term }
 
 pub fn insured(id: Str, insured_value: InsuredValue) -> InsuredObject {
   InsuredObject { id, insured_value }
@@ -23,3 +23,13 @@ pub fn restorable(object: Str, cost: Amount, depreciation: Rate) -> ObjectFindin
 }
 
 pub fn if_broken(set: Str, depreciation: Rate) -> SetFinding { SetFinding { set, depreciation } }
+
+pub fn only(ids: [Text]) -> Scope { :objects(Set.of(ids)) }
+
+pub fn limit(clause: Str, amount: Amount, scope: Scope = :all_objects) -> Term {
+  Term { clause, kind: :limit, amount, scope }
+}
+
+pub fn limit_per_object(clause: Str, amount: Amount, scope: Scope = :all_objects) -> Term {
+  Term { clause, kind: :limit_per_object, amount, scope }
+}

@@ -5,7 +5,22 @@ import ./money { Amount }
 import ./policy { Clause, InsuredObject }
 
 // A part of an object's loss that isn't paid, and the clause that says so.
-pub data Reduction { clause: Clause, amount: Amount }
+pub data Reduction {
+  clause: Clause,
+  // The position of the term that made it, in the policy's `terms` and the settlement's `steps`.
+  // It's none for the cap at the insured value.
+  term: Size?,
+  amount: Amount,
+}
+
+// What one of the policy's terms did to the event as a whole.
+pub data Step {
+  clause: Clause,
+  // What was still due for the objects in its scope when its turn came.
+  due: Amount,
+  // How much of that it took off.
+  cut: Amount,
+}
 
 pub data ObjectSettlement {
   object: Text,
@@ -22,6 +37,8 @@ pub data ObjectSettlement {
 pub data Settlement {
   // One for each insured object, damaged or not, in the policy's order.
   objects: List<ObjectSettlement>,
+  // One for each of the policy's terms, in the same order.
+  steps: List<Step>,
   assessed: Amount,
   unpaid: Amount,
   paid: Amount,
@@ -39,22 +56,25 @@ pub fn ObjectSettlement.new(object: InsuredObject, loss: Loss, cap: Clause) -> O
     paid: assessed,
   }
 
-  if assessed > object.insured_value { line.reduce(cap, assessed - object.insured_value) }
+  if assessed > object.insured_value {
+    line.reduce(Reduction { clause: cap, term: none, amount: assessed - object.insured_value })
+  }
+
   line
 }
 
 // Moves an amount from paid to unpaid. Nothing else changes either of them.
-pub fn ObjectSettlement.reduce(edit self, clause: Clause, amount: Amount) {
-  require 0 < amount <= @paid
+pub fn ObjectSettlement.reduce(edit self, take reduction: Reduction) {
+  require 0 < reduction.amount <= @paid
 
-  @reductions.push(Reduction { clause, amount })
-  @unpaid += amount
-  @paid -= amount
+  @unpaid += reduction.amount
+  @paid -= reduction.amount
+  @reductions.push(reduction)
 }
 
-pub fn Settlement.new(take objects: List<ObjectSettlement>) -> Settlement {
+pub fn Settlement.new(take objects: List<ObjectSettlement>, take steps: List<Step>) -> Settlement {
   assessed = objects.sum(line => line.assessed)
   unpaid = objects.sum(line => line.unpaid)
   paid = objects.sum(line => line.paid)
-  Settlement { objects, assessed, unpaid, paid }
+  Settlement { objects, steps, assessed, unpaid, paid }
 }

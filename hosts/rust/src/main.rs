@@ -2,7 +2,10 @@
 mod statement;
 
 use std::error::Error;
-use stet_artclaim::{settle, Damage, Findings, InsuredObject, ObjectFinding, Policy, SetFinding};
+use stet_artclaim::{
+    settle, Damage, Findings, InsuredObject, ObjectFinding, Policy, Scope, SetFinding, Term,
+    TermKind,
+};
 
 type Result<T> = std::result::Result<T, Box<dyn Error>>;
 
@@ -10,6 +13,11 @@ fn policy() -> Result<Policy> {
     let object = |id: &str, value: &str, set: Option<&str>| -> Result<InsuredObject> {
         Ok(InsuredObject { id: id.into(), insured_value: value.parse()?, set: set.map(Into::into) })
     };
+
+    let term = |clause: &str, kind, amount: &str, scope| -> Result<Term> {
+        Ok(Term { clause: clause.into(), kind, amount: amount.parse()?, scope })
+    };
+    let only = |ids: &[&str]| Scope::Objects(ids.iter().map(|&id| id.into()).collect());
 
     Ok(Policy {
         objects: vec![
@@ -19,6 +27,11 @@ fn policy() -> Result<Policy> {
             object("right vase", "30000", Some("vases"))?,
         ],
         insured_value_clause: "Art. 8 Insured value".into(),
+        terms: vec![
+            term("Art. 9 Works on paper", TermKind::LimitPerObject, "25000", only(&["drawing"]))?,
+            term("Art. 10 Ceramics", TermKind::Limit, "35000", only(&["left vase", "right vase"]))?,
+            term("Art. 12 Water damage", TermKind::Limit, "90000", Scope::AllObjects)?,
+        ],
         total_loss_at: "100".parse()?,
     })
 }

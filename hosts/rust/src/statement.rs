@@ -9,6 +9,10 @@ pub fn print(settlement: &Settlement) {
 
     println!("Whole event");
     row("Assessed loss", settlement.assessed);
+    for step in settlement.steps.iter().filter(|step| step.cut.units() > 0) {
+        row(&format!("Less {}, on {}", step.clause, step.due), step.cut);
+    }
+
     row("Unpaid", settlement.unpaid);
     row("Paid", settlement.paid);
 }
@@ -45,5 +49,5 @@ fn describe(outcome: &Outcome) -> String {
 }
 
 fn row(label: &str, amount: Money) {
-    println!("  {label:<40}{:>12}", amount.to_string());
+    println!("  {label:<44}{:>12}", amount.to_string());
 }

@@ -1,0 +1,58 @@
+import ./artclaim { settle }
+import ./findings { Findings }
+import ./policy { Policy }
+import ./samples { destroyed, insured, limit, limit_per_object, only, policy_for }
+import ./settlement { Settlement }
+
+// Settles an event that destroys a sketch, a print and an oil. The bust isn't damaged.
+fn settle_under(terms: [Term]) -> Settlement {
+  objects = [
+    insured("sketch", 100),
+    insured("print", 300),
+    insured("oil", 600),
+    insured("bust", 900),
+  ]
+  findings = Findings { objects: [destroyed("sketch"), destroyed("print"), destroyed("oil")] }
+  settle(Policy { ..policy_for(objects), terms }, findings)
+}
+
+fn paid_under(terms: [Term]) -> List<Amount> { settle_under(terms).objects.map(line => line.paid) }
+
+const paper = limit("paper", 200, only(["sketch", "print"]))
+const event = limit("event", 400)
+
+test "a limit's cut is shared among its objects, in proportion to what's due" {
+  expect paid_under([paper]) == [50, 150, 600, 0]
+  expect paid_under([limit("nothing", 0)]) == [0, 0, 0, 0]
+}
+
+test "a limit that's just reached makes no reduction" {
+  settlement = settle_under([limit("event", 1000), limit_per_object("each", 600)])
+  expect settlement.objects.all(line => line.reductions.is_empty())
+  expect settlement.steps.map(step => step.cut) == [0, 0]
+}
+
+test "a limit per object cuts each object in its scope separately" {
+  expect paid_under([limit_per_object("each", 250)]) == [100, 250, 250, 0]
+  expect paid_under([limit_per_object("each", 250, only(["oil"]))]) == [100, 300, 250, 0]
+}
+
+test "nested limits apply in their stated order" {
+  expect paid_under([paper, event]) == [25, 75, 300, 0]
+  expect paid_under([event, paper]) == [40, 120, 240, 0]
+}
+
+test "limits that overlap are both met" {
+  framed = limit("framed", 375, only(["print", "oil"]))
+  expect paid_under([paper, framed]) == [50, 75, 300, 0]
+}
+
+test "the working names each clause, in order" {
+  settlement = settle_under([paper, event])
+  expect settlement.objects[0].reductions == [
+    Reduction { clause: "paper", term: 0, amount: 50 },
+    Reduction { clause: "event", term: 1, amount: 25 },
+  ]
+  expect settlement.steps
+    == [Step { clause: "paper", due: 400, cut: 200 }, Step { clause: "event", due: 800, cut: 400 }]
+}
