@@ -5,7 +5,7 @@ SPEC.md is a brief, and gives no policy wording. These are the readings that wer
 changes what is paid, so the insurer should confirm them.
 
 1. **What if several deductibles apply to one event?** Only one is taken: the one that would take
-   the most from the objects that it covers, measured before any of the policy's terms is applied.
+   the most from the objects that it covers, at its own place in the policy's order.
 2. **When is a set broken?** When a member is a total loss. A member that is restored doesn't break
    it, even if it has lost value.
 3. **Is the insured value an agreed value?** It's taken to be. So there is no market value, no cut

@@ -29,6 +29,9 @@ pub fn Scope.covers(self, object: Str) -> Bool {
 }
 
 pub type TermKind =
+  // What the policyholder bears of the loss to the objects in the scope. An event has only one
+  // taken: the one that would take the most at its place in the order, or the first in a tie.
+  | deductible
   // The most that's paid for all the objects in the scope together.
   | limit
   // The most that's paid for any one object in the scope.

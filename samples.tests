@@ -26,6 +26,10 @@ pub fn if_broken(set: Str, depreciation: Rate) -> SetFinding { SetFinding { set,
 
 pub fn only(ids: [Text]) -> Scope { :objects(Set.of(ids)) }
 
+pub fn deductible(clause: Str, amount: Amount, scope: Scope = :all_objects) -> Term {
+  Term { clause, kind: :deductible, amount, scope }
+}
+
 pub fn limit(clause: Str, amount: Amount, scope: Scope = :all_objects) -> Term {
   Term { clause, kind: :limit, amount, scope }
 }

@@ -18,7 +18,7 @@ pub data Step {
   clause: Clause,
   // What was still due for the objects in its scope when its turn came.
   due: Amount,
-  // How much of that it took off.
+  // How much of that it took off. It's zero for a deductible that gave way to another.
   cut: Amount,
 }
 

@@ -4,12 +4,34 @@ import ./money { Amount, share_pro_rata }
 import ./policy { Scope, Term }
 import ./settlement { ObjectSettlement, Reduction, Step }
 
-// Applies each term in turn. No term raises a payment, so a limit that has been met stays met.
+// Applies all the limits and one deductible, in their stated order.
 pub fn apply_terms(edit lines: [ObjectSettlement], terms: [Term]) -> List<Step> {
+  // An earlier limit may leave a deductible little to take, so the choice needs a trial run.
+  var trial = copy lines
+  without_deductible = apply_in_order(edit trial, terms, none)
+  apply_in_order(edit lines, terms, choose_deductible(terms, without_deductible))
+}
+
+// Returns the position of the deductible that would take the most, given what was due at each step.
+fn choose_deductible(terms: [Term], steps: [Step]) -> Size? {
+  require steps.size == terms.size
+
+  var chosen: Size? = none, most: Amount = 0
+  for position, term in terms {
+    would_take = min(term.amount, steps[position].due)
+    if term.kind is :deductible and would_take > most { (chosen, most) = (position, would_take) }
+  }
+
+  chosen
+}
+
+// Applies each limit, and the deductible at the given position. No term raises a payment, so a
+// limit that has been met stays met.
+fn apply_in_order(edit lines: [ObjectSettlement], terms: [Term], deductible: Size?) -> List<Step> {
   var steps = List<Step>()
   for position, term in terms {
     dues = dues_in(term.scope, lines)
-    cuts = cuts_by(term, dues)
+    cuts = cuts_by(term, dues, is_chosen: deductible == position)
     take_off(edit lines, cuts, term, position)
     steps.push(Step { clause: term.clause, due: dues.sum(), cut: cuts.sum() })
   }
@@ -23,8 +45,9 @@ fn dues_in(scope: Scope, lines: [ObjectSettlement]) -> List<Amount> {
 }
 
 // Returns how much the term takes from each of the amounts that are due.
-fn cuts_by(term: Term, dues: [Amount]) -> List<Amount> {
+fn cuts_by(term: Term, dues: [Amount], is_chosen: Bool) -> List<Amount> {
   match term.kind {
+    :deductible => share_pro_rata(if is_chosen { min(dues.sum(), term.amount) } else { 0 }, dues)
     :limit => share_pro_rata(excess(dues.sum(), term.amount), dues)
     :limit_per_object => dues.map(due => excess(due, term.amount))
   }

@@ -1,7 +1,7 @@
 import ./artclaim { settle }
 import ./findings { Findings }
 import ./policy { Policy }
-import ./samples { destroyed, insured, limit, limit_per_object, only, policy_for }
+import ./samples { deductible, destroyed, insured, limit, limit_per_object, only, policy_for }
 import ./settlement { Settlement }
 
 // Settles an event that destroys a sketch, a print and an oil. The bust isn't damaged.
@@ -55,4 +55,34 @@ test "the working names each clause, in order" {
   ]
   expect settlement.steps
     == [Step { clause: "paper", due: 400, cut: 200 }, Step { clause: "event", due: 800, cut: 400 }]
+}
+
+fn cuts_under(terms: [Term]) -> List<Amount> { settle_under(terms).steps.map(step => step.cut) }
+
+test "a deductible is taken once, however many objects are damaged" {
+  expect paid_under([deductible("general", 50)]) == [95, 285, 570, 0]
+}
+
+test "a deductible takes no more than the loss in its scope" {
+  expect paid_under([deductible("general", 5000)]) == [0, 0, 0, 0]
+  expect paid_under([deductible("sketch", 500, only(["sketch"]))]) == [0, 300, 600, 0]
+}
+
+test "a deductible comes off the loss or off the limit, as the order says" {
+  expect settle_under([deductible("general", 50), event]).paid == 400
+  expect settle_under([event, deductible("general", 50)]).paid == 350
+}
+
+test "of several deductibles, only the one that takes the most is taken" {
+  general = deductible("general", 150)
+  expect cuts_under([general, deductible("oil", 200, only(["oil"]))]) == [0, 200]
+  expect cuts_under([deductible("sketch", 500, only(["sketch"])), general]) == [0, 150]
+  expect cuts_under([deductible("bust", 500, only(["bust"])), general]) == [0, 150]
+  expect cuts_under([general, general]) == [150, 0]
+}
+
+test "a deductible on excluded objects doesn't displace the general one" {
+  oil = only(["oil"])
+  terms = [limit("excluded", 0, oil), deductible("oil", 500, oil), deductible("general", 50)]
+  expect cuts_under(terms) == [600, 0, 50]
 }

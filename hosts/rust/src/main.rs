@@ -30,6 +30,7 @@ fn policy() -> Result<Policy> {
         terms: vec![
             term("Art. 9 Works on paper", TermKind::LimitPerObject, "25000", only(&["drawing"]))?,
             term("Art. 10 Ceramics", TermKind::Limit, "35000", only(&["left vase", "right vase"]))?,
+            term("Art. 11 Deductible", TermKind::Deductible, "1950", Scope::AllObjects)?,
             term("Art. 12 Water damage", TermKind::Limit, "90000", Scope::AllObjects)?,
         ],
         total_loss_at: "100".parse()?,
