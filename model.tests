@@ -1,0 +1,164 @@
+// Compares whole settlements with a slow, plain model, which counts in cents and calls nothing of
+// the library's.
+
+import random
+import ./artclaim { settle }
+import ./findings { Findings, ObjectFinding, SetFinding }
+import ./loss { Damage }
+import ./money { Money, Percent }
+import ./policy { InsuredObject, Policy, Term, TermKind }
+
+// Makes a well-formed claim. Small amounts give ties and rounding, and large ones give wide
+// products.
+fn random_claim(edit rng: random.Rng) -> (Policy, Findings) {
+  scale = [12, 1000, 1_000_000_000_000_000][rng.below(3)]
+  set_names = ["pair", "pair", "trio", "trio", "trio"]
+  var objects = List<InsuredObject>(), found = List<ObjectFinding>()
+  for i in 0..5 + rng.below(4) {
+    insured_value = Money.units(1 + rng.below(scale))
+    objects.push(InsuredObject {
+      id: "#{i}",
+      insured_value,
+      set: set_names.get(i).map(name => Text(name)),
+    })
+
+    estimate = Damage.restorable(Money.units(rng.below(scale / 2)), random_rate(edit rng))
+    match rng.below(5) {
+      0 => {}
+      1 => found.push(ObjectFinding { object: "#{i}", damage: :destroyed })
+      else => found.push(ObjectFinding { object: "#{i}", damage: estimate })
+    }
+  }
+
+  rng.shuffle(edit objects)
+  var terms = List<Term>()
+  for k in 0..rng.below(7) {
+    var ids = Set<Text>()
+    for object in objects {
+      if rng.below(2) == 0 { ids.add(object.id) }
+    }
+
+    terms.push(Term {
+      clause: "Art. {k}",
+      kind: TermKind.all[rng.below(3)],
+      amount: Money.units(rng.below(scale) * rng.below(4)),
+      scope: if rng.below(3) == 0 { :all_objects } else { :objects(ids) },
+    })
+  }
+
+  var sets = List<SetFinding>()
+  for set in ["trio", "pair"] {
+    sets.push(SetFinding { set, depreciation: random_rate(edit rng) })
+  }
+
+  total_loss_at: Percent = if rng.below(2) == 0 { 100 } else { random_rate(edit rng) }
+  (
+    Policy { objects, insured_value_clause: "value", terms, total_loss_at },
+    Findings { objects: found, sets },
+  )
+}
+
+fn random_rate(edit rng: random.Rng) -> Percent {
+  Percent.units(if rng.below(2) == 0 { 2500 * rng.below(5) } else { rng.below(10_001) })
+}
+
+fn part(cents: Int, rate: Percent) -> Int { Int((i128(cents) * rate.units + 5000) / 10_000) }
+
+// Returns the restoration cost and the lost value, or none for a total loss.
+fn repair(policy: Policy, findings: Findings, object: InsuredObject) -> (Int, Int)? {
+  finding = findings.objects.first_where(each => each.object == object.id) else return (0, 0)
+  :restorable(cost, depreciation) = finding.damage else return none
+  value = object.insured_value.units
+  lost = part(value, depreciation)
+  if cost.units + lost < part(value, policy.total_loss_at) { (cost.units, lost) } else { none }
+}
+
+fn assessed(policy: Policy, findings: Findings, object: InsuredObject) -> Int {
+  (cost, lost) = repair(policy, findings, object) else return object.insured_value.units
+  for finding in findings.sets {
+    members = policy.objects.filter(other => other.set == finding.set)
+    if members.has(object) and members.any(other => repair(policy, findings, other) is none) {
+      return cost + lost + part(object.insured_value.units - lost, finding.depreciation)
+    }
+  }
+
+  cost + lost
+}
+
+// Rounds each share down, and then hands out the spare cents one at a time.
+fn shared_out(total: Int, dues: [Int]) -> List<Int> {
+  whole = i128(dues.sum())
+  var shares = dues.map(due => if total == 0 { 0 } else { Int(i128(total) * due / whole) })
+  while shares.sum() < total {
+    var neediest = 0
+    for i in 0..dues.size {
+      if i128(total) * (dues[i] - dues[neediest]) > whole * (shares[i] - shares[neediest]) {
+        neediest = i
+      }
+    }
+
+    shares[neediest] += 1
+  }
+
+  shares
+}
+
+// Returns what each term cuts from each object, if only the given deductible is taken.
+fn cuts_with(policy: Policy, capped: [Int], deductible: Int) -> List<List<Int>> {
+  var cuts = List<List<Int>>()
+  for k, term in policy.terms {
+    dues = List.filled_by(capped.size, i => {
+      is_outside = term.scope is :objects(ids) and not ids.has(policy.objects[i].id)
+      if is_outside { 0 } else { capped[i] - cuts.sum(earlier => earlier[i]) }
+    })
+
+    amount = term.amount.units
+    cuts.push(match term.kind {
+      :deductible => shared_out(if k == deductible { min(amount, dues.sum()) } else { 0 }, dues)
+      :limit => shared_out(max(dues.sum() - amount, 0), dues)
+      :limit_per_object => dues.map(due => max(due - amount, 0))
+    })
+  }
+
+  cuts
+}
+
+fn expect_agreement(policy: Policy, findings: Findings) {
+  losses = policy.objects.map(object => assessed(policy, findings, object))
+  capped = List.filled_by(losses.size, i => min(losses[i], policy.objects[i].insured_value.units))
+
+  var chosen = -1, most = 0
+  for k, term in policy.terms {
+    taken = cuts_with(policy, capped, k)[k].sum()
+    if term.kind is :deductible and taken > most { (chosen, most) = (k, taken) }
+  }
+
+  cuts = cuts_with(policy, capped, chosen)
+  settlement = settle(policy, findings)
+  expect settlement.steps.map(step => step.cut.units) == cuts.map(cut => cut.sum())
+  expect settlement.objects.map(line => line.assessed.units) == losses
+  for i, line in settlement.objects {
+    var reductions: List<(Text, Int)> = [("value", losses[i] - capped[i])]
+    for k, term in policy.terms { reductions.push((term.clause, cuts[k][i])) }
+    reductions.retain(reduction => reduction.1 != 0)
+    expect line.reductions.map(each => (Text(each.clause), each.amount.units)) == reductions
+    expect line.paid.units == losses[i] - reductions.sum(reduction => reduction.1)
+  }
+}
+
+test "settlements agree with a plain model" (seed: Int) {
+  var rng = random.new(seed)
+  for _ in 0..20 {
+    (policy, findings) = random_claim(edit rng)
+    expect_agreement(policy, findings)
+  }
+}
+
+test "the order of the findings makes no difference" (seed: Int) {
+  var rng = random.new(seed)
+  (policy, findings) = random_claim(edit rng)
+  var shuffled = copy findings
+  rng.shuffle(edit shuffled.objects)
+  rng.shuffle(edit shuffled.sets)
+  expect settle(policy, shuffled) == settle(policy, findings)
+}
