@@ -19,8 +19,14 @@ pub data Findings {
   sets: List<SetFinding> = [],
 }
 
+pub spec fn Findings.has_no_repeats(self) -> Bool {
+  @objects.all_distinct(finding => finding.object) and @sets.all_distinct(finding => finding.set)
+}
+
 // Fails unless each finding is about something that the policy insures, and is the only one.
 pub fn Findings.check(self, policy: Policy) fails Problem {
+  claim if succeeds { @has_no_repeats() }
+
   insured = Set.of(policy.objects.map(object => object.id))
   assessed = @objects.map(finding => finding.object)
   if assessed.first_where(id => not insured.has(id)) is some(id) { fail :unknown_object(id) }

@@ -1,6 +1,6 @@
 // Works out what one object has lost, before the policy takes anything off.
 
-import ./money { Amount, Money, Rate, percent_of }
+import ./money { Amount, Money, Rate, exact_percent, percent_of }
 
 // What the assessor found on one object.
 pub type Damage =
@@ -34,8 +34,23 @@ pub data Loss {
   set_loss: Amount = 0,
 }
 
+// True if the loss is what this damage does to an object of that value, leaving its set aside.
+pub spec fn Loss.follows_from(self, value: Amount, damage: Damage?, total_loss_at: Rate) -> Bool {
+  is_written_off = @restoration_cost == 0 and @lost_value == value
+  found = damage else return @outcome is :undamaged and @restoration_cost == 0 and @lost_value == 0
+  :restorable(cost, depreciation) = found else return @outcome is :destroyed and is_written_off
+
+  lost = exact_percent(value.units, depreciation)
+  if cost.units + lost < exact_percent(value.units, total_loss_at) {
+    @outcome is :restored and @restoration_cost == cost and @lost_value.units == lost
+  } else {
+    @outcome is :not_worth_restoring(..) and is_written_off
+  }
+}
+
 // Chooses between restoration and total loss. `total_loss_at` is a percentage of `value`.
 pub fn own_loss(value: Amount, damage: Damage?, total_loss_at: Rate) -> Loss {
+  claim result.follows_from(value, damage, total_loss_at) and result.set_loss == 0
   claim result.restoration_cost + result.lost_value <= value
 
   found = damage else return Loss { outcome: :undamaged }

@@ -8,12 +8,15 @@ pub type Amount = Money where it >= 0
 pub type Percent = Decimal(2)
 pub type Rate = Percent where 0 <= it <= 100
 
+// That percentage of a number of cents, as claims state it.
+pub spec fn exact_percent(cents: Int, rate: Rate) -> Int { (cents * rate.units + 5000) / 10_000 }
+
 const hundred_percent: Percent = 100
 
 // Returns that percentage of the amount, to the nearest cent. Half a cent is rounded up.
 pub fn percent_of(amount: Amount, rate: Rate) -> Amount {
   claim result <= amount
-  claim result.units == (amount.units * rate.units + 5000) / 10_000
+  claim result.units == exact_percent(amount.units, rate)
 
   amount.mul_div_decimal(rate, hundred_percent, :half_up) else never
 }
