@@ -1,6 +1,6 @@
 // Settles an art insurance claim for one event.
 
-import ./assess { assess }
+import ./assess { are_assessed, assess }
 import ./findings { Findings }
 import ./policy { Policy }
 import ./problem { Problem }
@@ -9,14 +9,38 @@ import ./terms { apply_terms }
 
 // Settles all the damage that one event did.
 export fn settle(policy: Policy, findings: Findings) -> Settlement fails Problem {
+  // Each object's loss follows from the findings.
+  claim if succeeds {
+    are_assessed(result.objects.map(line => line.loss), policy, findings)
+  }
+
+  // No object is paid above its insured value, and none loses more value than it had.
+  claim if succeeds {
+    result.objects.size == policy.objects.size and every i, line in result.objects {
+      line.object == policy.objects[i].id
+        and line.paid <= policy.objects[i].insured_value
+        and line.loss.lost_value + line.loss.set_loss <= policy.objects[i].insured_value
+    }
+  }
+
+  // Paid and unpaid amounts add up to the assessed loss, with a clause for every reduction.
+  claim if succeeds {
+    every line in result.objects { line.adds_up() and line.cites(policy, policy.terms.size) }
+  }
+
+  claim if succeeds {
+    result.assessed.units == result.objects.sum(line => line.assessed.units)
+      and result.paid.units == result.objects.sum(line => line.paid.units)
+      and result.paid.units + result.unpaid.units == result.assessed.units
+  }
+
   policy.check()
   findings.check(policy)
 
   losses = assess(policy, findings)
-  var lines = List.filled_by(losses.size, i => {
-    ObjectSettlement(policy.objects[i], losses[i], policy.insured_value_clause)
-  })
+  var lines =
+    List.filled_by(losses.size, i => { ObjectSettlement(policy.objects[i], losses[i], policy) })
 
-  steps = apply_terms(edit lines, policy.terms)
+  steps = apply_terms(edit lines, policy)
   Settlement(lines, steps)
 }

@@ -2,7 +2,7 @@
 
 import ./loss { Loss }
 import ./money { Amount }
-import ./policy { Clause, InsuredObject }
+import ./policy { Clause, InsuredObject, Policy }
 
 // A part of an object's loss that isn't paid, and the clause that says so.
 pub data Reduction {
@@ -44,8 +44,42 @@ pub data Settlement {
   paid: Amount,
 }
 
+// True if all of the object's loss is either paid or in one of its reductions.
+pub spec fn ObjectSettlement.adds_up(self) -> Bool {
+  @assessed.units == @loss.restoration_cost.units + @loss.lost_value.units + @loss.set_loss.units
+    and @paid.units + @unpaid.units == @assessed.units
+    and @unpaid.units == @reductions.sum(reduction => reduction.amount.units)
+}
+
+// True if each reduction names the clause on insured values, or that of a term which covers this
+// object and is among the first `applied`.
+pub spec fn ObjectSettlement.cites(self, policy: Policy, applied: Int) -> Bool {
+  every reduction in @reductions {
+    if reduction.term is some(k) {
+      k < applied
+        and k < policy.terms.size
+        and reduction.clause == policy.terms[k].clause
+        and policy.terms[k].scope.covers(@object)
+    } else {
+      reduction.clause == policy.insured_value_clause
+    }
+  }
+}
+
+// True if this settles the same loss as `earlier`, and pays no more.
+pub spec fn ObjectSettlement.continues(self, earlier: ObjectSettlement) -> Bool {
+  @object == earlier.object
+    and @loss == earlier.loss
+    and @assessed == earlier.assessed
+    and @paid <= earlier.paid
+}
+
 // Starts an object's settlement with its loss due, as far as its insured value goes.
-pub fn ObjectSettlement.new(object: InsuredObject, loss: Loss, cap: Clause) -> ObjectSettlement {
+pub fn ObjectSettlement.new(object: InsuredObject, loss: Loss, policy: Policy) -> ObjectSettlement {
+  claim result.object == object.id and result.loss == loss
+  claim result.paid == min(result.assessed, object.insured_value)
+  claim result.adds_up() and result.cites(policy, 0)
+
   assessed = loss.restoration_cost + loss.lost_value + loss.set_loss
   var line = ObjectSettlement {
     object: object.id,
@@ -57,7 +91,8 @@ pub fn ObjectSettlement.new(object: InsuredObject, loss: Loss, cap: Clause) -> O
   }
 
   if assessed > object.insured_value {
-    line.reduce(Reduction { clause: cap, term: none, amount: assessed - object.insured_value })
+    clause = policy.insured_value_clause
+    line.reduce(Reduction { clause, term: none, amount: assessed - object.insured_value })
   }
 
   line
