@@ -5,7 +5,7 @@ import ./findings { Findings }
 import ./policy { Policy }
 import ./problem { Problem }
 import ./settlement { ObjectSettlement, Settlement }
-import ./terms { apply_terms }
+import ./terms { apply_terms, is_within, takes_one_deductible, was_applied }
 
 // Settles all the damage that one event did.
 export fn settle(policy: Policy, findings: Findings) -> Settlement fails Problem {
@@ -33,6 +33,20 @@ export fn settle(policy: Policy, findings: Findings) -> Settlement fails Problem
       and result.paid.units == result.objects.sum(line => line.paid.units)
       and result.paid.units + result.unpaid.units == result.assessed.units
   }
+
+  // Each term takes just what it has to from what the earlier ones left, and no limit is exceeded.
+  claim if succeeds {
+    result.steps.size == policy.terms.size and every k, step in result.steps {
+      was_applied(result.objects, policy.terms[k], k, step, is_chosen: step.cut > 0)
+    }
+  }
+
+  claim if succeeds {
+    every term in policy.terms { is_within(result.objects, term) }
+  }
+
+  // The deductible is taken once.
+  claim if succeeds { takes_one_deductible(policy.terms, result.steps) }
 
   policy.check()
   findings.check(policy)

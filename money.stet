@@ -21,9 +21,26 @@ pub fn percent_of(amount: Amount, rate: Rate) -> Amount {
   amount.mul_div_decimal(rate, hundred_percent, :half_up) else never
 }
 
+// True if the shares add up to the total, and each is less than a cent from its exact proportion.
+pub spec fn is_pro_rata(total: Int, dues: [Int], shares: [Int]) -> Bool {
+  whole = dues.sum()
+  shares.size == dues.size and shares.sum() == total and every i, due in dues {
+    if total == 0 {
+      shares[i] == 0
+    } else {
+      (shares[i] - 1) * whole < total * due < (shares[i] + 1) * whole
+    }
+  }
+}
+
 // Shares `total` in proportion to `dues`, to the cent. Each share is rounded down, and the cents
 // that are left go to the shares that lost the most by that, or in a tie to the earlier one.
 pub fn share_pro_rata(total: Amount, dues: [Amount]) -> List<Amount> {
+  proved require total.units <= dues.sum(due => due.units)
+  claim result.size == dues.size
+  claim every i, due in dues { result[i] <= due }
+  claim is_pro_rata(total.units, dues.map(due => due.units), result.map(share => share.units))
+
   if total == 0 { return List.filled(dues.size, Amount(0)) }
 
   shares = total.split_by_weights(dues.map(due => due.units)) else panic("something is due")

@@ -66,6 +66,24 @@ pub spec fn ObjectSettlement.cites(self, policy: Policy, applied: Int) -> Bool {
   }
 }
 
+// The cents that the term at position `k` took from this object.
+pub spec fn ObjectSettlement.cut_by(self, k: Int) -> Int {
+  @reductions.sum(reduction => if reduction.term is some(j) and j == k {
+    reduction.amount.units
+  } else {
+    0
+  })
+}
+
+// The cents that were due after the cap at the insured value and the terms before position `k`.
+pub spec fn ObjectSettlement.due_before(self, k: Int) -> Int {
+  @assessed.units - @reductions.sum(reduction => if reduction.term is some(j) and j >= k {
+    0
+  } else {
+    reduction.amount.units
+  })
+}
+
 // True if this settles the same loss as `earlier`, and pays no more.
 pub spec fn ObjectSettlement.continues(self, earlier: ObjectSettlement) -> Bool {
   @object == earlier.object

@@ -1,6 +1,8 @@
 // Applies a policy's terms to what's due for each object.
 
-import ./money { Amount, share_pro_rata }
+part proofs/terms
+
+import ./money { Amount, is_pro_rata, share_pro_rata }
 import ./policy { Policy, Scope, Term }
 import ./settlement { ObjectSettlement, Reduction, Step }
 
@@ -10,6 +12,9 @@ pub fn apply_terms(edit lines: [ObjectSettlement], policy: Policy) -> List<Step>
   claim result.size == policy.terms.size and lines.size == old lines.size
   claim every i, line in lines { line.continues((old lines)[i]) }
   claim every line in lines { line.adds_up() and line.cites(policy, policy.terms.size) }
+  claim every k, term in policy.terms { was_applied(lines, term, k, result[k], result[k].cut > 0) }
+  claim every term in policy.terms { is_within(lines, term) }
+  claim takes_one_deductible(policy.terms, result)
 
   // An earlier limit may leave a deductible little to take, so the choice needs a trial run.
   var trial = copy lines
@@ -20,11 +25,18 @@ pub fn apply_terms(edit lines: [ObjectSettlement], policy: Policy) -> List<Step>
 // Returns the position of the deductible that would take the most, given what was due at each step.
 fn choose_deductible(terms: [Term], steps: [Step]) -> Size? {
   require steps.size == terms.size
+  claim if result is some(k) {
+    k < terms.size and terms[k].kind is :deductible
+  } else {
+    terms.all(term => term.kind is not :deductible)
+  }
 
   var chosen: Size? = none, most: Amount = 0
   for position, term in terms {
     would_take = min(term.amount, steps[position].due)
-    if term.kind is :deductible and would_take > most { (chosen, most) = (position, would_take) }
+    if term.kind is :deductible and (chosen is none or would_take > most) {
+      (chosen, most) = (position, would_take)
+    }
   }
 
   chosen
@@ -37,20 +49,66 @@ fn apply_in_order(edit lines: [ObjectSettlement], policy: Policy, deductible: Si
   claim result.size == policy.terms.size and lines.size == old lines.size
   claim every i, line in lines { line.continues((old lines)[i]) }
   claim every line in lines { line.adds_up() and line.cites(policy, policy.terms.size) }
+  claim every k, term in policy.terms { was_applied(lines, term, k, result[k], deductible == k) }
+  claim every term in policy.terms { is_within(lines, term) }
 
   var steps = List<Step>()
-  for position, term in policy.terms {
+  for position in 0..policy.terms.size {
     invariant steps.size == position and lines.size == old lines.size
     invariant every i, line in lines { line.continues((old lines)[i]) }
     invariant every line in lines { line.adds_up() and line.cites(policy, position) }
+    invariant every k in 0..position {
+      was_applied(lines, policy.terms[k], k, steps[k], deductible == k)
+    }
 
-    dues = dues_in(term.scope, lines)
-    cuts = cuts_by(term, dues, is_chosen: deductible == position)
-    take_off(edit lines, cuts, term, position)
-    steps.push(Step { clause: term.clause, due: dues.sum(), cut: cuts.sum() })
+    invariant every k in 0..position { is_within(lines, policy.terms[k]) }
+
+    spec earlier = lines
+    step = apply(edit lines, policy, position, is_chosen: deductible == position)
+    prove every k in 0..position {
+      was_applied(lines, policy.terms[k], k, steps[k], deductible == k)
+    } by {
+      past_is_kept(earlier, lines, policy.terms[k].scope, k, position)
+    }
+
+    prove every k in 0..position { is_within(lines, policy.terms[k]) } by {
+      limit_stays_met(earlier, lines, policy.terms[k])
+    }
+
+    steps.push(step)
   }
 
   steps
+}
+
+// Applies the term at that position.
+fn apply(edit lines: [ObjectSettlement], policy: Policy, position: Size, is_chosen: Bool) -> Step {
+  require position < policy.terms.size
+  proved require every line in lines { line.adds_up() and line.cites(policy, position) }
+  claim lines.size == old lines.size
+  claim every i, line in lines {
+    line.continues((old lines)[i]) and has_same_past(line, (old lines)[i], position)
+  }
+
+  claim every line in lines { line.adds_up() and line.cites(policy, position + 1) }
+  claim was_applied(lines, policy.terms[position], position, result, is_chosen)
+  claim is_within(lines, policy.terms[position])
+
+  term = policy.terms[position]
+  dues = dues_in(term.scope, lines)
+  cuts = cuts_by(term, dues, is_chosen)
+  take_off(edit lines, cuts, term, position)
+  prove every i, line in lines {
+    has_same_past(line, (old lines)[i], position)
+      and line.cut_by(position) == cuts[i].units
+      and line.due_before(position) == (old lines)[i].paid.units
+  } by {
+    cut_is_recorded(line, (old lines)[i], cuts[i], policy, position)
+  }
+
+  prove dues_before(lines, term.scope, position) == dues.map(due => due.units)
+  prove cuts_at(lines, position) == cuts.map(cut => cut.units)
+  Step { clause: term.clause, due: dues.sum(), cut: cuts.sum() }
 }
 
 // Returns what's still due on each line, or zero for a line that's outside the scope.
@@ -61,6 +119,7 @@ fn dues_in(scope: Scope, lines: [ObjectSettlement]) -> List<Amount> {
 // Returns how much the term takes from each of the amounts that are due.
 fn cuts_by(term: Term, dues: [Amount], is_chosen: Bool) -> List<Amount> {
   claim result.size == dues.size and every i, due in dues { result[i] <= due }
+  claim is_right_cut(term, dues.map(due => due.units), result.map(cut => cut.units), is_chosen)
 
   match term.kind {
     :deductible => share_pro_rata(if is_chosen { min(dues.sum(), term.amount) } else { 0 }, dues)
@@ -71,22 +130,6 @@ fn cuts_by(term: Term, dues: [Amount], is_chosen: Bool) -> List<Amount> {
 
 fn excess(due: Amount, limit: Amount) -> Amount {
   if due > limit { due - limit } else { 0 }
-}
-
-// True if `line` is `earlier` with the amount taken off by that term.
-spec fn is_cut(
-  line: ObjectSettlement,
-  earlier: ObjectSettlement,
-  amount: Amount,
-  term: Term,
-  position: Size,
-) -> Bool {
-  reduction = Reduction { clause: term.clause, term: position, amount }
-  line.continues(earlier)
-    and line.paid.units == earlier.paid.units - amount.units
-    and line.unpaid.units == earlier.unpaid.units + amount.units
-    and line.reductions
-      == if amount > 0 { earlier.reductions + [reduction] } else { earlier.reductions }
 }
 
 fn take_off(edit lines: [ObjectSettlement], cuts: [Amount], term: Term, position: Size) {
@@ -103,4 +146,64 @@ fn take_off(edit lines: [ObjectSettlement], cuts: [Amount], term: Term, position
       lines[i].reduce(Reduction { clause: term.clause, term: position, amount })
     }
   }
+}
+
+// True if the term took what it should from these amounts, in cents. A deductible may be left out.
+pub spec fn is_right_cut(term: Term, dues: [Int], cuts: [Int], is_chosen: Bool) -> Bool {
+  amount = term.amount.units
+  cuts.size == dues.size and match term.kind {
+    :deductible => is_pro_rata(if is_chosen { min(dues.sum(), amount) } else { 0 }, dues, cuts)
+    :limit => is_pro_rata(max(dues.sum() - amount, 0), dues, cuts)
+    :limit_per_object => every i, due in dues { cuts[i] == max(due - amount, 0) }
+  }
+}
+
+// The cents that were due on each line in the scope before the term at position `k`.
+pub spec fn dues_before(lines: [ObjectSettlement], scope: Scope, k: Int) -> [Int] {
+  lines.map(line => if scope.covers(line.object) { line.due_before(k) } else { 0 })
+}
+
+// The cents that the term at position `k` took from each line.
+pub spec fn cuts_at(lines: [ObjectSettlement], k: Int) -> [Int] {
+  lines.map(line => line.cut_by(k))
+}
+
+// True if the term at position `k` was applied to what the earlier ones left, as its step says.
+pub spec fn was_applied(
+  lines: [ObjectSettlement],
+  term: Term,
+  k: Int,
+  step: Step,
+  is_chosen: Bool,
+) -> Bool {
+  dues = dues_before(lines, term.scope, k)
+  cuts = cuts_at(lines, k)
+  is_right_cut(term, dues, cuts, is_chosen)
+    and step.clause == term.clause
+    and step.due.units == dues.sum()
+    and step.cut.units == cuts.sum()
+}
+
+// True if what's paid in the end is within the term's limit, if it has one.
+pub spec fn is_within(lines: [ObjectSettlement], term: Term) -> Bool {
+  match term.kind {
+    :deductible => true
+    :limit => lines.sum(line => if term.scope.covers(line.object) { line.paid.units } else { 0 })
+      <= term.amount.units
+    :limit_per_object => every line in lines {
+      if term.scope.covers(line.object) { line.paid <= term.amount }
+    }
+  }
+}
+
+// True if one of the deductibles, if there are any, is taken in full, and no two take anything.
+pub spec fn takes_one_deductible(terms: [Term], steps: [Step]) -> Bool {
+  steps.size == terms.size
+    and (terms.all(term => term.kind is not :deductible) or any k, term in terms {
+      term.kind is :deductible
+        and steps[k].cut == min(term.amount, steps[k].due)
+        and every j, other in terms {
+          if j != k and other.kind is :deductible { steps[j].cut == 0 }
+        }
+    })
 }
