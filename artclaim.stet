@@ -9,6 +9,12 @@ import ./terms { apply_terms, is_within, takes_one_deductible, was_applied }
 
 // Settles all the damage that one event did.
 export fn settle(policy: Policy, findings: Findings) -> Settlement fails Problem {
+  // Input that contradicts itself is refused. Otherwise only a set without a finding can be.
+  spec is_valid = policy.is_valid() and findings.is_valid(policy)
+
+  claim if succeeds { is_valid }
+  claim if is_valid and findings.covers_every_set(policy) { succeeds }
+
   // Each object's loss follows from the findings.
   claim if succeeds {
     are_assessed(result.objects.map(line => line.loss), policy, findings)

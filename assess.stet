@@ -48,6 +48,7 @@ pub spec fn are_assessed(losses: [Loss], policy: Policy, findings: Findings) -> 
 
 // Returns a loss for each of the policy's objects, in the same order.
 pub fn assess(policy: Policy, findings: Findings) -> List<Loss> fails Problem {
+  claim if findings.covers_every_set(policy) { succeeds }
   claim if succeeds and findings.has_no_repeats() { are_assessed(result, policy, findings) }
   claim if succeeds {
     result.size == policy.objects.size and every i, object in policy.objects {

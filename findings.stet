@@ -23,9 +23,23 @@ pub spec fn Findings.has_no_repeats(self) -> Bool {
   @objects.all_distinct(finding => finding.object) and @sets.all_distinct(finding => finding.set)
 }
 
-// Fails unless each finding is about something that the policy insures, and is the only one.
+// True if each finding is about something that the policy insures, and is the only one about it.
+pub spec fn Findings.is_valid(self, policy: Policy) -> Bool {
+  @has_no_repeats()
+    and (every finding in @objects { policy.insures(finding.object) })
+    and every finding in @sets {
+      any object in policy.objects { object.set == finding.set }
+    }
+}
+
+pub spec fn Findings.covers_every_set(self, policy: Policy) -> Bool {
+  every object in policy.objects {
+    object.set is none or any finding in @sets { object.set == finding.set }
+  }
+}
+
 pub fn Findings.check(self, policy: Policy) fails Problem {
-  claim if succeeds { @has_no_repeats() }
+  claim succeeds == @is_valid(policy)
 
   insured = Set.of(policy.objects.map(object => object.id))
   assessed = @objects.map(finding => finding.object)

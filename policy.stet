@@ -55,8 +55,27 @@ pub data Policy {
 // value, and the sum of the losses has to fit in 64 bits.
 pub const max_total_cents = Int.max_value() / 2
 
-// Fails if the policy contradicts itself.
+pub spec fn Policy.insures(self, id: Text) -> Bool {
+  any object in @objects { object.id == id }
+}
+
+// True if the policy doesn't contradict itself, and its values aren't too large.
+pub spec fn Policy.is_valid(self) -> Bool {
+  @objects.all_distinct(object => object.id)
+    and (every term in @terms {
+      if term.scope is :objects(ids) {
+        every id in ids { @insures(id) }
+      }
+    })
+    and (every object in @objects {
+      object.set is none or @objects.count(other => other.set == object.set) > 1
+    })
+    and @objects.sum(object => object.insured_value.units) <= max_total_cents
+}
+
 pub fn Policy.check(self) fails Problem {
+  claim succeeds == @is_valid()
+
   if first_repeat(@objects.map(object => object.id)) is some(id) { fail :object_listed_twice(id) }
   if @unknown_in_terms() is some(id) { fail :unknown_object(id) }
   if @set_of_one() is some(name) { fail :set_of_one(name) }
@@ -67,6 +86,12 @@ pub fn Policy.check(self) fails Problem {
 
 // Returns an object that a term names, but that isn't insured.
 fn Policy.unknown_in_terms(self) -> Text? {
+  claim (result is none) == every term in @terms {
+    if term.scope is :objects(ids) {
+      every id in ids { @insures(id) }
+    }
+  }
+
   insured = Set.of(@objects.map(object => object.id))
   for term in @terms {
     :objects(ids) = term.scope else continue
@@ -80,10 +105,24 @@ fn Policy.unknown_in_terms(self) -> Text? {
 
 // Returns the name of a set that has only one member.
 fn Policy.set_of_one(self) -> Text? {
-  names = @objects.filter_map(object => object.set)
+  claim (result is none) == every object in @objects {
+    object.set is none or @objects.count(other => other.set == object.set) > 1
+  }
+
   var members = Map<Text, Int>()
-  for name in names { members.increment(name) }
-  names.first_where(name => members.get(name) == 1)
+  for i, object in @objects {
+    invariant every name: Text {
+      (members.get(name) else 0) == @objects[..i].count(other => other.set == name)
+    }
+
+    if object.set is some(name) { members.increment(name) }
+  }
+
+  for object in @objects {
+    if object.set is some(name) and members.get(name) == 1 { return name }
+  }
+
+  none
 }
 
 // Returns the first name that appears for a second time.
