@@ -1,10 +1,13 @@
 // Settles an art insurance claim for one event.
 
+// So no sum of money can overflow, whatever the input.
+must only panic explicitly
+
 import ./assess { are_assessed, assess }
 import ./findings { Findings }
 import ./policy { Policy }
 import ./problem { Problem }
-import ./settlement { ObjectSettlement, Settlement }
+import ./settlement { ObjectSettlement, Settlement, losses_fit, still_fit }
 import ./terms { apply_terms, is_within, takes_one_deductible, was_applied }
 
 // Settles all the damage that one event did.
@@ -61,6 +64,9 @@ export fn settle(policy: Policy, findings: Findings) -> Settlement fails Problem
   var lines =
     List.filled_by(losses.size, i => { ObjectSettlement(policy.objects[i], losses[i], policy) })
 
+  proof losses_fit(lines, policy.objects)
+  spec before_terms = lines
   steps = apply_terms(edit lines, policy)
+  proof still_fit(before_terms, lines)
   Settlement(lines, steps)
 }

@@ -1,8 +1,10 @@
 // The worked answer to a claim.
 
+part proofs/settlement
+
 import ./loss { Loss }
 import ./money { Amount }
-import ./policy { Clause, InsuredObject, Policy }
+import ./policy { Clause, InsuredObject, Policy, max_total_cents }
 
 // A part of an object's loss that isn't paid, and the clause that says so.
 pub data Reduction {
@@ -94,6 +96,8 @@ pub spec fn ObjectSettlement.continues(self, earlier: ObjectSettlement) -> Bool 
 
 // Starts an object's settlement with its loss due, as far as its insured value goes.
 pub fn ObjectSettlement.new(object: InsuredObject, loss: Loss, policy: Policy) -> ObjectSettlement {
+  proved require loss.restoration_cost.units + loss.lost_value.units + loss.set_loss.units
+    <= Int.max_value()
   claim result.object == object.id and result.loss == loss
   claim result.paid == min(result.assessed, object.insured_value)
   claim result.adds_up() and result.cites(policy, 0)
@@ -119,6 +123,7 @@ pub fn ObjectSettlement.new(object: InsuredObject, loss: Loss, policy: Policy) -
 // Moves an amount from paid to unpaid. Nothing else changes either of them.
 pub fn ObjectSettlement.reduce(edit self, take reduction: Reduction) {
   require 0 < reduction.amount <= @paid
+  proved require @paid.units + @unpaid.units == @assessed.units
 
   @unpaid += reduction.amount
   @paid -= reduction.amount
@@ -126,8 +131,15 @@ pub fn ObjectSettlement.reduce(edit self, take reduction: Reduction) {
 }
 
 pub fn Settlement.new(take objects: List<ObjectSettlement>, take steps: List<Step>) -> Settlement {
+  proved require have_a_total(objects) and every line in objects { line.adds_up() }
+
   assessed = objects.sum(line => line.assessed)
   unpaid = objects.sum(line => line.unpaid)
   paid = objects.sum(line => line.paid)
   Settlement { objects, steps, assessed, unpaid, paid }
+}
+
+// True if the sum of the losses fits in 64 bits.
+pub spec fn have_a_total(lines: [ObjectSettlement]) -> Bool {
+  lines.sum(line => line.assessed.units) <= Int.max_value()
 }

@@ -4,10 +4,11 @@ part proofs/terms
 
 import ./money { Amount, is_pro_rata, share_pro_rata }
 import ./policy { Policy, Scope, Term }
-import ./settlement { ObjectSettlement, Reduction, Step }
+import ./settlement { ObjectSettlement, Reduction, Step, have_a_total, still_fit }
 
 // Applies all the limits and one deductible, in their stated order.
 pub fn apply_terms(edit lines: [ObjectSettlement], policy: Policy) -> List<Step> {
+  proved require have_a_total(lines)
   proved require every line in lines { line.adds_up() and line.cites(policy, 0) }
   claim result.size == policy.terms.size and lines.size == old lines.size
   claim every i, line in lines { line.continues((old lines)[i]) }
@@ -45,6 +46,7 @@ fn choose_deductible(terms: [Term], steps: [Step]) -> Size? {
 // Applies each limit, and the deductible at the given position. No term raises a payment, so a
 // limit that has been met stays met.
 fn apply_in_order(edit lines: [ObjectSettlement], policy: Policy, deductible: Size?) -> List<Step> {
+  proved require have_a_total(lines)
   proved require every line in lines { line.adds_up() and line.cites(policy, 0) }
   claim result.size == policy.terms.size and lines.size == old lines.size
   claim every i, line in lines { line.continues((old lines)[i]) }
@@ -63,6 +65,7 @@ fn apply_in_order(edit lines: [ObjectSettlement], policy: Policy, deductible: Si
 
     invariant every k in 0..position { is_within(lines, policy.terms[k]) }
 
+    proof still_fit(old lines, lines)
     spec earlier = lines
     step = apply(edit lines, policy, position, is_chosen: deductible == position)
     prove every k in 0..position {
@@ -84,6 +87,7 @@ fn apply_in_order(edit lines: [ObjectSettlement], policy: Policy, deductible: Si
 // Applies the term at that position.
 fn apply(edit lines: [ObjectSettlement], policy: Policy, position: Size, is_chosen: Bool) -> Step {
   require position < policy.terms.size
+  proved require have_a_total(lines)
   proved require every line in lines { line.adds_up() and line.cites(policy, position) }
   claim lines.size == old lines.size
   claim every i, line in lines {
@@ -118,9 +122,12 @@ fn dues_in(scope: Scope, lines: [ObjectSettlement]) -> List<Amount> {
 
 // Returns how much the term takes from each of the amounts that are due.
 fn cuts_by(term: Term, dues: [Amount], is_chosen: Bool) -> List<Amount> {
+  proved require dues.sum(due => due.units) <= Int.max_value()
   claim result.size == dues.size and every i, due in dues { result[i] <= due }
+  claim result.sum(cut => cut.units) <= dues.sum(due => due.units)
   claim is_right_cut(term, dues.map(due => due.units), result.map(cut => cut.units), is_chosen)
 
+  prove dues.map(due => due.units).sum() == dues.sum(due => due.units)
   match term.kind {
     :deductible => share_pro_rata(if is_chosen { min(dues.sum(), term.amount) } else { 0 }, dues)
     :limit => share_pro_rata(excess(dues.sum(), term.amount), dues)
@@ -134,6 +141,7 @@ fn excess(due: Amount, limit: Amount) -> Amount {
 
 fn take_off(edit lines: [ObjectSettlement], cuts: [Amount], term: Term, position: Size) {
   require cuts.size == lines.size
+  proved require every i, line in lines { line.adds_up() and cuts[i] <= line.paid }
   claim lines.size == old lines.size
   claim every i, line in lines { is_cut(line, (old lines)[i], cuts[i], term, position) }
 
