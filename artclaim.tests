@@ -38,7 +38,7 @@ test "a second finding for an object is refused" {
 }
 
 test "values are refused only when their sum could overflow" {
-  largest = insured("a", Money.units(max_total_cents))
+  largest = insured("a", 46_116_860_184_273_879.03)
   findings = Findings { objects: [destroyed("a")] }
   expect settle(policy_for([largest]), findings).paid == largest.insured_value
   expect settle(policy_for([largest, insured("b", 0.01)]), findings) fails :values_too_large

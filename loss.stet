@@ -23,6 +23,11 @@ pub table is_total_loss(outcome: Outcome) -> Bool {
   :not_worth_restoring(..) or :destroyed => true
 }
 
+// Claims about sets use that table, so this ties it to the words of the rule.
+claim every outcome: Outcome {
+  is_total_loss(outcome) == (outcome is :destroyed | :not_worth_restoring(..))
+}
+
 // What an object has lost. Its amounts add up to the assessed loss.
 pub data Loss {
   outcome: Outcome,

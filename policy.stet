@@ -22,6 +22,13 @@ pub data InsuredObject {
 pub type Scope = all_objects | objects(Set<Text>)
 
 pub fn Scope.covers(self, object: Str) -> Bool {
+  claim result
+    == if self is :objects(named) {
+      any id in named { id == object }
+    } else {
+      true
+    }
+
   match self {
     :all_objects => true
     :objects(ids) => ids.has(object)

@@ -100,6 +100,10 @@ fn apply(edit lines: [ObjectSettlement], policy: Policy, position: Size, is_chos
 
   term = policy.terms[position]
   dues = dues_in(term.scope, lines)
+  prove every n in 0..=lines.size {
+    dues[..n].sum(due => due.units) <= lines[..n].sum(line => line.assessed.units)
+  }
+
   cuts = cuts_by(term, dues, is_chosen)
   take_off(edit lines, cuts, term, position)
   prove every i, line in lines {
@@ -117,6 +121,10 @@ fn apply(edit lines: [ObjectSettlement], policy: Policy, position: Size, is_chos
 
 // Returns what's still due on each line, or zero for a line that's outside the scope.
 fn dues_in(scope: Scope, lines: [ObjectSettlement]) -> List<Amount> {
+  claim result.size == lines.size and every i, line in lines {
+    result[i].units == if scope.covers(line.object) { line.paid.units } else { 0 }
+  }
+
   lines.map(line => if scope.covers(line.object) { line.paid } else { 0 })
 }
 
