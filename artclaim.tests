@@ -1,5 +1,3 @@
-import ./money { Money }
-import ./policy { max_total_cents }
 import ./samples { destroyed, if_broken, insured, limit, member, only, policy_for, restorable }
 import ./settlement { Reduction }
 

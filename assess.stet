@@ -71,10 +71,6 @@ pub fn assess(policy: Policy, findings: Findings) -> List<Loss> fails Problem {
     }
 
     invariant every j in 0..i {
-      losses[j].lost_value + losses[j].set_loss <= policy.objects[j].insured_value
-    }
-
-    invariant every j in 0..i {
       if is_survivor(policy.objects, own, j) {
         is_set_loss(losses[j], policy.objects[j], findings)
       } else {

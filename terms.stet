@@ -57,15 +57,13 @@ fn apply_in_order(edit lines: [ObjectSettlement], policy: Policy, deductible: Si
   var steps = List<Step>()
   for position in 0..policy.terms.size {
     invariant steps.size == position and lines.size == old lines.size
-    invariant every i, line in lines { line.continues((old lines)[i]) }
-    invariant every line in lines { line.adds_up() and line.cites(policy, position) }
+
+    // A later term changes neither the record of an earlier one, nor that its limit is met.
     invariant every k in 0..position {
       was_applied(lines, policy.terms[k], k, steps[k], deductible == k)
+        and is_within(lines, policy.terms[k])
     }
 
-    invariant every k in 0..position { is_within(lines, policy.terms[k]) }
-
-    proof still_fit(old lines, lines)
     spec earlier = lines
     step = apply(edit lines, policy, position, is_chosen: deductible == position)
     prove every k in 0..position {
@@ -135,7 +133,6 @@ fn cuts_by(term: Term, dues: [Amount], is_chosen: Bool) -> List<Amount> {
   claim result.sum(cut => cut.units) <= dues.sum(due => due.units)
   claim is_right_cut(term, dues.map(due => due.units), result.map(cut => cut.units), is_chosen)
 
-  prove dues.map(due => due.units).sum() == dues.sum(due => due.units)
   match term.kind {
     :deductible => share_pro_rata(if is_chosen { min(dues.sum(), term.amount) } else { 0 }, dues)
     :limit => share_pro_rata(excess(dues.sum(), term.amount), dues)
@@ -154,10 +151,6 @@ fn take_off(edit lines: [ObjectSettlement], cuts: [Amount], term: Term, position
   claim every i, line in lines { is_cut(line, (old lines)[i], cuts[i], term, position) }
 
   for i, amount in cuts {
-    invariant lines.size == old lines.size
-    invariant every j in 0..i { is_cut(lines[j], (old lines)[j], cuts[j], term, position) }
-    invariant every j in i..lines.size { lines[j] == (old lines)[j] }
-
     if amount > 0 {
       lines[i].reduce(Reduction { clause: term.clause, term: position, amount })
     }
