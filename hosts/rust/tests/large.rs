@@ -1,0 +1,67 @@
+//! Settles a flooded museum store, and checks the totals from the caller's side.
+use stet_artclaim::*;
+
+const OBJECTS: usize = 100_000;
+const ROOMS: usize = 50;
+const ROOM_LIMIT: i64 = 100_000_000;
+const DEDUCTIBLE: i64 = 5_000_000;
+
+fn id(i: usize) -> String {
+    format!("inv. {i}")
+}
+
+/// Every object is one of a pair. Each room has a limit, and one deductible follows those.
+fn policy() -> Policy {
+    let objects = (0..OBJECTS).map(|i| InsuredObject {
+        id: id(i),
+        insured_value: Money::from_units(100_000 + 37 * i as i64),
+        set: Some(format!("pair {}", i / 2)),
+    });
+    let rooms = (0..ROOMS).map(|room| Term {
+        clause: format!("Room {room}"),
+        kind: TermKind::Limit,
+        amount: Money::from_units(ROOM_LIMIT),
+        scope: Scope::Objects((room..OBJECTS).step_by(ROOMS).map(id).collect()),
+    });
+    let deductible = Term {
+        clause: "Deductible".into(),
+        kind: TermKind::Deductible,
+        amount: Money::from_units(DEDUCTIBLE),
+        scope: Scope::AllObjects,
+    };
+
+    Policy {
+        terms: rooms.chain([deductible]).collect(),
+        ..Policy::with_defaults(objects.collect(), "Insured value".into())
+    }
+}
+
+fn findings() -> Findings {
+    let depreciation: Percent = "33.33".parse().unwrap();
+    let objects = (0..OBJECTS).map(|i| ObjectFinding {
+        object: id(i),
+        damage: match i % 3 {
+            0 => Damage::Destroyed,
+            _ => Damage::Restorable { cost: Money::from_units(90_000), depreciation },
+        },
+    });
+    let sets =
+        (0..OBJECTS / 2).map(|pair| SetFinding { set: format!("pair {pair}"), depreciation });
+    Findings { objects: objects.collect(), sets: sets.collect() }
+}
+
+#[test]
+fn a_whole_store_is_settled_to_the_cent() {
+    let (policy, findings) = (policy(), findings());
+    let start = std::time::Instant::now();
+    let settlement = settle(&policy, &findings).unwrap();
+    println!("settled in {:?}", start.elapsed());
+
+    assert_eq!(settlement.paid.units(), ROOMS as i64 * ROOM_LIMIT - DEDUCTIBLE);
+    assert_eq!(settlement.objects.len(), OBJECTS);
+    for (line, object) in settlement.objects.iter().zip(&policy.objects) {
+        let unpaid: i64 = line.reductions.iter().map(|reduction| reduction.amount.units()).sum();
+        assert_eq!(line.paid.units() + unpaid, line.assessed.units());
+        assert!(line.paid <= object.insured_value);
+    }
+}
