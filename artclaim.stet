@@ -32,6 +32,13 @@ export fn settle(policy: Policy, findings: Findings) -> Settlement fails Problem
     }
   }
 
+  // The cap at the insured value takes only the excess.
+  claim if succeeds {
+    every i, line in result.objects {
+      line.due_before(0) == min(line.assessed, policy.objects[i].insured_value).units
+    }
+  }
+
   // Paid and unpaid amounts add up to the assessed loss, with a clause for every reduction.
   claim if succeeds {
     every line in result.objects { line.adds_up() and line.cites(policy, policy.terms.size) }

@@ -86,11 +86,12 @@ pub spec fn ObjectSettlement.due_before(self, k: Int) -> Int {
   })
 }
 
-// True if this settles the same loss as `earlier`, and pays no more.
+// True if this settles the same loss as `earlier`, from the same start, and pays no more.
 pub spec fn ObjectSettlement.continues(self, earlier: ObjectSettlement) -> Bool {
   @object == earlier.object
     and @loss == earlier.loss
     and @assessed == earlier.assessed
+    and @due_before(0) == earlier.due_before(0)
     and @paid <= earlier.paid
 }
 
@@ -100,6 +101,7 @@ pub fn ObjectSettlement.new(object: InsuredObject, loss: Loss, policy: Policy) -
     <= Int.max_value()
   claim result.object == object.id and result.loss == loss
   claim result.paid == min(result.assessed, object.insured_value)
+  claim result.due_before(0) == result.paid.units
   claim result.adds_up() and result.cites(policy, 0)
 
   assessed = loss.restoration_cost + loss.lost_value + loss.set_loss
