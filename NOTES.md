@@ -23,3 +23,21 @@ changes what is paid, so the insurer should confirm them.
 5. Every reduction names the clause of the policy that made it.
 6. No limit is exceeded, and limits apply in the policy's stated order, each taking no more than it
    has to.
+
+## Other rules
+- All amounts are in one currency, and exact to the cent. Nothing is rounded to five centimes.
+- A percentage of a value is rounded to the nearest cent, and half a cent goes up.
+- A shared cut is rounded down for each object. The spare cents go to the largest remainders, and in
+  a tie to the object that the policy lists first.
+- Of two deductibles that would take the same, the one that's listed first is taken.
+- A deductible that's listed before a limit can be absorbed by it, so that the full limit is paid.
+- Loss to a set plays no part in the choice between restoration and total loss.
+- A finding for a set that isn't broken adds nothing.
+- The settlement has a line for every insured object, even one that lost nothing, and a step for
+  every term. A term that takes nothing from an object isn't among its reductions.
+- Ids and the names of sets are compared exactly, with their case and spaces.
+- An insured value has to be above zero, and an object is in at most one set.
+- These contradictions are refused: an object that's listed twice, a set with only one member, a
+  term or a finding for something that the policy doesn't list, and a second finding for an object
+  or a set. So are insured values that add up to more than 46,116,860,184,273,879.03, beyond which
+  the sum of the losses might not fit in 64 bits.

@@ -1,3 +1,95 @@
 # artclaim
 
-Calculates an art insurance settlement, as a library for a claims system written in Rust.
+Calculates an art insurance settlement, as a library for a claims system written in Rust. Give
+`settle` a policy and an assessor's findings for one event, and it returns the working for each
+insured object. It keeps no state, reads no files and makes no payments.
+
+## Using it
+
+Build the crate, and run the demo, which settles a burst pipe and prints a statement:
+
+    stet release --lib rust artclaim.stet -o dist/rust
+    cargo run --manifest-path hosts/rust/Cargo.toml
+
+In your own program, depend on `stet_artclaim = { path = "dist/rust" }`:
+
+```rust
+use stet_artclaim::*;
+
+fn main() -> Result<(), Box<dyn std::error::Error>> {
+    let insured_value: Money = "30000".parse()?;
+    let vase = |id: &str| InsuredObject { id: id.into(), insured_value, set: Some("vases".into()) };
+    let policy = Policy {
+        objects: vec![vase("left"), vase("right")],
+        insured_value_clause: "Art. 8".into(),
+        terms: vec![Term {
+            clause: "Art. 11".into(),
+            kind: TermKind::Deductible,
+            amount: "700".parse()?,
+            scope: Scope::AllObjects,
+        }],
+        total_loss_at: "100".parse()?,
+    };
+    let findings = Findings {
+        objects: vec![ObjectFinding { object: "left".into(), damage: Damage::Destroyed }],
+        sets: vec![SetFinding { set: "vases".into(), depreciation: "40".parse()? }],
+    };
+
+    for line in settle(&policy, &findings)?.objects {
+        // left: 29500.00 of 30000.00, and then right: 11800.00 of 12000.00
+        println!("{}: {} of {}", line.object, line.paid, line.assessed);
+    }
+    Ok(())
+}
+```
+
+**Pass all of an event's damage in one call.** If more is found later, settle the whole event again
+and pay the difference. A second call with only the new damage would take a second deductible.
+
+Input that contradicts itself, or a broken set that has survivors and no finding, comes back as
+`Error::Failed(Problem)`. A number outside its range or a blank clause comes back as `Error::Call`.
+
+## How a claim is settled
+
+1. **Restoration or total loss.** An object is a total loss if it's destroyed, or if its restoration
+   cost and depreciation together reach `total_loss_at` percent of its insured value. Its loss is
+   then its insured value. Otherwise its loss is the cost plus the depreciation.
+2. **Broken sets.** If a member of a set is a total loss, each survivor also loses the assessor's
+   percentage of the value that it has left. The result is the *assessed loss*.
+3. **Insured value.** Anything above the object's insured value is cut.
+4. **The policy's terms,** in the order listed. Each is a deductible, a limit on a group of objects
+   or a limit per object, and works on what the earlier ones left. Nest limits by giving one a part
+   of another's objects. A deductible or a group's cut is shared in proportion to what is due.
+
+Time grows with the number of objects times the number of terms. A store of 100,000 damaged objects
+under 51 terms takes about 0.7 s. NOTES.md has the smaller rules, and the questions for the insurer.
+
+## What's proved
+
+For every settlement that `settle` returns:
+
+- Each object's loss follows from the findings, as steps 1 and 2 say.
+- No object is paid above its insured value, and that cap takes only the excess.
+- Loss to a set is never counted twice. Only a survivor has one, and together with its own lost
+  value that's never more than its insured value.
+- Paid and unpaid amounts add up to the assessed loss, for each object and for the event. What's
+  unpaid on an object is the sum of its reductions, and each of those names the clause on insured
+  values, or the clause of a term that covers the object.
+- No limit is exceeded. Each takes exactly the excess of what the earlier terms left, and a shared
+  cut falls on each object to within a cent of its proportion.
+- If the policy has deductibles, one is taken, in full or as far as anything is due in its scope,
+  and the others take nothing.
+
+It's also proved that each contradiction listed in NOTES.md is refused, that other input is settled
+if every set has a finding, and that the library's own arithmetic never overflows.
+
+## What's only tested
+
+- Which of several deductibles is taken, which object gets a spare cent, and the order of an
+  object's reductions. Random claims are compared with a plain model for these.
+- The figures that explain why an object isn't worth restoring.
+- Which `Problem` a refusal gives, and that only a broken set with survivors needs a finding.
+- That sharing out a cut doesn't panic. It uses Stet's standard routine, and a panic would come back
+  as `Error::Call`.
+- The Rust caller in hosts/rust, and the passing of values to and from it. `sh test/hosts.sh` runs
+  its tests. The ranges of numbers are checked on every call.
