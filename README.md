@@ -69,6 +69,8 @@ under 51 terms takes about 0.7 s. NOTES.md has the smaller rules, and the questi
 For every settlement that `settle` returns:
 
 - Each object's loss follows from the findings, as steps 1 and 2 say.
+- The figures that explain why an object isn't worth restoring are the assessor's cost, and the
+  assessor's and the policy's percentages of its insured value. The first two reach the third.
 - No object is paid above its insured value, and that cap takes only the excess.
 - Loss to a set is never counted twice. Only a survivor has one, and together with its own lost
   value that's never more than its insured value.
@@ -87,7 +89,6 @@ if every set has a finding, and that the library's own arithmetic never overflow
 
 - Which of several deductibles is taken, which object gets a spare cent, and the order of an
   object's reductions. Random claims are compared with a plain model for these.
-- The figures that explain why an object isn't worth restoring.
 - Which `Problem` a refusal gives, and that only a broken set with survivors needs a finding.
 - That sharing out a cut doesn't panic. It uses Stet's standard routine, and a panic would come back
   as `Error::Call`.

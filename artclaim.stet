@@ -23,6 +23,17 @@ export fn settle(policy: Policy, findings: Findings) -> Settlement fails Problem
     are_assessed(result.objects.map(line => line.loss), policy, findings)
   }
 
+  // The policyholder is never given figures for a total loss that don't bear it out.
+  claim if succeeds {
+    every i, line in result.objects {
+      if line.loss.outcome is :not_worth_restoring(cost, lost_value, threshold) {
+        cost + lost_value >= threshold
+          and lost_value <= policy.objects[i].insured_value
+          and threshold <= policy.objects[i].insured_value
+      }
+    }
+  }
+
   // No object is paid above its insured value, and none loses more value than it had.
   claim if succeeds {
     result.objects.size == policy.objects.size and every i, line in result.objects {

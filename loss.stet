@@ -46,10 +46,15 @@ pub spec fn Loss.follows_from(self, value: Amount, damage: Damage?, total_loss_a
   :restorable(cost, depreciation) = found else return @outcome is :destroyed and is_written_off
 
   lost = exact_percent(value.units, depreciation)
-  if cost.units + lost < exact_percent(value.units, total_loss_at) {
+  threshold = exact_percent(value.units, total_loss_at)
+  if cost.units + lost < threshold {
     @outcome is :restored and @restoration_cost == cost and @lost_value.units == lost
   } else {
-    @outcome is :not_worth_restoring(..) and is_written_off
+    @outcome is :not_worth_restoring(shown_cost, shown_lost, shown_threshold)
+      and shown_cost == cost
+      and shown_lost.units == lost
+      and shown_threshold.units == threshold
+      and is_written_off
   }
 }
 

@@ -33,6 +33,21 @@ fn amounts_and_names_come_back_exactly() {
 }
 
 #[test]
+fn the_figures_that_explain_a_total_loss_come_back_in_their_own_fields() {
+    let policy = Policy { total_loss_at: "75".parse().unwrap(), ..policy(vec![vase("a", "1000")]) };
+    let damage = Damage::Restorable { cost: money("600"), depreciation: "20".parse().unwrap() };
+    let settlement = settle(&policy, &findings("a", damage)).unwrap();
+    assert_eq!(
+        settlement.objects[0].loss.outcome,
+        Outcome::NotWorthRestoring {
+            cost: money("600"),
+            lost_value: money("200"),
+            threshold: money("750"),
+        }
+    );
+}
+
+#[test]
 fn a_problem_arrives_as_its_own_type_with_a_message() {
     let result = settle(&policy(vec![vase("a", "1")]), &findings("b", Damage::Destroyed));
     let Err(stet::Error::Failed(problem)) = result else { panic!("{result:?}") };
