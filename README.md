@@ -82,14 +82,15 @@ For every settlement that `settle` returns:
 - If the policy has deductibles, one is taken, in full or as far as anything is due in its scope,
   and the others take nothing.
 
-It's also proved that each contradiction listed in NOTES.md is refused, that other input is settled
-if every set has a finding, and that the library's own arithmetic never overflows.
+A claim is refused if it has one of the contradictions listed in NOTES.md, or if a set that is broken
+and has a survivor has no finding. It's never refused otherwise, so a set that the event didn't touch
+needs no finding. The library's own arithmetic never overflows.
 
 ## What's only tested
 
 - Which of several deductibles is taken, which object gets a spare cent, and the order of an
   object's reductions. Random claims are compared with a plain model for these.
-- Which `Problem` a refusal gives, and that only a broken set with survivors needs a finding.
+- Which `Problem` a refusal gives.
 - That sharing out a cut doesn't panic. It uses Stet's standard routine, and a panic would come back
   as `Error::Call`.
 - The Rust caller in hosts/rust, and the passing of values to and from it. `sh test/hosts.sh` runs

@@ -3,7 +3,7 @@
 // So no sum of money can overflow, whatever the input.
 must only panic explicitly
 
-import ./assess { are_assessed, assess }
+import ./assess { are_assessed, assess, covers_broken_sets }
 import ./findings { Findings }
 import ./policy { Policy }
 import ./problem { Problem }
@@ -12,11 +12,19 @@ import ./terms { apply_terms, is_within, takes_one_deductible, was_applied }
 
 // Settles all the damage that one event did.
 export fn settle(policy: Policy, findings: Findings) -> Settlement fails Problem {
-  // Input that contradicts itself is refused. Otherwise only a set without a finding can be.
+  // Input is refused just if it contradicts itself, or a broken set's survivors have no finding.
   spec is_valid = policy.is_valid() and findings.is_valid(policy)
 
-  claim if succeeds { is_valid }
-  claim if is_valid and findings.covers_every_set(policy) { succeeds }
+  claim succeeds == (is_valid and covers_broken_sets(policy, findings))
+
+  // So a set that the event never touched doesn't hold up the claim.
+  spec covers_touched_sets = every object in policy.objects {
+    if object.set is some(name) and findings.damage_to(object) is not none {
+      findings.covers_set(name)
+    }
+  }
+
+  claim if is_valid and covers_touched_sets { succeeds }
 
   // Each object's loss follows from the findings.
   claim if succeeds {

@@ -79,3 +79,17 @@ test "a term for an unknown object is refused" {
   policy = Policy { ..vases, terms: [limit("all", 5), limit("some", 5, only(["left", "rihgt"]))] }
   expect settle(policy, Findings { objects: [] }) fails :unknown_object("rihgt")
 }
+
+test "a set needs no finding unless it's broken, even beside one that is" {
+  objects = vases.objects + [member("cup", 10, "tea"), member("pot", 90, "tea")]
+  policy = policy_for(objects + [insured("print", 50)])
+  expect settle(policy, Findings { objects: [destroyed("print")] }).paid == 50
+  expect settle(policy, Findings { objects: [restorable("left", 20, 0)] }).paid == 20
+
+  findings = Findings { objects: [destroyed("cup")], sets: [if_broken("tea", 50)] }
+  expect settle(policy, findings).paid == 55
+  expect settle(policy, Findings {
+    ..findings,
+    objects: [destroyed("cup"), restorable("left", 1000, 0)],
+  }) fails :set_not_assessed("vases")
+}

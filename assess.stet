@@ -13,8 +13,31 @@ pub spec fn is_own_loss(
   policy: Policy,
   findings: Findings,
 ) -> Bool {
-  damage = findings.objects.first_where(finding => finding.object == object.id)?.damage
-  loss.follows_from(object.insured_value, damage, policy.total_loss_at)
+  loss.follows_from(object.insured_value, findings.damage_to(object), policy.total_loss_at)
+}
+
+// True if the object's finding makes it a total loss.
+pub spec fn is_lost(object: InsuredObject, policy: Policy, findings: Findings) -> Bool {
+  damage = findings.damage_to(object) else return false
+  :restorable(cost, depreciation) = damage else return true
+  value = object.insured_value.units
+  cost.units + exact_percent(value, depreciation) >= exact_percent(value, policy.total_loss_at)
+}
+
+// True if the set has lost one member and kept another, and nothing says what that one has lost.
+pub spec fn lacks_finding(name: Text, policy: Policy, findings: Findings) -> Bool {
+  (any object in policy.objects { object.set == name and is_lost(object, policy, findings) })
+    and (any object in policy.objects {
+      object.set == name and not is_lost(object, policy, findings)
+    })
+    and not findings.covers_set(name)
+}
+
+// True if there's a finding for each set that needs one.
+pub spec fn covers_broken_sets(policy: Policy, findings: Findings) -> Bool {
+  every object in policy.objects {
+    if object.set is some(name) { not lacks_finding(name, policy, findings) }
+  }
 }
 
 // True if the object at `i` isn't a total loss, but another member of its set is.
@@ -48,7 +71,7 @@ pub spec fn are_assessed(losses: [Loss], policy: Policy, findings: Findings) -> 
 
 // Returns a loss for each of the policy's objects, in the same order.
 pub fn assess(policy: Policy, findings: Findings) -> List<Loss> fails Problem {
-  claim if findings.covers_every_set(policy) { succeeds }
+  claim if findings.has_no_repeats() { succeeds == covers_broken_sets(policy, findings) }
   claim if succeeds and findings.has_no_repeats() { are_assessed(result, policy, findings) }
   claim if succeeds {
     result.size == policy.objects.size and every i, object in policy.objects {
@@ -101,7 +124,10 @@ fn own_losses(policy: Policy, findings: Findings) -> List<Loss> {
   }
 
   claim if findings.has_no_repeats() {
-    every i, object in policy.objects { is_own_loss(result[i], object, policy, findings) }
+    every i, object in policy.objects {
+      is_own_loss(result[i], object, policy, findings)
+        and is_total_loss(result[i].outcome) == is_lost(object, policy, findings)
+    }
   }
 
   damage = Map.of(findings.objects, finding => (finding.object, finding.damage))

@@ -2,7 +2,7 @@
 
 import ./loss { Damage }
 import ./money { Rate }
-import ./policy { Policy, first_repeat }
+import ./policy { InsuredObject, Policy, first_repeat }
 import ./problem { Problem }
 
 pub data ObjectFinding { object: Text, damage: Damage }
@@ -32,10 +32,12 @@ pub spec fn Findings.is_valid(self, policy: Policy) -> Bool {
     }
 }
 
-pub spec fn Findings.covers_every_set(self, policy: Policy) -> Bool {
-  every object in policy.objects {
-    object.set is none or any finding in @sets { object.set == finding.set }
-  }
+pub spec fn Findings.damage_to(self, object: InsuredObject) -> Damage? {
+  @objects.first_where(finding => finding.object == object.id)?.damage
+}
+
+pub spec fn Findings.covers_set(self, name: Text) -> Bool {
+  any finding in @sets { finding.set == name }
 }
 
 pub fn Findings.check(self, policy: Policy) fails Problem {

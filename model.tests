@@ -7,11 +7,13 @@ import ./findings { Findings, ObjectFinding, SetFinding }
 import ./loss { Damage }
 import ./money { Money, Percent }
 import ./policy { InsuredObject, Policy, Term, TermKind }
+import ./problem { Problem }
 
-// Makes a well-formed claim. Small amounts give ties and rounding, and large ones give wide
-// products.
+// Makes a claim that doesn't contradict itself, though any of its sets may have no finding. Small
+// amounts give ties and rounding, and large ones give wide products.
 fn random_claim(edit rng: random.Rng) -> (Policy, Findings) {
   scale = [12, 1000, 1_000_000_000_000_000][rng.below(3)]
+  is_small_event = rng.below(3) == 0
   set_names = ["pair", "pair", "trio", "trio", "trio"]
   var objects = List<InsuredObject>(), found = List<ObjectFinding>()
   for i in 0..5 + rng.below(4) {
@@ -21,6 +23,8 @@ fn random_claim(edit rng: random.Rng) -> (Policy, Findings) {
       insured_value,
       set: set_names.get(i).map(name => Text(name)),
     })
+
+    if is_small_event and rng.below(3) > 0 { continue }
 
     estimate = Damage.restorable(Money.units(rng.below(scale / 2)), random_rate(edit rng))
     match rng.below(5) {
@@ -48,7 +52,9 @@ fn random_claim(edit rng: random.Rng) -> (Policy, Findings) {
 
   var sets = List<SetFinding>()
   for set in ["trio", "pair"] {
-    sets.push(SetFinding { set, depreciation: random_rate(edit rng) })
+    if rng.below(3) > 0 {
+      sets.push(SetFinding { set, depreciation: random_rate(edit rng) })
+    }
   }
 
   total_loss_at: Percent = if rng.below(2) == 0 { 100 } else { random_rate(edit rng) }
@@ -83,6 +89,19 @@ fn assessed(policy: Policy, findings: Findings, object: InsuredObject) -> Int {
   }
 
   cost + lost
+}
+
+// Returns the set of the first survivor whose loss can't be worked out.
+fn unassessed_set(policy: Policy, findings: Findings) -> Text? {
+  for object in policy.objects {
+    name = object.set else continue
+    members = policy.objects.filter(other => other.set == name)
+    is_survivor = repair(policy, findings, object) is not none
+      and members.any(other => repair(policy, findings, other) is none)
+    if is_survivor and findings.sets.all(finding => finding.set != name) { return name }
+  }
+
+  none
 }
 
 // Rounds each share down, and then hands out the spare cents one at a time.
@@ -123,7 +142,17 @@ fn cuts_with(policy: Policy, capped: [Int], deductible: Int) -> List<List<Int>> 
   cuts
 }
 
+fn problem_with(policy: Policy, findings: Findings) -> Problem? {
+  _ = settle(policy, findings) catch problem { return problem }
+  none
+}
+
 fn expect_agreement(policy: Policy, findings: Findings) {
+  if unassessed_set(policy, findings) is some(name) {
+    expect problem_with(policy, findings) == :set_not_assessed(name)
+    return
+  }
+
   losses = policy.objects.map(object => assessed(policy, findings, object))
   capped = List.filled_by(losses.size, i => min(losses[i], policy.objects[i].insured_value.units))
 
@@ -148,7 +177,7 @@ fn expect_agreement(policy: Policy, findings: Findings) {
 
 test "settlements agree with a plain model" (seed: Int) {
   var rng = random.new(seed)
-  for _ in 0..20 {
+  for _ in 0..30 {
     (policy, findings) = random_claim(edit rng)
     expect_agreement(policy, findings)
   }
@@ -160,5 +189,7 @@ test "the order of the findings makes no difference" (seed: Int) {
   var shuffled = copy findings
   rng.shuffle(edit shuffled.objects)
   rng.shuffle(edit shuffled.sets)
-  expect settle(policy, shuffled) == settle(policy, findings)
+  problem = problem_with(policy, findings)
+  expect problem_with(policy, shuffled) == problem
+  if problem is none { expect settle(policy, shuffled) == settle(policy, findings) }
 }
