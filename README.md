@@ -84,13 +84,14 @@ For every settlement that `settle` returns:
 
 A claim is refused if it has one of the contradictions listed in NOTES.md, or if a set that is broken
 and has a survivor has no finding. It's never refused otherwise, so a set that the event didn't touch
-needs no finding. The library's own arithmetic never overflows.
+needs no finding. The `Problem` that's given is one that the input really has, with the right object
+or set. The library's own arithmetic never overflows.
 
 ## What's only tested
 
 - Which of several deductibles is taken, which object gets a spare cent, and the order of an
   object's reductions. Random claims are compared with a plain model for these.
-- Which `Problem` a refusal gives.
+- The wording of a `Problem`. If the input has several, nothing promises which one is given.
 - That sharing out a cut doesn't panic. It uses Stet's standard routine, and a panic would come back
   as `Error::Call`.
 - The Rust caller in hosts/rust, and the passing of values to and from it. `sh test/hosts.sh` runs

@@ -26,6 +26,9 @@ export fn settle(policy: Policy, findings: Findings) -> Settlement fails Problem
 
   claim if is_valid and covers_touched_sets { succeeds }
 
+  // A refusal never sends the caller looking for a mistake that isn't there.
+  claim if fails Problem(problem) { problem.is_true_of(policy, findings) }
+
   // Each object's loss follows from the findings.
   claim if succeeds {
     are_assessed(result.objects.map(line => line.loss), policy, findings)

@@ -72,6 +72,10 @@ pub spec fn are_assessed(losses: [Loss], policy: Policy, findings: Findings) -> 
 // Returns a loss for each of the policy's objects, in the same order.
 pub fn assess(policy: Policy, findings: Findings) -> List<Loss> fails Problem {
   claim if findings.has_no_repeats() { succeeds == covers_broken_sets(policy, findings) }
+  claim if fails Problem(problem) and findings.has_no_repeats() {
+    problem.is_true_of(policy, findings)
+  }
+
   claim if succeeds and findings.has_no_repeats() { are_assessed(result, policy, findings) }
   claim if succeeds {
     result.size == policy.objects.size and every i, object in policy.objects {

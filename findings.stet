@@ -42,6 +42,7 @@ pub spec fn Findings.covers_set(self, name: Text) -> Bool {
 
 pub fn Findings.check(self, policy: Policy) fails Problem {
   claim succeeds == @is_valid(policy)
+  claim if fails Problem(problem) { problem.is_true_of(policy, self) }
 
   insured = Set.of(policy.objects.map(object => object.id))
   assessed = @objects.map(finding => finding.object)

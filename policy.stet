@@ -1,5 +1,6 @@
 // What is insured, and on what terms.
 
+import ./findings { Findings }
 import ./money { Amount, Money, Rate }
 import ./problem { Problem }
 
@@ -66,6 +67,11 @@ pub spec fn Policy.insures(self, id: Text) -> Bool {
   any object in @objects { object.id == id }
 }
 
+// True if one of the terms lists this object by name.
+pub spec fn Policy.has_term_for(self, id: Text) -> Bool {
+  any term in @terms { term.scope is :objects(ids) and ids.has(id) }
+}
+
 // True if the policy doesn't contradict itself, and its values aren't too large.
 pub spec fn Policy.is_valid(self) -> Bool {
   @objects.all_distinct(object => object.id)
@@ -82,6 +88,9 @@ pub spec fn Policy.is_valid(self) -> Bool {
 
 pub fn Policy.check(self) fails Problem {
   claim succeeds == @is_valid()
+  claim if fails Problem(problem) {
+    every findings: Findings { problem.is_true_of(self, findings) }
+  }
 
   if first_repeat(@objects.map(object => object.id)) is some(id) { fail :object_listed_twice(id) }
   if @unknown_in_terms() is some(id) { fail :unknown_object(id) }
@@ -99,6 +108,8 @@ fn Policy.unknown_in_terms(self) -> Text? {
     }
   }
 
+  claim if result is some(id) { @has_term_for(id) and not @insures(id) }
+
   insured = Set.of(@objects.map(object => object.id))
   for term in @terms {
     :objects(ids) = term.scope else continue
@@ -115,6 +126,8 @@ fn Policy.set_of_one(self) -> Text? {
   claim (result is none) == every object in @objects {
     object.set is none or @objects.count(other => other.set == object.set) > 1
   }
+
+  claim if result is some(name) { @objects.count(object => object.set == name) == 1 }
 
   var members = Map<Text, Int>()
   for i, object in @objects {
@@ -135,6 +148,7 @@ fn Policy.set_of_one(self) -> Text? {
 // Returns the first name that appears for a second time.
 pub fn first_repeat(names: [Text]) -> Text? {
   claim (result is none) == names.all_distinct(name => name)
+  claim if result is some(repeated) { names.count(name => name == repeated) > 1 }
 
   var seen = Set<Text>()
   for at, name in names {

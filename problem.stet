@@ -1,5 +1,9 @@
 // Why a claim can't be settled. In each case, carrying on would mean guessing at a payment.
 
+import ./assess { lacks_finding }
+import ./findings { Findings }
+import ./policy { Policy, max_total_cents }
+
 pub type Problem =
   // The policy lists this object more than once.
   | object_listed_twice(Text)
@@ -17,6 +21,22 @@ pub type Problem =
   | set_assessed_twice(Text)
   // This set is broken and has a surviving member, but has no finding.
   | set_not_assessed(Text)
+
+// True if the input really has this problem.
+pub spec fn Problem.is_true_of(self, policy: Policy, findings: Findings) -> Bool {
+  match self {
+    :object_listed_twice(id) => policy.objects.count(object => object.id == id) > 1
+    :set_of_one(name) => policy.objects.count(object => object.set == name) == 1
+    :values_too_large => policy.objects.sum(object => object.insured_value.units) > max_total_cents
+    :unknown_object(id) => not policy.insures(id)
+      and (policy.has_term_for(id) or any finding in findings.objects { finding.object == id })
+    :object_assessed_twice(id) => findings.objects.count(finding => finding.object == id) > 1
+    :unknown_set(name) => findings.covers_set(name)
+      and every object in policy.objects { object.set != name }
+    :set_assessed_twice(name) => findings.sets.count(finding => finding.set == name) > 1
+    :set_not_assessed(name) => lacks_finding(name, policy, findings)
+  }
+}
 
 Problem is Shown {
   fn text(self) -> Text {
