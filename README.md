@@ -80,7 +80,8 @@ For every settlement that `settle` returns:
 - No limit is exceeded. Each takes exactly the excess of what the earlier terms left, and a shared
   cut falls on each object to within a cent of its proportion.
 - If the policy has deductibles, one is taken, in full or as far as anything is due in its scope,
-  and the others take nothing.
+  and the others take nothing. It's the one that would take the most if it were the only one, at its
+  place among the limits, or the first of those in a tie.
 
 A claim is refused if it has one of the contradictions listed in NOTES.md, or if a set that is broken
 and has a survivor has no finding. It's never refused otherwise, so a set that the event didn't touch
@@ -89,8 +90,9 @@ or set. The library's own arithmetic never overflows.
 
 ## What's only tested
 
-- Which of several deductibles is taken, which object gets a spare cent, and the order of an
-  object's reductions. Random claims are compared with a plain model for these.
+- Which object gets a spare cent. The shares are proved to be those of Stet's standard routine, and
+  random claims compare them with a plain model.
+- The order of an object's reductions.
 - The wording of a `Problem`. If the input has several, nothing promises which one is given.
 - That sharing out a cut doesn't panic. It uses Stet's standard routine, and a panic would come back
   as `Error::Call`.

@@ -8,7 +8,9 @@ import ./findings { Findings }
 import ./policy { Policy }
 import ./problem { Problem }
 import ./settlement { ObjectSettlement, Settlement, losses_fit, still_fit }
-import ./terms { apply_terms, is_within, takes_one_deductible, was_applied }
+import ./terms {
+  apply_terms, is_within, takes_largest_deductible, takes_one_deductible, was_applied,
+}
 
 // Settles all the damage that one event did.
 export fn settle(policy: Policy, findings: Findings) -> Settlement fails Problem {
@@ -85,6 +87,11 @@ export fn settle(policy: Policy, findings: Findings) -> Settlement fails Problem
 
   // The deductible is taken once.
   claim if succeeds { takes_one_deductible(policy.terms, result.steps) }
+
+  // It's the one that would take the most, or the first in a tie.
+  claim if succeeds {
+    takes_largest_deductible(result.objects, policy.terms, result.steps)
+  }
 
   policy.check()
   findings.check(policy)

@@ -1,5 +1,7 @@
 // Exact amounts and percentages. All the amounts in one call are in the policy's currency.
 
+import decimal
+
 // Francs and cents, or any other currency with two decimal places.
 pub type Money = Decimal(2)
 pub type Amount = Money where it >= 0
@@ -33,16 +35,34 @@ pub spec fn is_pro_rata(total: Int, dues: [Int], shares: [Int]) -> Bool {
   }
 }
 
+// The shares down to the last spare cent, which `is_pro_rata` leaves open. A claim needs these to
+// say what would have been due if a term had been left out.
+pub spec fn exact_shares(total: Int, dues: [Int]) -> [Int] {
+  opaque
+
+  if not (0 < total <= Int.max_value()) { return dues.map(_ => 0) }
+
+  // The standard routine is code, so it can be given only numbers that fit in 64 bits.
+  weights =
+    range_list(0, dues.size).map(i => if 0 <= dues[i] <= Int.max_value() { dues[i] } else { 0 })
+  decimal.split_by_weights(total, weights) else []
+}
+
+pub spec fn is_shared_out(total: Int, dues: [Int], shares: [Int]) -> Bool {
+  is_pro_rata(total, dues, shares) and shares == exact_shares(total, dues)
+}
+
 // Shares `total` in proportion to `dues`, to the cent. Each share is rounded down, and the cents
 // that are left go to the shares that lost the most by that, or in a tie to the earlier one.
 pub fn share_pro_rata(total: Amount, dues: [Amount]) -> List<Amount> {
   proved require total.units <= dues.sum(due => due.units)
   claim result.size == dues.size
   claim every i, due in dues { result[i] <= due }
-  claim is_pro_rata(total.units, dues.map(due => due.units), result.map(share => share.units))
+  claim is_shared_out(total.units, dues.map(due => due.units), result.map(share => share.units))
 
   if total == 0 { return List.filled(dues.size, Amount(0)) }
 
-  shares = total.split_by_weights(dues.map(due => due.units)) else panic("something is due")
-  shares.map(share => Amount(share))
+  weights = dues.map(due => due.units)
+  shares = decimal.split_by_weights(total.units, weights) else panic("something is due")
+  shares.map(share => Amount(Money.units(share)))
 }

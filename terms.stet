@@ -2,7 +2,7 @@
 
 part proofs/terms
 
-import ./money { Amount, is_pro_rata, share_pro_rata }
+import ./money { Amount, exact_shares, is_shared_out, share_pro_rata }
 import ./policy { Policy, Scope, Term }
 import ./settlement { ObjectSettlement, Reduction, Step, have_a_total, still_fit }
 
@@ -16,27 +16,59 @@ pub fn apply_terms(edit lines: [ObjectSettlement], policy: Policy) -> List<Step>
   claim every k, term in policy.terms { was_applied(lines, term, k, result[k], result[k].cut > 0) }
   claim every term in policy.terms { is_within(lines, term) }
   claim takes_one_deductible(policy.terms, result)
+  claim takes_largest_deductible(lines, policy.terms, result)
 
   // An earlier limit may leave a deductible little to take, so the choice needs a trial run.
   var trial = copy lines
   without_deductible = apply_in_order(edit trial, policy, none)
-  apply_in_order(edit lines, policy, choose_deductible(policy.terms, without_deductible))
+  chosen = choose_deductible(policy.terms, without_deductible)
+  steps = apply_in_order(edit lines, policy, chosen)
+
+  // Both runs follow the limits alone until a deductible is taken, so the trial's figures hold.
+  prove every k, term in policy.terms {
+    min(term.amount, without_deductible[k].due).units == would_take(lines, policy.terms, k)
+  } by {
+    due_is_left_by_limits(trial, lines, policy.terms, without_deductible, none, k)
+  }
+
+  prove every k, step in steps {
+    if chosen == k { step.cut.units == would_take(lines, policy.terms, k) }
+  } by {
+    due_is_left_by_limits(lines, lines, policy.terms, steps, chosen, k)
+  }
+
+  steps
 }
 
 // Returns the position of the deductible that would take the most, given what was due at each step.
 fn choose_deductible(terms: [Term], steps: [Step]) -> Size? {
   require steps.size == terms.size
   claim if result is some(k) {
-    k < terms.size and terms[k].kind is :deductible
+    k < terms.size and terms[k].kind is :deductible and every j, other in terms {
+      taken = min(terms[k].amount, steps[k].due)
+      passed_over = min(other.amount, steps[j].due)
+      if other.kind is :deductible { passed_over < taken or (passed_over == taken and j >= k) }
+    }
   } else {
     terms.all(term => term.kind is not :deductible)
   }
 
   var chosen: Size? = none, most: Amount = 0
   for position, term in terms {
-    would_take = min(term.amount, steps[position].due)
-    if term.kind is :deductible and (chosen is none or would_take > most) {
-      (chosen, most) = (position, would_take)
+    invariant if chosen is some(k) {
+      k < position and terms[k].kind is :deductible and most == min(terms[k].amount, steps[k].due)
+    }
+
+    invariant every j in 0..position {
+      passed_over = min(terms[j].amount, steps[j].due)
+      if terms[j].kind is :deductible {
+        chosen is some(k) and (passed_over < most or (passed_over == most and j >= k))
+      }
+    }
+
+    cut = min(term.amount, steps[position].due)
+    if term.kind is :deductible and (chosen is none or cut > most) {
+      (chosen, most) = (position, cut)
     }
   }
 
@@ -114,6 +146,7 @@ fn apply(edit lines: [ObjectSettlement], policy: Policy, position: Size, is_chos
 
   prove dues_before(lines, term.scope, position) == dues.map(due => due.units)
   prove cuts_at(lines, position) == cuts.map(cut => cut.units)
+  proof limit_is_met(lines, term, dues, cuts, is_chosen)
   Step { clause: term.clause, due: dues.sum(), cut: cuts.sum() }
 }
 
@@ -161,8 +194,8 @@ fn take_off(edit lines: [ObjectSettlement], cuts: [Amount], term: Term, position
 pub spec fn is_right_cut(term: Term, dues: [Int], cuts: [Int], is_chosen: Bool) -> Bool {
   amount = term.amount.units
   cuts.size == dues.size and match term.kind {
-    :deductible => is_pro_rata(if is_chosen { min(dues.sum(), amount) } else { 0 }, dues, cuts)
-    :limit => is_pro_rata(max(dues.sum() - amount, 0), dues, cuts)
+    :deductible => is_shared_out(if is_chosen { min(dues.sum(), amount) } else { 0 }, dues, cuts)
+    :limit => is_shared_out(max(dues.sum() - amount, 0), dues, cuts)
     :limit_per_object => every i, due in dues { cuts[i] == max(due - amount, 0) }
   }
 }
@@ -215,4 +248,61 @@ pub spec fn takes_one_deductible(terms: [Term], steps: [Step]) -> Bool {
           if j != k and other.kind is :deductible { steps[j].cut == 0 }
         }
     })
+}
+
+// The cents that would be due on each line before the term at position `k`, if the policy had only
+// its limits. Of the lines, this reads just the objects and what the cap at the insured value left.
+pub spec fn left_by_limits(lines: [ObjectSettlement], terms: [Term], k: Int) -> [Int] {
+  require lines.size <= Size.max_items()
+  claim result.size == lines.size
+
+  if not (0 < k <= terms.size) { return lines.map(line => line.due_before(0)) }
+
+  term = terms[k - 1]
+  left = left_by_limits(lines, terms, k - 1)
+  dues = in_scope(left, lines, term.scope)
+  cuts = match term.kind {
+    :deductible => dues.map(_ => 0)
+    :limit => exact_shares(max(dues.sum() - term.amount.units, 0), dues)
+    :limit_per_object => dues.map(due => max(due - term.amount.units, 0))
+  }
+
+  range_list(0, lines.size).map(i => left[i] - (cuts.get(i) else 0))
+}
+
+// The same amounts, with zero for each line that's outside the scope.
+pub spec fn in_scope(cents: [Int], lines: [ObjectSettlement], scope: Scope) -> [Int] {
+  require cents.size == lines.size
+  claim result.size == lines.size
+
+  range_list(0, lines.size).map(i => if scope.covers(lines[i].object) { cents[i] } else { 0 })
+}
+
+// The cents that the deductible at position `k` would take, if it were the policy's only one.
+pub spec fn would_take(lines: [ObjectSettlement], terms: [Term], k: Int) -> Int {
+  require lines.size <= Size.max_items() and 0 <= k < terms.size
+
+  min(terms[k].amount.units, in_scope(left_by_limits(lines, terms, k), lines, terms[k].scope).sum())
+}
+
+// True if the deductible that's taken is the one that would take the most, or the first in a tie.
+pub spec fn takes_largest_deductible(
+  lines: [ObjectSettlement],
+  terms: [Term],
+  steps: [Step],
+) -> Bool {
+  require lines.size <= Size.max_items()
+
+  steps.size == terms.size and every k, term in terms {
+    if term.kind is :deductible {
+      most = would_take(lines, terms, k)
+      is_largest = every j, other in terms {
+        if other.kind is :deductible {
+          would_take(lines, terms, j) < most or (would_take(lines, terms, j) == most and j >= k)
+        }
+      }
+
+      steps[k].cut.units == if is_largest { most } else { 0 }
+    }
+  }
 }

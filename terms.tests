@@ -86,3 +86,13 @@ test "a deductible on excluded objects doesn't displace the general one" {
   terms = [limit("excluded", 0, oil), deductible("oil", 500, oil), deductible("general", 50)]
   expect cuts_under(terms) == [600, 0, 50]
 }
+
+test "deductibles are compared as if each were the only one" {
+  // The limit alone leaves 150 on the print. It leaves 180 once the oil's deductible is taken.
+  both = limit("both", 450, only(["print", "oil"]))
+  print = deductible("print", 500, only(["print"]))
+  settlement = settle_under([deductible("oil", 150, only(["oil"])), both, print])
+  expect settlement.steps.map(step => step.cut) == [150, 300, 0]
+  expect settlement.steps[2].due == 180
+  expect cuts_under([deductible("oil", 149.99, only(["oil"])), both, print]) == [0, 450, 150]
+}

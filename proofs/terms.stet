@@ -54,8 +54,97 @@ proof fn past_is_kept(
   claim cuts_at(lines, k) == cuts_at(earlier, k)
 }
 
+proof fn limit_is_met(
+  lines: [ObjectSettlement],
+  term: Term,
+  dues: [Amount],
+  cuts: [Amount],
+  is_chosen: Bool,
+) {
+  require dues.size == cuts.size == lines.size and lines.size <= Size.max_items()
+  require is_right_cut(term, dues.map(due => due.units), cuts.map(cut => cut.units), is_chosen)
+  require every i, line in lines {
+    dues[i].units - cuts[i].units
+      == if term.scope.covers(line.object) { line.paid.units } else { 0 }
+  }
+
+  claim is_within(lines, term)
+
+  prove every n in 0..=lines.size {
+    lines[..n].sum(line => if term.scope.covers(line.object) { line.paid.units } else { 0 })
+      == dues[..n].sum(due => due.units) - cuts[..n].sum(cut => cut.units)
+  }
+}
+
 proof fn limit_stays_met(earlier: [ObjectSettlement], lines: [ObjectSettlement], term: Term) {
   require lines.size == earlier.size and is_within(earlier, term)
   require every i, line in lines { line.continues(earlier[i]) }
   claim is_within(lines, term)
+}
+
+// Until the deductible's turn, what's due in a run is just what the limits leave.
+proof fn due_is_left_by_limits(
+  run: [ObjectSettlement],
+  lines: [ObjectSettlement],
+  terms: [Term],
+  steps: [Step],
+  deductible: Size?,
+  k: Int,
+) {
+  require run.size == lines.size <= Size.max_items()
+  require steps.size == terms.size and 0 <= k < terms.size
+  require every i, line in run {
+    line.object == lines[i].object and line.due_before(0) == lines[i].due_before(0)
+  }
+
+  require every j, term in terms { was_applied(run, term, j, steps[j], deductible == j) }
+  require if deductible is some(position) { k <= position }
+  claim every i, line in run { line.due_before(k) == left_by_limits(lines, terms, k)[i] }
+  claim dues_before(run, terms[k].scope, k)
+    == in_scope(left_by_limits(lines, terms, k), lines, terms[k].scope)
+
+  if k > 0 {
+    due_is_left_by_limits(run, lines, terms, steps, deductible, k - 1)
+    limits_go_on(run, lines, terms, k)
+  }
+
+  scope_is_same(run, lines, left_by_limits(lines, terms, k), terms[k].scope, k)
+}
+
+// If a run has followed the limits so far, it still does after a term that takes no deductible.
+proof fn limits_go_on(run: [ObjectSettlement], lines: [ObjectSettlement], terms: [Term], k: Int) {
+  require run.size == lines.size <= Size.max_items() and 0 < k <= terms.size
+
+  spec term = terms[k - 1]
+  spec left = left_by_limits(lines, terms, k - 1)
+
+  require every i, line in run { line.due_before(k - 1) == left[i] }
+  require is_right_cut(term, in_scope(left, lines, term.scope), cuts_at(run, k - 1), false)
+
+  claim every i, line in run { line.due_before(k) == left_by_limits(lines, terms, k)[i] }
+
+  prove every line in run {
+    line.due_before(k) == line.due_before(k - 1) - line.cut_by(k - 1)
+  } by {
+    due_falls_by_cut(line, k - 1)
+  }
+}
+
+proof fn due_falls_by_cut(line: ObjectSettlement, k: Int) {
+  claim line.due_before(k + 1) == line.due_before(k) - line.cut_by(k)
+}
+
+proof fn scope_is_same(
+  run: [ObjectSettlement],
+  lines: [ObjectSettlement],
+  left: [Int],
+  scope: Scope,
+  k: Int,
+) {
+  require run.size == lines.size == left.size
+  require every i, line in run {
+    line.object == lines[i].object and line.due_before(k) == left[i]
+  }
+
+  claim dues_before(run, scope, k) == in_scope(left, lines, scope)
 }
