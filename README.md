@@ -81,7 +81,8 @@ For every settlement that `settle` returns:
   cut falls on each object to within a cent of its proportion.
 - If the policy has deductibles, one is taken, in full or as far as anything is due in its scope,
   and the others take nothing. It's the one that would take the most if it were the only one, at its
-  place among the limits, or the first of those in a tie.
+  place among the limits, or the first of those in a tie. So if a deductible above zero covers an
+  object that is paid anything, some deductible takes something. A later limit can still absorb that.
 
 A claim is refused if it has one of the contradictions listed in NOTES.md, or if a set that is broken
 and has a survivor has no finding. It's never refused otherwise, so a set that the event didn't touch

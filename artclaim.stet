@@ -9,7 +9,8 @@ import ./policy { Policy }
 import ./problem { Problem }
 import ./settlement { ObjectSettlement, Settlement, losses_fit, still_fit }
 import ./terms {
-  apply_terms, is_within, takes_largest_deductible, takes_one_deductible, was_applied,
+  apply_terms, bears_a_deductible, is_within, takes_largest_deductible, takes_one_deductible,
+  was_applied,
 }
 
 // Settles all the damage that one event did.
@@ -91,6 +92,11 @@ export fn settle(policy: Policy, findings: Findings) -> Settlement fails Problem
   // It's the one that would take the most, or the first in a tie.
   claim if succeeds {
     takes_largest_deductible(result.objects, policy.terms, result.steps)
+  }
+
+  // However it's chosen, a deductible never goes untaken while its objects are paid.
+  claim if succeeds {
+    bears_a_deductible(result.objects, policy.terms, result.steps)
   }
 
   policy.check()

@@ -17,6 +17,7 @@ pub fn apply_terms(edit lines: [ObjectSettlement], policy: Policy) -> List<Step>
   claim every term in policy.terms { is_within(lines, term) }
   claim takes_one_deductible(policy.terms, result)
   claim takes_largest_deductible(lines, policy.terms, result)
+  claim bears_a_deductible(lines, policy.terms, result)
 
   // An earlier limit may leave a deductible little to take, so the choice needs a trial run.
   var trial = copy lines
@@ -37,6 +38,7 @@ pub fn apply_terms(edit lines: [ObjectSettlement], policy: Policy) -> List<Step>
     due_is_left_by_limits(lines, lines, policy.terms, steps, chosen, k)
   }
 
+  proof largest_is_borne(lines, policy.terms, steps, chosen)
   steps
 }
 
@@ -248,6 +250,20 @@ pub spec fn takes_one_deductible(terms: [Term], steps: [Step]) -> Bool {
           if j != k and other.kind is :deductible { steps[j].cut == 0 }
         }
     })
+}
+
+// True if some deductible takes something, whenever one above zero covers an object that's paid.
+pub spec fn bears_a_deductible(lines: [ObjectSettlement], terms: [Term], steps: [Step]) -> Bool {
+  applies = any term in terms {
+    term.kind is :deductible
+      and term.amount > 0
+      and any line in lines { line.paid > 0 and term.scope.covers(line.object) }
+  }
+
+  steps.size == terms.size
+    and if applies {
+      any k, term in terms { term.kind is :deductible and steps[k].cut > 0 }
+    }
 }
 
 // The cents that would be due on each line before the term at position `k`, if the policy had only

@@ -148,3 +148,42 @@ proof fn scope_is_same(
 
   claim dues_before(run, scope, k) == in_scope(left, lines, scope)
 }
+
+// If even the largest deductible takes nothing, then nothing was due in any one's scope.
+proof fn largest_is_borne(lines: [ObjectSettlement], terms: [Term], steps: [Step], chosen: Size?) {
+  require lines.size <= Size.max_items() and steps.size == terms.size
+  require every line in lines { line.adds_up() }
+  require every k, term in terms { was_applied(lines, term, k, steps[k], steps[k].cut > 0) }
+  require every j, term in terms {
+    if term.kind is :deductible {
+      chosen is some(k)
+        and k < terms.size
+        and terms[k].kind is :deductible
+        and would_take(lines, terms, j) <= steps[k].cut.units
+    }
+  }
+
+  claim bears_a_deductible(lines, terms, steps)
+
+  if every k, term in terms { term.kind is not :deductible or steps[k].cut == 0 } {
+    prove every k, term in terms { was_applied(lines, term, k, steps[k], false) }
+    prove every k, term in terms {
+      if term.kind is :deductible and term.amount > 0 {
+        every line in lines { line.paid == 0 or not term.scope.covers(line.object) }
+      }
+    } by {
+      due_is_left_by_limits(lines, lines, terms, steps, none, k)
+      unpaid_if_not_due(lines, term.scope, k)
+    }
+  }
+}
+
+proof fn unpaid_if_not_due(lines: [ObjectSettlement], scope: Scope, k: Int) {
+  require every line in lines { line.adds_up() }
+  require dues_before(lines, scope, k).sum() <= 0
+  claim every line in lines { line.paid == 0 or not scope.covers(line.object) }
+
+  prove every line in lines { line.paid.units <= line.due_before(k) }
+  prove every due in dues_before(lines, scope, k) { due >= 0 }
+  prove every i in 0..lines.size { dues_before(lines, scope, k)[i] == 0 }
+}
