@@ -13,6 +13,12 @@ changes what is paid, so the insurer should confirm them.
 4. **Can a policy move the cap at the insured value?** No. It comes before all of the stated terms.
 5. **Who remembers earlier events?** The caller. One call settles one whole event, so yearly limits,
    and values that an earlier loss lowered, have to be up to date in the policy that is passed in.
+6. **Should a deductible count if a later limit absorbs it?** It does. So one on an object that a
+   later limit excludes can displace the general deductible, and the policyholder is paid as if there
+   were none. Listing the deductibles after all the limits avoids this.
+7. **May a deductible raise the payment?** It can, if it's followed by a wide limit and then a narrow
+   one. It shifts the wide limit's cut away from objects that the narrow one doesn't cover. Listing
+   the deductibles after all the limits avoids this too.
 
 ## Rules that must always hold
 1. No object is paid above its insured value.

@@ -96,3 +96,21 @@ test "deductibles are compared as if each were the only one" {
   expect settlement.steps[2].due == 180
   expect cuts_under([deductible("oil", 149.99, only(["oil"])), both, print]) == [0, 450, 150]
 }
+
+// The next two follow from the stated order, and are open questions in NOTES.md.
+test "a deductible that a later limit absorbs still displaces the general one" {
+  oil = only(["oil"])
+  excluded = limit("excluded", 0, oil)
+  general = deductible("general", 50)
+  expect settle_under([excluded]).paid == 400
+  expect settle_under([excluded, general]).paid == 350
+  expect settle_under([deductible("oil", 500, oil), excluded, general]).paid == 400
+}
+
+test "a deductible can raise the payment, if a wide limit comes before a narrow one" {
+  oil = only(["oil"])
+  both = limit("both", 450, only(["print", "oil"]))
+  narrow = limit("oil limit", 100, oil)
+  expect paid_under([both, narrow]) == [100, 150, 100, 0]
+  expect paid_under([deductible("oil", 300, oil), both, narrow]) == [100, 225, 100, 0]
+}
