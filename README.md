@@ -76,7 +76,8 @@ For every settlement that `settle` returns:
   value that's never more than its insured value.
 - Paid and unpaid amounts add up to the assessed loss, for each object and for the event. What's
   unpaid on an object is the sum of its reductions, and each of those names the clause on insured
-  values, or the clause of a term that covers the object.
+  values, or the clause of a term that covers the object. They're listed in the order that they
+  were made, and none is zero or repeats a term.
 - No limit is exceeded. Each takes exactly the excess of what the earlier terms left, and a shared
   cut falls on each object to within a cent of its proportion.
 - If the policy has deductibles, one is taken, in full or as far as anything is due in its scope,
@@ -93,7 +94,6 @@ or set. The library's own arithmetic never overflows.
 
 - Which object gets a spare cent. The shares are proved to be those of Stet's standard routine, and
   random claims compare them with a plain model.
-- The order of an object's reductions.
 - The wording of a `Problem`. If the input has several, nothing promises which one is given.
 - That sharing out a cut doesn't panic. It uses Stet's standard routine, and a panic would come back
   as `Error::Call`.

@@ -69,6 +69,11 @@ export fn settle(policy: Policy, findings: Findings) -> Settlement fails Problem
     every line in result.objects { line.adds_up() and line.cites(policy, policy.terms.size) }
   }
 
+  // The working reads in the order that it was done, and has no empty or repeated entries.
+  claim if succeeds {
+    every line in result.objects { line.is_in_order() }
+  }
+
   claim if succeeds {
     result.assessed.units == result.objects.sum(line => line.assessed.units)
       and result.paid.units == result.objects.sum(line => line.paid.units)

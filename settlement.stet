@@ -68,6 +68,15 @@ pub spec fn ObjectSettlement.cites(self, policy: Policy, applied: Int) -> Bool {
   }
 }
 
+// True if each reduction takes something, and they're in the policy's order, with the cap at the
+// insured value first and at most one for each term.
+pub spec fn ObjectSettlement.is_in_order(self) -> Bool {
+  every i, reduction in @reductions {
+    reduction.amount > 0
+      and (i == 0 or (@reductions[i - 1].term else -1) < (reduction.term else -1))
+  }
+}
+
 // The cents that the term at position `k` took from this object.
 pub spec fn ObjectSettlement.cut_by(self, k: Int) -> Int {
   @reductions.sum(reduction => if reduction.term is some(j) and j == k {
@@ -102,7 +111,7 @@ pub fn ObjectSettlement.new(object: InsuredObject, loss: Loss, policy: Policy) -
   claim result.object == object.id and result.loss == loss
   claim result.paid == min(result.assessed, object.insured_value)
   claim result.due_before(0) == result.paid.units
-  claim result.adds_up() and result.cites(policy, 0)
+  claim result.adds_up() and result.cites(policy, 0) and result.is_in_order()
 
   assessed = loss.restoration_cost + loss.lost_value + loss.set_loss
   var line = ObjectSettlement {

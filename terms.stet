@@ -9,10 +9,14 @@ import ./settlement { ObjectSettlement, Reduction, Step, have_a_total, still_fit
 // Applies all the limits and one deductible, in their stated order.
 pub fn apply_terms(edit lines: [ObjectSettlement], policy: Policy) -> List<Step> {
   proved require have_a_total(lines)
-  proved require every line in lines { line.adds_up() and line.cites(policy, 0) }
+  proved require every line in lines {
+    line.adds_up() and line.cites(policy, 0) and line.is_in_order()
+  }
+
   claim result.size == policy.terms.size and lines.size == old lines.size
   claim every i, line in lines { line.continues((old lines)[i]) }
   claim every line in lines { line.adds_up() and line.cites(policy, policy.terms.size) }
+  claim every line in lines { line.is_in_order() }
   claim every k, term in policy.terms { was_applied(lines, term, k, result[k], result[k].cut > 0) }
   claim every term in policy.terms { is_within(lines, term) }
   claim takes_one_deductible(policy.terms, result)
@@ -81,10 +85,14 @@ fn choose_deductible(terms: [Term], steps: [Step]) -> Size? {
 // limit that has been met stays met.
 fn apply_in_order(edit lines: [ObjectSettlement], policy: Policy, deductible: Size?) -> List<Step> {
   proved require have_a_total(lines)
-  proved require every line in lines { line.adds_up() and line.cites(policy, 0) }
+  proved require every line in lines {
+    line.adds_up() and line.cites(policy, 0) and line.is_in_order()
+  }
+
   claim result.size == policy.terms.size and lines.size == old lines.size
   claim every i, line in lines { line.continues((old lines)[i]) }
   claim every line in lines { line.adds_up() and line.cites(policy, policy.terms.size) }
+  claim every line in lines { line.is_in_order() }
   claim every k, term in policy.terms { was_applied(lines, term, k, result[k], deductible == k) }
   claim every term in policy.terms { is_within(lines, term) }
 
@@ -120,13 +128,17 @@ fn apply_in_order(edit lines: [ObjectSettlement], policy: Policy, deductible: Si
 fn apply(edit lines: [ObjectSettlement], policy: Policy, position: Size, is_chosen: Bool) -> Step {
   require position < policy.terms.size
   proved require have_a_total(lines)
-  proved require every line in lines { line.adds_up() and line.cites(policy, position) }
+  proved require every line in lines {
+    line.adds_up() and line.cites(policy, position) and line.is_in_order()
+  }
+
   claim lines.size == old lines.size
   claim every i, line in lines {
     line.continues((old lines)[i]) and has_same_past(line, (old lines)[i], position)
   }
 
   claim every line in lines { line.adds_up() and line.cites(policy, position + 1) }
+  claim every line in lines { line.is_in_order() }
   claim was_applied(lines, policy.terms[position], position, result, is_chosen)
   claim is_within(lines, policy.terms[position])
 
