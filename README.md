@@ -88,7 +88,7 @@ For every settlement that `settle` returns:
 A claim is refused if it has one of the contradictions listed in NOTES.md, or if a set that is broken
 and has a survivor has no finding. It's never refused otherwise, so a set that the event didn't touch
 needs no finding. The `Problem` that's given is one that the input really has, with the right object
-or set. The library's own arithmetic never overflows.
+or set. Every call comes to an end, and the library's own arithmetic never overflows.
 
 ## What's only tested
 

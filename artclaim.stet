@@ -15,6 +15,9 @@ import ./terms {
 
 // Settles all the damage that one event did.
 export fn settle(policy: Policy, findings: Findings) -> Settlement fails Problem {
+  // The other claims would all hold of a call that never came back.
+  claim terminates
+
   // Input is refused just if it contradicts itself, or a broken set's survivors have no finding.
   spec is_valid = policy.is_valid() and findings.is_valid(policy)
 

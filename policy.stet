@@ -63,6 +63,9 @@ pub data Policy {
 // value, and the sum of the losses has to fit in 64 bits.
 pub const max_total_cents = Int.max_value() / 2
 
+// The claims about refusal use that constant, so this ties it to the amount that callers are told.
+claim max_total_cents == 46_116_860_184_273_879_03
+
 pub spec fn Policy.insures(self, id: Text) -> Bool {
   any object in @objects { object.id == id }
 }
