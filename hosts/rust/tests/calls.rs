@@ -67,7 +67,39 @@ fn a_number_outside_its_range_is_rejected() {
 }
 
 #[test]
+fn a_percentage_for_a_total_loss_or_a_set_is_checked_at_both_ends() {
+    let member = |id| InsuredObject { set: Some("pair".into()), ..vase(id, "1") };
+    let pair = policy(vec![member("a"), member("b")]);
+    let with_rate = |rate: &str| Findings {
+        sets: vec![SetFinding { set: "pair".into(), depreciation: rate.parse().unwrap() }],
+        ..findings("a", Damage::Destroyed)
+    };
+
+    for (rate, is_bad) in [("-0.01", true), ("0", false), ("100", false), ("100.01", true)] {
+        let with_threshold = Policy { total_loss_at: rate.parse().unwrap(), ..pair.clone() };
+        assert_eq!(is_rejected(&with_threshold, &with_rate("50")), is_bad, "{rate}");
+        assert_eq!(is_rejected(&pair, &with_rate(rate)), is_bad, "{rate}");
+    }
+}
+
+#[test]
 fn a_clause_without_a_name_is_rejected() {
     let policy = Policy::with_defaults(vec![vase("a", "1")], " ".into());
     assert!(is_rejected(&policy, &findings("a", Damage::Destroyed)));
+}
+
+#[test]
+fn a_term_needs_a_name_and_an_amount_that_is_not_negative() {
+    for (clause, amount, is_bad) in
+        [("Art. 11", "0", false), ("Art. 11", "-0.01", true), ("", "0", true)]
+    {
+        let term = Term {
+            clause: clause.into(),
+            kind: TermKind::Deductible,
+            amount: money(amount),
+            scope: Scope::AllObjects,
+        };
+        let policy = Policy { terms: vec![term], ..policy(vec![vase("a", "1")]) };
+        assert_eq!(is_rejected(&policy, &findings("a", Damage::Destroyed)), is_bad);
+    }
 }

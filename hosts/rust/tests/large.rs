@@ -65,3 +65,16 @@ fn a_whole_store_is_settled_to_the_cent() {
         assert!(line.paid <= object.insured_value);
     }
 }
+
+#[test]
+fn one_broken_pair_needs_no_findings_for_the_rest_of_the_store() {
+    let policy = Policy { terms: vec![], ..policy() };
+    let mut findings =
+        Findings::with_defaults(vec![ObjectFinding { object: id(0), damage: Damage::Destroyed }]);
+    let result = settle(&policy, &findings);
+    let Err(stet::Error::Failed(problem)) = result else { panic!("it wasn't refused") };
+    assert_eq!(problem, Problem::SetNotAssessed("pair 0".into()));
+
+    findings.sets.push(SetFinding { set: "pair 0".into(), depreciation: "100".parse().unwrap() });
+    assert_eq!(settle(&policy, &findings).unwrap().paid.units(), 100_000 + 100_037);
+}
