@@ -65,6 +65,7 @@ fn choose_deductible(terms: [Term], steps: [Step]) -> Size? {
       k < position and terms[k].kind is :deductible and most == min(terms[k].amount, steps[k].due)
     }
 
+    // No deductible so far would take more, and no earlier one as much.
     invariant every j in 0..position {
       passed_over = min(terms[j].amount, steps[j].due)
       if terms[j].kind is :deductible {

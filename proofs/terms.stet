@@ -69,11 +69,6 @@ proof fn limit_is_met(
   }
 
   claim is_within(lines, term)
-
-  prove every n in 0..=lines.size {
-    lines[..n].sum(line => if term.scope.covers(line.object) { line.paid.units } else { 0 })
-      == dues[..n].sum(due => due.units) - cuts[..n].sum(cut => cut.units)
-  }
 }
 
 proof fn limit_stays_met(earlier: [ObjectSettlement], lines: [ObjectSettlement], term: Term) {
@@ -107,8 +102,6 @@ proof fn due_is_left_by_limits(
     due_is_left_by_limits(run, lines, terms, steps, deductible, k - 1)
     limits_go_on(run, lines, terms, k)
   }
-
-  scope_is_same(run, lines, left_by_limits(lines, terms, k), terms[k].scope, k)
 }
 
 // If a run has followed the limits so far, it still does after a term that takes no deductible.
@@ -125,28 +118,7 @@ proof fn limits_go_on(run: [ObjectSettlement], lines: [ObjectSettlement], terms:
 
   prove every line in run {
     line.due_before(k) == line.due_before(k - 1) - line.cut_by(k - 1)
-  } by {
-    due_falls_by_cut(line, k - 1)
   }
-}
-
-proof fn due_falls_by_cut(line: ObjectSettlement, k: Int) {
-  claim line.due_before(k + 1) == line.due_before(k) - line.cut_by(k)
-}
-
-proof fn scope_is_same(
-  run: [ObjectSettlement],
-  lines: [ObjectSettlement],
-  left: [Int],
-  scope: Scope,
-  k: Int,
-) {
-  require run.size == lines.size == left.size
-  require every i, line in run {
-    line.object == lines[i].object and line.due_before(k) == left[i]
-  }
-
-  claim dues_before(run, scope, k) == in_scope(left, lines, scope)
 }
 
 // If even the largest deductible takes nothing, then nothing was due in any one's scope.
@@ -166,7 +138,6 @@ proof fn largest_is_borne(lines: [ObjectSettlement], terms: [Term], steps: [Step
   claim bears_a_deductible(lines, terms, steps)
 
   if every k, term in terms { term.kind is not :deductible or steps[k].cut == 0 } {
-    prove every k, term in terms { was_applied(lines, term, k, steps[k], false) }
     prove every k, term in terms {
       if term.kind is :deductible and term.amount > 0 {
         every line in lines { line.paid == 0 or not term.scope.covers(line.object) }
@@ -182,8 +153,4 @@ proof fn unpaid_if_not_due(lines: [ObjectSettlement], scope: Scope, k: Int) {
   require every line in lines { line.adds_up() }
   require dues_before(lines, scope, k).sum() <= 0
   claim every line in lines { line.paid == 0 or not scope.covers(line.object) }
-
-  prove every line in lines { line.paid.units <= line.due_before(k) }
-  prove every due in dues_before(lines, scope, k) { due >= 0 }
-  prove every i in 0..lines.size { dues_before(lines, scope, k)[i] == 0 }
 }
