@@ -82,20 +82,35 @@ For every settlement that `settle` returns:
   cut falls on each object to within a cent of its proportion.
 - If the policy has deductibles, one is taken, in full or as far as anything is due in its scope,
   and the others take nothing. It's the one that would take the most if it were the only one, at its
-  place among the limits, or the first of those in a tie. So if a deductible above zero covers an
-  object that is paid anything, some deductible takes something. A later limit can still absorb that.
+  place among the limits, or the first of those in a tie.
+- If a deductible above zero covers an object that is paid anything, some deductible makes a cut.
 
-A claim is refused if it has one of the contradictions listed in NOTES.md, or if a set that is broken
-and has a survivor has no finding. It's never refused otherwise, so a set that the event didn't touch
-needs no finding. The `Problem` that's given is one that the input really has, with the right object
-or set. Every call comes to an end, and the library's own arithmetic never overflows.
+For every call:
+
+- A claim is refused if it has one of the contradictions listed in NOTES.md, or if a set that is
+  broken and has a survivor has no finding. No other claim gets a `Problem`, so a set that the event
+  didn't touch needs no finding.
+- The `Problem` is one that the input really has, and names the right object or set.
+- The call comes to an end, and the library's own arithmetic never overflows.
+
+## Where the proofs stop
+
+- They cover one call. That it holds a whole event, and that the event is paid once, is up to the
+  caller.
+- They say what a deductible cuts at its own place in the order. A later limit can absorb that cut,
+  so the final payment isn't always lower for it. See questions 6 and 7 in NOTES.md.
+- They don't say which `Problem` is given if the input has several.
+- They rely on what Stet's standard library claims, and end at the value that `settle` returns.
+
+## What's checked on every call
+
+That each number is in its range, and that no clause is blank.
 
 ## What's only tested
 
 - Which object gets a spare cent. The shares are proved to be those of Stet's standard routine, and
   random claims compare them with a plain model.
-- The wording of a `Problem`. If the input has several, nothing promises which one is given.
-- That sharing out a cut doesn't panic. It uses Stet's standard routine, and a panic would come back
-  as `Error::Call`.
-- The Rust caller in hosts/rust, and the passing of values to and from it. `sh test/hosts.sh` runs
-  its tests. The ranges of numbers are checked on every call.
+- That this routine doesn't panic. A panic would come back as `Error::Call`.
+- The wording of each `Problem`.
+- The Rust caller in hosts/rust, with the statement that it prints, and the passing of values to and
+  from it. `sh test/hosts.sh` runs its tests.

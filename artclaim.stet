@@ -102,7 +102,7 @@ export fn settle(policy: Policy, findings: Findings) -> Settlement fails Problem
     takes_largest_deductible(result.objects, policy.terms, result.steps)
   }
 
-  // However it's chosen, a deductible never goes untaken while its objects are paid.
+  // However it's chosen, some deductible is borne if any one covers an object that's paid.
   claim if succeeds {
     bears_a_deductible(result.objects, policy.terms, result.steps)
   }
