@@ -54,6 +54,6 @@ fn findings() -> Result<Findings> {
 
 fn main() -> Result<()> {
     let settlement = settle(&policy()?, &findings()?)?;
-    statement::print(&settlement);
+    statement::write(&mut std::io::stdout(), &settlement)?;
     Ok(())
 }

@@ -1,40 +1,41 @@
-//! Prints a settlement for the policyholder.
+//! Writes out a settlement for the policyholder.
+use std::io::{self, Write};
 use stet_artclaim::{Money, ObjectSettlement, Outcome, Settlement};
 
-pub fn print(settlement: &Settlement) {
+pub fn write(out: &mut impl Write, settlement: &Settlement) -> io::Result<()> {
     for line in settlement.objects.iter().filter(|line| line.assessed.units() > 0) {
-        print_object(line);
-        println!();
+        write_object(out, line)?;
+        writeln!(out)?;
     }
 
-    println!("Whole event");
-    row("Assessed loss", settlement.assessed);
+    writeln!(out, "Whole event")?;
+    row(out, "Assessed loss", settlement.assessed)?;
     for step in settlement.steps.iter().filter(|step| step.cut.units() > 0) {
-        row(&format!("Less {}, on {}", step.clause, step.due), step.cut);
+        row(out, &format!("Less {}, on {}", step.clause, step.due), step.cut)?;
     }
 
-    row("Unpaid", settlement.unpaid);
-    row("Paid", settlement.paid);
+    row(out, "Unpaid", settlement.unpaid)?;
+    row(out, "Paid", settlement.paid)
 }
 
-fn print_object(line: &ObjectSettlement) {
-    println!("{}: {}", line.object, describe(&line.loss.outcome));
+fn write_object(out: &mut impl Write, line: &ObjectSettlement) -> io::Result<()> {
+    writeln!(out, "{}: {}", line.object, describe(&line.loss.outcome))?;
     for (label, amount) in [
         ("Restoration", line.loss.restoration_cost),
         ("Lost value", line.loss.lost_value),
         ("Lost by breaking the set", line.loss.set_loss),
     ] {
         if amount.units() > 0 {
-            row(label, amount);
+            row(out, label, amount)?;
         }
     }
 
-    row("Assessed loss", line.assessed);
+    row(out, "Assessed loss", line.assessed)?;
     for reduction in &line.reductions {
-        row(&format!("Less {}", reduction.clause), reduction.amount);
+        row(out, &format!("Less {}", reduction.clause), reduction.amount)?;
     }
 
-    row("Paid", line.paid);
+    row(out, "Paid", line.paid)
 }
 
 fn describe(outcome: &Outcome) -> String {
@@ -48,6 +49,6 @@ fn describe(outcome: &Outcome) -> String {
     }
 }
 
-fn row(label: &str, amount: Money) {
-    println!("  {label:<44}{:>12}", amount.to_string());
+fn row(out: &mut impl Write, label: &str, amount: Money) -> io::Result<()> {
+    writeln!(out, "  {label:<44}{:>12}", amount.to_string())
 }
