@@ -29,3 +29,21 @@ fn a_large_cut_does_not_run_into_the_number_of_its_clause() {
     assert!(text.contains("para. 3  150000000.00\n"), "{text}");
     assert!(text.contains("on 250000000.00  150000000.00\n"), "{text}");
 }
+
+#[test]
+fn every_amount_stands_apart_whatever_its_size_and_its_label() {
+    for digits in 0..=18 {
+        let cents = 10_i64.pow(digits);
+        let [paid, cut, value] = [cents, 2 * cents, 3 * cents].map(Money::from_units);
+        for length in 1..=60 {
+            let text = statement_for(value, &"7".repeat(length), paid);
+            let amounts: Vec<Option<Money>> = text
+                .lines()
+                .filter_map(|line| line.rsplit_once("  "))
+                .map(|(_, amount)| amount.parse().ok())
+                .collect();
+            let expected = [value, value, cut, paid, value, cut, cut, paid];
+            assert_eq!(amounts, expected.map(Some), "\n{text}");
+        }
+    }
+}
