@@ -49,6 +49,7 @@ fn describe(outcome: &Outcome) -> String {
     }
 }
 
+/// The gap is written out, since a long label and a large amount leave no padding between them.
 fn row(out: &mut impl Write, label: &str, amount: Money) -> io::Result<()> {
-    writeln!(out, "  {label:<44}{:>12}", amount.to_string())
+    writeln!(out, "  {label:<42}  {:>12}", amount.to_string())
 }
