@@ -1,0 +1,53 @@
+//! Checks that many narrow terms take about as long as one wide one. Both are timed in the same
+//! run, so the machine's speed doesn't matter.
+use std::time::{Duration, Instant};
+use stet_artclaim::*;
+
+const OBJECTS: usize = 20_000;
+
+fn ids() -> Vec<String> {
+    (0..OBJECTS).map(|i| format!("inv. {i}")).collect()
+}
+
+/// Splits the collection into groups of that size, and gives each group a term of its own.
+fn policy(kind: TermKind, group_size: usize) -> Policy {
+    let object = |id| InsuredObject::with_defaults(id, Money::from_units(100_000));
+    let term = |group: &[String]| Term {
+        clause: "Art. 9".into(),
+        kind,
+        amount: Money::from_units(50_000),
+        scope: Scope::Objects(group.iter().cloned().collect()),
+    };
+
+    Policy {
+        terms: ids().chunks(group_size).map(term).collect(),
+        ..Policy::with_defaults(ids().into_iter().map(object).collect(), "Art. 8".into())
+    }
+}
+
+/// Takes the best of three, so that a busy moment isn't counted.
+fn time_to_settle(policy: &Policy, findings: &Findings) -> Duration {
+    let times = (0..3).map(|_| {
+        let start = Instant::now();
+        settle(policy, findings).unwrap();
+        start.elapsed()
+    });
+    times.min().unwrap()
+}
+
+fn assert_is_quick(kind: TermKind, group_size: usize, destroyed: usize) {
+    let finding = |object| ObjectFinding { object, damage: Damage::Destroyed };
+    let findings =
+        Findings::with_defaults(ids().into_iter().take(destroyed).map(finding).collect());
+    let wide = time_to_settle(&policy(kind, OBJECTS), &findings);
+    let narrow = time_to_settle(&policy(kind, group_size), &findings);
+    assert!(
+        narrow < 30 * wide,
+        "a {kind:?} for every {group_size}, with {destroyed} destroyed: {narrow:?} against {wide:?}"
+    );
+}
+
+#[test]
+fn one_broken_vase_is_settled_quickly_under_a_limit_for_each_pair() {
+    assert_is_quick(TermKind::Limit, 2, 1);
+}
