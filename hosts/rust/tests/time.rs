@@ -51,3 +51,14 @@ fn assert_is_quick(kind: TermKind, group_size: usize, destroyed: usize) {
 fn one_broken_vase_is_settled_quickly_under_a_limit_for_each_pair() {
     assert_is_quick(TermKind::Limit, 2, 1);
 }
+
+#[test]
+fn a_term_of_any_kind_takes_time_only_for_the_objects_that_it_covers() {
+    for kind in [TermKind::Deductible, TermKind::Limit, TermKind::LimitPerObject] {
+        for group_size in [1, 10] {
+            for destroyed in [1, OBJECTS] {
+                assert_is_quick(kind, group_size, destroyed);
+            }
+        }
+    }
+}
