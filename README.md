@@ -61,8 +61,9 @@ Input that contradicts itself, or a broken set that has survivors and no finding
    or a limit per object, and works on what the earlier ones left. Nest limits by giving one a part
    of another's objects. A deductible or a group's cut is shared in proportion to what is due.
 
-Time grows with the number of objects times the number of terms. A store of 100,000 damaged objects
-under 51 terms takes about 0.7 s. NOTES.md has the smaller rules, and the questions for the insurer.
+A term takes time only for the objects that it covers. A store of 100,000 damaged objects takes
+about 0.3 s, even with a limit for each. NOTES.md has the smaller rules, and the questions for the
+insurer.
 
 ## What's proved
 
@@ -112,5 +113,6 @@ That each number is in its range, and that no clause is blank.
   random claims compare them with a plain model.
 - That this routine doesn't panic. A panic would come back as `Error::Call`.
 - The wording of each `Problem`.
+- The time that a call takes.
 - The Rust caller in hosts/rust, with the statement that it prints, and the passing of values to and
   from it. `sh test/hosts.sh` runs its tests.

@@ -37,16 +37,17 @@ fn random_claim(edit rng: random.Rng) -> (Policy, Findings) {
   rng.shuffle(edit objects)
   var terms = List<Term>()
   for k in 0..rng.below(7) {
-    var ids = Set<Text>()
+    var ids = List<Text>()
     for object in objects {
-      if rng.below(2) == 0 { ids.add(object.id) }
+      if rng.below(2) == 0 { ids.push(object.id) }
     }
 
+    rng.shuffle(edit ids)
     terms.push(Term {
       clause: "Art. {k}",
       kind: TermKind.all[rng.below(3)],
       amount: Money.units(rng.below(scale) * rng.below(4)),
-      scope: if rng.below(3) == 0 { :all_objects } else { :objects(ids) },
+      scope: if rng.below(3) == 0 { :all_objects } else { :objects(Set.of(ids)) },
     })
   }
 

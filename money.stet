@@ -1,5 +1,7 @@
 // Exact amounts and percentages. All the amounts in one call are in the policy's currency.
 
+part proofs/money
+
 import decimal
 
 // Francs and cents, or any other currency with two decimal places.
@@ -40,12 +42,22 @@ pub spec fn is_pro_rata(total: Int, dues: [Int], shares: [Int]) -> Bool {
 pub spec fn exact_shares(total: Int, dues: [Int]) -> [Int] {
   opaque
 
+  shares = standard_shares(total, dues.filter(due => due > 0))
+  range_list(0, dues.size).map(i => {
+    if dues[i] > 0 { shares.get(dues[..i].count(due => due > 0)) else 0 } else { 0 }
+  })
+}
+
+// What the standard routine gives. It's asked only about the amounts that are above zero.
+spec fn standard_shares(total: Int, dues: [Int]) -> [Int] {
+  opaque
+
   if not (0 < total <= Int.max_value()) { return dues.map(_ => 0) }
 
   // The standard routine is code, so it can be given only numbers that fit in 64 bits.
   weights =
     range_list(0, dues.size).map(i => if 0 <= dues[i] <= Int.max_value() { dues[i] } else { 0 })
-  decimal.split_by_weights(total, weights) else []
+  decimal.split_by_weights(total, weights) else dues.map(_ => 0)
 }
 
 pub spec fn is_shared_out(total: Int, dues: [Int], shares: [Int]) -> Bool {
@@ -58,7 +70,14 @@ pub fn share_pro_rata(total: Amount, dues: [Amount]) -> List<Amount> {
   proved require total.units <= dues.sum(due => due.units)
   claim result.size == dues.size
   claim every i, due in dues { result[i] <= due }
-  claim is_shared_out(total.units, dues.map(due => due.units), result.map(share => share.units))
+  claim is_pro_rata(total.units, dues.map(due => due.units), result.map(share => share.units))
+  claim if dues.all(due => due > 0) {
+    is_shared_out(total.units, dues.map(due => due.units), result.map(share => share.units))
+  } by {
+    prove result.map(share => share.units)
+      == standard_shares(total.units, dues.map(due => due.units))
+    all_take_part(total.units, dues.map(due => due.units))
+  }
 
   if total == 0 { return List.filled(dues.size, Amount(0)) }
 

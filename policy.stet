@@ -22,7 +22,7 @@ pub data InsuredObject {
 // such as the works on paper in an insured room. Scopes may also overlap.
 pub type Scope = all_objects | objects(Set<Text>)
 
-pub fn Scope.covers(self, object: Str) -> Bool {
+pub spec fn Scope.covers(self, object: Str) -> Bool {
   claim result
     == if self is :objects(named) {
       any id in named { id == object }

@@ -2,13 +2,31 @@
 
 part proofs/terms
 
-import ./money { Amount, exact_shares, is_shared_out, share_pro_rata }
+import ./money {
+  Amount, are_ascending, exact_shares, is_shared_out, picked, share_pro_rata, shares_spread,
+  sum_is_picked,
+}
 import ./policy { Policy, Scope, Term }
 import ./settlement { ObjectSettlement, Reduction, Step, have_a_total, still_fit }
 
+// The row of each object's line, so that a term needn't look at the lines outside its scope.
+type Index = Map<Text, Size>
+
+spec fn is_index_of(index: Index, lines: [ObjectSettlement]) -> Bool {
+  (every row, line in lines { index.get(line.object) == row })
+    and every id, row in index { row < lines.size and lines[row].object == id }
+}
+
+spec fn is_indexed(scope: Scope, index: Index) -> Bool {
+  if scope is :objects(ids) {
+    every id in ids { index.has(id) }
+  }
+}
+
 // Applies all the limits and one deductible, in their stated order.
 pub fn apply_terms(edit lines: [ObjectSettlement], policy: Policy) -> List<Step> {
-  proved require have_a_total(lines)
+  proved require have_a_total(lines) and policy.is_valid() and lines.size == policy.objects.size
+  proved require every i, line in lines { line.object == policy.objects[i].id }
   proved require every line in lines {
     line.adds_up() and line.cites(policy, 0) and line.is_in_order()
   }
@@ -23,11 +41,13 @@ pub fn apply_terms(edit lines: [ObjectSettlement], policy: Policy) -> List<Step>
   claim takes_largest_deductible(lines, policy.terms, result)
   claim bears_a_deductible(lines, policy.terms, result)
 
+  index = index_of(lines)
+
   // An earlier limit may leave a deductible little to take, so the choice needs a trial run.
   var trial = copy lines
-  without_deductible = apply_in_order(edit trial, policy, none)
+  without_deductible = apply_in_order(edit trial, index, policy, none)
   chosen = choose_deductible(policy.terms, without_deductible)
-  steps = apply_in_order(edit lines, policy, chosen)
+  steps = apply_in_order(edit lines, index, policy, chosen)
 
   // Both runs follow the limits alone until a deductible is taken, so the trial's figures hold.
   prove every k, term in policy.terms {
@@ -84,8 +104,14 @@ fn choose_deductible(terms: [Term], steps: [Step]) -> Size? {
 
 // Applies each limit, and the deductible at the given position. No term raises a payment, so a
 // limit that has been met stays met.
-fn apply_in_order(edit lines: [ObjectSettlement], policy: Policy, deductible: Size?) -> List<Step> {
-  proved require have_a_total(lines)
+fn apply_in_order(
+  edit lines: [ObjectSettlement],
+  index: Index,
+  policy: Policy,
+  deductible: Size?,
+) -> List<Step> {
+  proved require have_a_total(lines) and is_index_of(index, lines)
+  proved require every term in policy.terms { is_indexed(term.scope, index) }
   proved require every line in lines {
     line.adds_up() and line.cites(policy, 0) and line.is_in_order()
   }
@@ -108,7 +134,7 @@ fn apply_in_order(edit lines: [ObjectSettlement], policy: Policy, deductible: Si
     }
 
     spec earlier = lines
-    step = apply(edit lines, policy, position, is_chosen: deductible == position)
+    step = apply(edit lines, index, policy, position, is_chosen: deductible == position)
     prove every k in 0..position {
       was_applied(lines, policy.terms[k], k, steps[k], deductible == k)
     } by {
@@ -126,9 +152,16 @@ fn apply_in_order(edit lines: [ObjectSettlement], policy: Policy, deductible: Si
 }
 
 // Applies the term at that position.
-fn apply(edit lines: [ObjectSettlement], policy: Policy, position: Size, is_chosen: Bool) -> Step {
+fn apply(
+  edit lines: [ObjectSettlement],
+  index: Index,
+  policy: Policy,
+  position: Size,
+  is_chosen: Bool,
+) -> Step {
   require position < policy.terms.size
-  proved require have_a_total(lines)
+  proved require have_a_total(lines) and is_index_of(index, lines)
+  proved require every term in policy.terms { is_indexed(term.scope, index) }
   proved require every line in lines {
     line.adds_up() and line.cites(policy, position) and line.is_in_order()
   }
@@ -144,39 +177,76 @@ fn apply(edit lines: [ObjectSettlement], policy: Policy, position: Size, is_chos
   claim is_within(lines, policy.terms[position])
 
   term = policy.terms[position]
-  dues = dues_in(term.scope, lines)
-  prove every n in 0..=lines.size {
-    dues[..n].sum(due => due.units) <= lines[..n].sum(line => line.assessed.units)
-  }
+  rows = rows_due(term.scope, lines, index)
+  dues = rows.map(row => lines[row].paid)
+  proof dues_fit(lines, term.scope, rows, dues)
 
   cuts = cuts_by(term, dues, is_chosen)
-  take_off(edit lines, cuts, term, position)
-  prove every i, line in lines {
-    has_same_past(line, (old lines)[i], position)
-      and line.cut_by(position) == cuts[i].units
-      and line.due_before(position) == (old lines)[i].paid.units
-  } by {
-    cut_is_recorded(line, (old lines)[i], cuts[i], policy, position)
-  }
-
-  prove dues_before(lines, term.scope, position) == dues.map(due => due.units)
-  prove cuts_at(lines, position) == cuts.map(cut => cut.units)
-  proof limit_is_met(lines, term, dues, cuts, is_chosen)
+  take_off(edit lines, rows, cuts, term, position)
+  proof cuts_are_recorded(old lines, lines, rows, cuts, policy, position)
+  proof term_is_applied(old lines, lines, rows, dues, cuts, term, position, is_chosen)
   Step { clause: term.clause, due: dues.sum(), cut: cuts.sum() }
 }
 
-// Returns what's still due on each line, or zero for a line that's outside the scope.
-fn dues_in(scope: Scope, lines: [ObjectSettlement]) -> List<Amount> {
-  claim result.size == lines.size and every i, line in lines {
-    result[i].units == if scope.covers(line.object) { line.paid.units } else { 0 }
+fn index_of(lines: [ObjectSettlement]) -> Index {
+  proved require lines.all_distinct(line => line.object)
+  claim is_index_of(result, lines)
+
+  var index = Index()
+  for row, line in lines {
+    invariant is_index_of(index, lines[..row])
+
+    index[line.object] = row
   }
 
-  lines.map(line => if scope.covers(line.object) { line.paid } else { 0 })
+  index
+}
+
+// True if these are the rows in the scope on which something is due, in order.
+spec fn are_rows_due(rows: [Size], scope: Scope, lines: [ObjectSettlement]) -> Bool {
+  are_ascending(rows, lines.size) and every i, line in lines {
+    (scope.covers(line.object) and line.paid > 0) == any row in rows { row == i }
+  }
+}
+
+// The rows are in the policy's order and not the scope's, since that decides who gets a spare cent.
+fn rows_due(scope: Scope, lines: [ObjectSettlement], index: Index) -> List<Size> {
+  proved require is_index_of(index, lines) and is_indexed(scope, index)
+  claim are_rows_due(result, scope, lines)
+
+  var rows = List<Size>()
+  match scope {
+    :all_objects => {
+      for at, line in lines {
+        invariant are_rows_due(rows, scope, lines[..at])
+
+        if line.paid > 0 { rows.push(at) }
+      }
+    }
+    :objects(ids) => {
+      for id in ids {
+        invariant rows.all_distinct(row => row) and rows.all(row => row < lines.size)
+        invariant every i, line in lines {
+          (ids.has(line.object) and not _rest.has(line.object) and line.paid > 0)
+            == any row in rows { row == i }
+        }
+
+        row = index.get(id) else never
+        if lines[row].paid > 0 { rows.push(row) }
+      }
+
+      rows.sort()
+      prove rows.all_distinct(row => row)
+      prove are_ascending(rows, lines.size)
+    }
+  }
+
+  rows
 }
 
 // Returns how much the term takes from each of the amounts that are due.
 fn cuts_by(term: Term, dues: [Amount], is_chosen: Bool) -> List<Amount> {
-  proved require dues.sum(due => due.units) <= Int.max_value()
+  proved require dues.sum(due => due.units) <= Int.max_value() and dues.all(due => due > 0)
   claim result.size == dues.size and every i, due in dues { result[i] <= due }
   claim result.sum(cut => cut.units) <= dues.sum(due => due.units)
   claim is_right_cut(term, dues.map(due => due.units), result.map(cut => cut.units), is_chosen)
@@ -192,15 +262,24 @@ fn excess(due: Amount, limit: Amount) -> Amount {
   if due > limit { due - limit } else { 0 }
 }
 
-fn take_off(edit lines: [ObjectSettlement], cuts: [Amount], term: Term, position: Size) {
-  require cuts.size == lines.size
-  proved require every i, line in lines { line.adds_up() and cuts[i] <= line.paid }
-  claim lines.size == old lines.size
-  claim every i, line in lines { is_cut(line, (old lines)[i], cuts[i], term, position) }
+// Takes each cut off the line in its row.
+fn take_off(
+  edit lines: [ObjectSettlement],
+  rows: [Size],
+  cuts: [Amount],
+  term: Term,
+  position: Size,
+) {
+  proved require cuts.size == rows.size and are_ascending(rows, lines.size)
+  proved require every line in lines { line.adds_up() }
+  proved require every i, row in rows { cuts[i] <= lines[row].paid }
+  claim are_cut(lines, old lines, rows, cuts, term, position)
 
   for i, amount in cuts {
+    invariant are_cut(lines, old lines, rows[..i], cuts[..i], term, position)
+
     if amount > 0 {
-      lines[i].reduce(Reduction { clause: term.clause, term: position, amount })
+      lines[rows[i]].reduce(Reduction { clause: term.clause, term: position, amount })
     }
   }
 }

@@ -26,6 +26,11 @@ test "a limit's cut is shared among its objects, in proportion to what's due" {
   expect paid_under([limit("nothing", 0)]) == [0, 0, 0, 0]
 }
 
+test "in a tie, a spare cent is cut from the object that the policy lists first" {
+  scope = each(only(["sketch", "print"]), only(["print", "sketch"]))
+  expect paid_under([limit("paper", 399.98, scope)]) == [99.99, 299.99, 600, 0]
+}
+
 test "a limit that's just reached makes no reduction" {
   settlement = settle_under([limit("event", 1000), limit_per_object("each", 600)])
   expect settlement.objects.all(line => line.reductions.is_empty())

@@ -1,4 +1,5 @@
-// Why applying one term leaves true what was shown for the earlier ones.
+// Why a term can skip the lines on which nothing is due, and why applying it leaves true what was
+// shown for the earlier ones.
 
 part of terms
 
@@ -18,11 +19,38 @@ spec fn is_cut(
       == if amount > 0 { earlier.reductions + [reduction] } else { earlier.reductions }
 }
 
+// True if the lines are `earlier` with each cut taken off the line in its row.
+spec fn are_cut(
+  lines: [ObjectSettlement],
+  earlier: [ObjectSettlement],
+  rows: [Size],
+  cuts: [Amount],
+  term: Term,
+  position: Size,
+) -> Bool {
+  lines.size == earlier.size
+    and cuts.size == rows.size
+    and (every i, row in rows {
+      row < lines.size and is_cut(lines[row], earlier[row], cuts[i], term, position)
+    })
+    and every i, line in lines {
+      line == earlier[i] or any row in rows { row == i }
+    }
+}
+
 // True if the terms before that position saw and took the same amounts on both lines.
 spec fn has_same_past(line: ObjectSettlement, earlier: ObjectSettlement, position: Int) -> Bool {
   every k in 0..position {
     line.cut_by(k) == earlier.cut_by(k) and line.due_before(k) == earlier.due_before(k)
   }
+}
+
+// True if the line records what the term at that position saw and took, and keeps its past.
+spec fn is_recorded(line: ObjectSettlement, earlier: ObjectSettlement, position: Int) -> Bool {
+  line.continues(earlier)
+    and has_same_past(line, earlier, position)
+    and line.due_before(position) == earlier.paid.units
+    and line.cut_by(position) == earlier.paid.units - line.paid.units
 }
 
 proof fn cut_is_recorded(
@@ -34,8 +62,99 @@ proof fn cut_is_recorded(
 ) {
   require position < policy.terms.size and earlier.adds_up() and earlier.cites(policy, position)
   require is_cut(line, earlier, amount, policy.terms[position], position)
-  claim has_same_past(line, earlier, position)
-  claim line.cut_by(position) == amount.units and line.due_before(position) == earlier.paid.units
+  claim is_recorded(line, earlier, position)
+}
+
+proof fn cuts_are_recorded(
+  earlier: [ObjectSettlement],
+  lines: [ObjectSettlement],
+  rows: [Size],
+  cuts: [Amount],
+  policy: Policy,
+  position: Size,
+) {
+  require position < policy.terms.size
+  require every line in earlier {
+    line.adds_up() and line.cites(policy, position) and line.is_in_order()
+  }
+
+  require are_rows_due(rows, policy.terms[position].scope, earlier)
+  require are_cut(lines, earlier, rows, cuts, policy.terms[position], position)
+  claim every i, line in lines { is_recorded(line, earlier[i], position) }
+  claim every line in lines {
+    line.adds_up() and line.cites(policy, position + 1) and line.is_in_order()
+  }
+
+  prove every i, row in rows { is_recorded(lines[row], earlier[row], position) } by {
+    cut_is_recorded(lines[row], earlier[row], cuts[i], policy, position)
+  }
+
+  prove every line in earlier { is_recorded(line, line, position) } by {
+    cut_is_recorded(line, line, 0, policy, position)
+  }
+}
+
+proof fn dues_fit(lines: [ObjectSettlement], scope: Scope, rows: [Size], dues: [Amount]) {
+  require have_a_total(lines) and every line in lines { line.adds_up() }
+  require are_rows_due(rows, scope, lines)
+  require dues.size == rows.size and every i, row in rows { dues[i] == lines[row].paid }
+  claim dues.sum(due => due.units) <= Int.max_value()
+
+  spec all_dues = lines.map(line => if scope.covers(line.object) { line.paid.units } else { 0 })
+  sum_is_picked(all_dues, rows)
+  prove picked(all_dues, rows) == dues.map(due => due.units)
+  prove every n in 0..=lines.size {
+    all_dues[..n].sum() <= lines[..n].sum(line => line.assessed.units)
+  }
+}
+
+// A term that's applied to the rows on which something is due has been applied to all the lines.
+proof fn term_is_applied(
+  earlier: [ObjectSettlement],
+  lines: [ObjectSettlement],
+  rows: [Size],
+  dues: [Amount],
+  cuts: [Amount],
+  term: Term,
+  position: Size,
+  is_chosen: Bool,
+) {
+  require lines.size <= Size.max_items() and are_rows_due(rows, term.scope, earlier)
+  require dues.size == rows.size and every i, row in rows { dues[i] == earlier[row].paid }
+  require is_right_cut(term, dues.map(due => due.units), cuts.map(cut => cut.units), is_chosen)
+  require are_cut(lines, earlier, rows, cuts, term, position)
+  require every i, line in lines { is_recorded(line, earlier[i], position) }
+
+  spec all_dues = dues_before(lines, term.scope, position)
+  spec all_cuts = cuts_at(lines, position)
+
+  claim is_right_cut(term, all_dues, all_cuts, is_chosen) and is_within(lines, term)
+  claim all_dues.sum() == dues.sum(due => due.units)
+  claim all_cuts.sum() == cuts.sum(cut => cut.units)
+
+  prove picked(all_dues, rows) == dues.map(due => due.units)
+  prove picked(all_cuts, rows) == cuts.map(cut => cut.units)
+  cuts_spread(term, all_dues, all_cuts, rows, is_chosen)
+  limit_is_met(lines, term, all_dues, all_cuts, is_chosen)
+}
+
+proof fn cuts_spread(term: Term, dues: [Int], cuts: [Int], rows: [Size], is_chosen: Bool) {
+  require cuts.size == dues.size and are_ascending(rows, dues.size)
+  require every i, due in dues {
+    if any row in rows { row == i } { due > 0 } else { due == 0 and cuts[i] == 0 }
+  }
+
+  require is_right_cut(term, picked(dues, rows), picked(cuts, rows), is_chosen)
+  claim is_right_cut(term, dues, cuts, is_chosen)
+  claim dues.sum() == picked(dues, rows).sum() and cuts.sum() == picked(cuts, rows).sum()
+
+  sum_is_picked(dues, rows)
+  sum_is_picked(cuts, rows)
+  prove every i, row in rows {
+    picked(dues, rows)[i] == dues[row] and picked(cuts, rows)[i] == cuts[row]
+  }
+
+  if term.kind is not :limit_per_object { shares_spread(cuts.sum(), dues, cuts, rows) }
 }
 
 proof fn past_is_kept(
@@ -57,15 +176,13 @@ proof fn past_is_kept(
 proof fn limit_is_met(
   lines: [ObjectSettlement],
   term: Term,
-  dues: [Amount],
-  cuts: [Amount],
+  dues: [Int],
+  cuts: [Int],
   is_chosen: Bool,
 ) {
-  require dues.size == cuts.size == lines.size and lines.size <= Size.max_items()
-  require is_right_cut(term, dues.map(due => due.units), cuts.map(cut => cut.units), is_chosen)
+  require dues.size == lines.size and is_right_cut(term, dues, cuts, is_chosen)
   require every i, line in lines {
-    dues[i].units - cuts[i].units
-      == if term.scope.covers(line.object) { line.paid.units } else { 0 }
+    dues[i] - cuts[i] == if term.scope.covers(line.object) { line.paid.units } else { 0 }
   }
 
   claim is_within(lines, term)

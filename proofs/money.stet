@@ -1,0 +1,92 @@
+// Why sums and shares come out the same if the amounts that are zero are left out.
+
+part of money
+
+// True if the rows are in order, with no repeats, and are all in a list of that size.
+pub spec fn are_ascending(rows: [Size], size: Int) -> Bool {
+  every j, row in rows {
+    row < size and every i in 0..j { rows[i] < row }
+  }
+}
+
+// The amounts in those rows.
+pub spec fn picked(cents: [Int], rows: [Size]) -> [Int] { rows.map(row => cents.get(row) else 0) }
+
+pub proof fn sum_is_picked(cents: [Int], rows: [Size]) {
+  require are_ascending(rows, cents.size)
+  require every i, amount in cents {
+    amount == 0 or any row in rows { row == i }
+  }
+
+  claim cents.sum() == picked(cents, rows).sum()
+  decreases rows.size
+
+  if rows.last() is some(last) {
+    spec others = rows[..rows.size - 1]
+    sum_is_picked(cents[..last], others)
+    prove every amount in cents[last + 1..] { amount == 0 }
+    prove picked(cents, rows) == picked(cents[..last], others) + [cents[last]]
+    prove cents.sum() == cents[..last].sum() + cents[last] + cents[last + 1..].sum()
+  }
+}
+
+proof fn dues_are_picked(dues: [Int], rows: [Size]) {
+  require are_ascending(rows, dues.size)
+  require every i, due in dues {
+    (due > 0) == any row in rows { row == i }
+  }
+
+  claim dues.filter(due => due > 0) == picked(dues, rows)
+  claim every i, row in rows { dues[..row].count(due => due > 0) == i }
+  decreases rows.size
+
+  if rows.last() is some(last) {
+    spec others = rows[..rows.size - 1]
+    dues_are_picked(dues[..last], others)
+    filter_is(dues[..last], due => due > 0)
+    filter_none(dues[last + 1..], due => due > 0)
+    filter_join(dues[..last], [dues[last]], due => due > 0)
+    filter_join(dues[..last] + [dues[last]], dues[last + 1..], due => due > 0)
+    prove dues == dues[..last] + [dues[last]] + dues[last + 1..]
+    prove picked(dues, rows) == picked(dues[..last], others) + [dues[last]]
+    prove every row in others { dues[..last][..row] == dues[..row] }
+  } else {
+    filter_none(dues, due => due > 0)
+  }
+}
+
+proof fn all_take_part(total: Int, dues: [Int]) {
+  require every due in dues { due > 0 }
+  claim exact_shares(total, dues) == standard_shares(total, dues)
+
+  filter_all(dues, due => due > 0)
+  prove standard_shares(total, dues).size == dues.size
+  prove every i in 0..=dues.size { dues[..i].count(due => due > 0) == i }
+}
+
+// To share a total among the rows on which something is due is to share it among them all.
+pub proof fn shares_spread(total: Int, dues: [Int], shares: [Int], rows: [Size]) {
+  require shares.size == dues.size and are_ascending(rows, dues.size)
+  require every i, due in dues {
+    if any row in rows { row == i } { due > 0 } else { due == 0 and shares[i] == 0 }
+  }
+
+  require is_shared_out(total, picked(dues, rows), picked(shares, rows))
+  claim is_shared_out(total, dues, shares)
+
+  sum_is_picked(dues, rows)
+  sum_is_picked(shares, rows)
+  prove every i, row in rows {
+    picked(dues, rows)[i] == dues[row] and picked(shares, rows)[i] == shares[row]
+  }
+
+  prove is_pro_rata(total, dues, shares)
+  dues_are_picked(dues, rows)
+  all_take_part(total, picked(dues, rows))
+  prove exact_shares(total, dues).size == dues.size
+  prove every i, row in rows {
+    shares[row] == standard_shares(total, dues.filter(due => due > 0))[i]
+  }
+
+  prove every row in rows { shares[row] == exact_shares(total, dues)[row] }
+}
