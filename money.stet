@@ -74,8 +74,6 @@ pub fn share_pro_rata(total: Amount, dues: [Amount]) -> List<Amount> {
   claim if dues.all(due => due > 0) {
     is_shared_out(total.units, dues.map(due => due.units), result.map(share => share.units))
   } by {
-    prove result.map(share => share.units)
-      == standard_shares(total.units, dues.map(due => due.units))
     all_take_part(total.units, dues.map(due => due.units))
   }
 

@@ -193,11 +193,7 @@ fn index_of(lines: [ObjectSettlement]) -> Index {
   claim is_index_of(result, lines)
 
   var index = Index()
-  for row, line in lines {
-    invariant is_index_of(index, lines[..row])
-
-    index[line.object] = row
-  }
+  for row, line in lines { index[line.object] = row }
 
   index
 }
@@ -218,8 +214,6 @@ fn rows_due(scope: Scope, lines: [ObjectSettlement], index: Index) -> List<Size>
   match scope {
     :all_objects => {
       for at, line in lines {
-        invariant are_rows_due(rows, scope, lines[..at])
-
         if line.paid > 0 { rows.push(at) }
       }
     }
@@ -236,8 +230,6 @@ fn rows_due(scope: Scope, lines: [ObjectSettlement], index: Index) -> List<Size>
       }
 
       rows.sort()
-      prove rows.all_distinct(row => row)
-      prove are_ascending(rows, lines.size)
     }
   }
 

@@ -24,9 +24,7 @@ pub proof fn sum_is_picked(cents: [Int], rows: [Size]) {
   if rows.last() is some(last) {
     spec others = rows[..rows.size - 1]
     sum_is_picked(cents[..last], others)
-    prove every amount in cents[last + 1..] { amount == 0 }
     prove picked(cents, rows) == picked(cents[..last], others) + [cents[last]]
-    prove cents.sum() == cents[..last].sum() + cents[last] + cents[last + 1..].sum()
   }
 }
 
@@ -43,25 +41,14 @@ proof fn dues_are_picked(dues: [Int], rows: [Size]) {
   if rows.last() is some(last) {
     spec others = rows[..rows.size - 1]
     dues_are_picked(dues[..last], others)
-    filter_is(dues[..last], due => due > 0)
     filter_none(dues[last + 1..], due => due > 0)
-    filter_join(dues[..last], [dues[last]], due => due > 0)
-    filter_join(dues[..last] + [dues[last]], dues[last + 1..], due => due > 0)
-    prove dues == dues[..last] + [dues[last]] + dues[last + 1..]
     prove picked(dues, rows) == picked(dues[..last], others) + [dues[last]]
-    prove every row in others { dues[..last][..row] == dues[..row] }
-  } else {
-    filter_none(dues, due => due > 0)
   }
 }
 
 proof fn all_take_part(total: Int, dues: [Int]) {
   require every due in dues { due > 0 }
   claim exact_shares(total, dues) == standard_shares(total, dues)
-
-  filter_all(dues, due => due > 0)
-  prove standard_shares(total, dues).size == dues.size
-  prove every i in 0..=dues.size { dues[..i].count(due => due > 0) == i }
 }
 
 // To share a total among the rows on which something is due is to share it among them all.
@@ -83,10 +70,4 @@ pub proof fn shares_spread(total: Int, dues: [Int], shares: [Int], rows: [Size])
   prove is_pro_rata(total, dues, shares)
   dues_are_picked(dues, rows)
   all_take_part(total, picked(dues, rows))
-  prove exact_shares(total, dues).size == dues.size
-  prove every i, row in rows {
-    shares[row] == standard_shares(total, dues.filter(due => due > 0))[i]
-  }
-
-  prove every row in rows { shares[row] == exact_shares(total, dues)[row] }
 }

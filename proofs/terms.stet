@@ -88,10 +88,6 @@ proof fn cuts_are_recorded(
   prove every i, row in rows { is_recorded(lines[row], earlier[row], position) } by {
     cut_is_recorded(lines[row], earlier[row], cuts[i], policy, position)
   }
-
-  prove every line in earlier { is_recorded(line, line, position) } by {
-    cut_is_recorded(line, line, 0, policy, position)
-  }
 }
 
 proof fn dues_fit(lines: [ObjectSettlement], scope: Scope, rows: [Size], dues: [Amount]) {
@@ -103,9 +99,6 @@ proof fn dues_fit(lines: [ObjectSettlement], scope: Scope, rows: [Size], dues: [
   spec all_dues = lines.map(line => if scope.covers(line.object) { line.paid.units } else { 0 })
   sum_is_picked(all_dues, rows)
   prove picked(all_dues, rows) == dues.map(due => due.units)
-  prove every n in 0..=lines.size {
-    all_dues[..n].sum() <= lines[..n].sum(line => line.assessed.units)
-  }
 }
 
 // A term that's applied to the rows on which something is due has been applied to all the lines.
@@ -149,10 +142,6 @@ proof fn cuts_spread(term: Term, dues: [Int], cuts: [Int], rows: [Size], is_chos
   claim dues.sum() == picked(dues, rows).sum() and cuts.sum() == picked(cuts, rows).sum()
 
   sum_is_picked(dues, rows)
-  sum_is_picked(cuts, rows)
-  prove every i, row in rows {
-    picked(dues, rows)[i] == dues[row] and picked(cuts, rows)[i] == cuts[row]
-  }
 
   if term.kind is not :limit_per_object { shares_spread(cuts.sum(), dues, cuts, rows) }
 }
