@@ -4,6 +4,12 @@ mod statement;
 
 use stet_artclaim::*;
 
+fn written(policy: &Policy, findings: &Findings) -> String {
+    let mut text = Vec::new();
+    statement::write(&mut text, &settle(policy, findings).unwrap()).unwrap();
+    String::from_utf8(text).unwrap()
+}
+
 /// Returns the statement for a painting that's destroyed under one limit.
 fn statement_for(insured_value: Money, clause: &str, limit: Money) -> String {
     let painting = InsuredObject::with_defaults("painting".into(), insured_value);
@@ -16,10 +22,7 @@ fn statement_for(insured_value: Money, clause: &str, limit: Money) -> String {
     });
 
     let finding = ObjectFinding { object: "painting".into(), damage: Damage::Destroyed };
-    let settlement = settle(&policy, &Findings::with_defaults(vec![finding])).unwrap();
-    let mut text = Vec::new();
-    statement::write(&mut text, &settlement).unwrap();
-    String::from_utf8(text).unwrap()
+    written(&policy, &Findings::with_defaults(vec![finding]))
 }
 
 #[test]
@@ -46,4 +49,40 @@ fn every_amount_stands_apart_whatever_its_size_and_its_label() {
             assert_eq!(amounts, expected.map(Some), "\n{text}");
         }
     }
+}
+
+/// Returns the statement for a set of vases worth 1000 each. One is destroyed, and the others are
+/// restored at these costs, and lose half of their value with the set.
+fn statement_for_set(costs: &[&str], terms: &[Term]) -> String {
+    let id = |i| format!("vase {i}");
+    let vases = (0..=costs.len()).map(|i| InsuredObject {
+        id: id(i),
+        insured_value: "1000".parse().unwrap(),
+        set: Some("vases".into()),
+    });
+    let policy =
+        Policy { terms: terms.into(), ..Policy::with_defaults(vases.collect(), "Art. 8".into()) };
+
+    let mut objects = vec![ObjectFinding { object: id(costs.len()), damage: Damage::Destroyed }];
+    for (i, cost) in costs.iter().enumerate() {
+        let damage =
+            Damage::Restorable { cost: cost.parse().unwrap(), depreciation: "0".parse().unwrap() };
+        objects.push(ObjectFinding { object: id(i), damage });
+    }
+
+    let sets = vec![SetFinding { set: "vases".into(), depreciation: "50".parse().unwrap() }];
+    written(&policy, &Findings { objects, sets })
+}
+
+/// Adds up the cents in the rows whose labels start with those words.
+fn total(section: &str, words: &str) -> i64 {
+    let rows = section.lines().filter(|line| line.trim_start().starts_with(words));
+    rows.map(|row| row.rsplit(' ').next().unwrap().parse::<Money>().unwrap().units()).sum()
+}
+
+#[test]
+fn the_whole_event_names_the_cap_at_the_insured_value() {
+    let text = statement_for_set(&["650"], &[]);
+    let (_, summary) = text.split_once("Whole event").unwrap();
+    assert_eq!(total(summary, "Less Art. 8"), 150_00, "\n{text}");
 }
