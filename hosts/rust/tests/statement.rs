@@ -86,3 +86,28 @@ fn the_whole_event_names_the_cap_at_the_insured_value() {
     let (_, summary) = text.split_once("Whole event").unwrap();
     assert_eq!(total(summary, "Less Art. 8"), 150_00, "\n{text}");
 }
+
+#[test]
+fn in_every_section_the_loss_less_the_deductions_shown_is_what_is_paid() {
+    let kinds = [TermKind::Deductible, TermKind::Limit, TermKind::LimitPerObject];
+    let term = |kind, amount: &str| Term {
+        clause: "Art. 9".into(),
+        kind,
+        amount: amount.parse().unwrap(),
+        scope: Scope::AllObjects,
+    };
+    let terms: Vec<Term> =
+        kinds.into_iter().flat_map(|kind| ["0", "700", "5000"].map(|at| term(kind, at))).collect();
+
+    for costs in [&["0"][..], &["500"], &["650"], &["650", "0", "999.99"]] {
+        for first in &terms {
+            for second in &terms {
+                let text = statement_for_set(costs, &[first.clone(), second.clone()]);
+                for section in text.split("\n\n") {
+                    let left = total(section, "Assessed loss") - total(section, "Less");
+                    assert_eq!(left, total(section, "Paid"), "\n{section}");
+                }
+            }
+        }
+    }
+}
