@@ -39,7 +39,8 @@ pub data ObjectSettlement {
 pub data Settlement {
   // One for each insured object, damaged or not, in the policy's order.
   objects: List<ObjectSettlement>,
-  // One for each of the policy's terms, in the same order.
+  // One for each of the policy's terms, in the same order. The cap at the insured value isn't a
+  // term, so what it takes is in `unpaid` and the objects' reductions, but in no step.
   steps: List<Step>,
   assessed: Amount,
   unpaid: Amount,

@@ -10,12 +10,24 @@ pub fn write(out: &mut impl Write, settlement: &Settlement) -> io::Result<()> {
 
     writeln!(out, "Whole event")?;
     row(out, "Assessed loss", settlement.assessed)?;
+    if let Some((clause, cut)) = cut_at_insured_values(settlement) {
+        row(out, &format!("Less {clause}"), cut)?;
+    }
+
     for step in settlement.steps.iter().filter(|step| step.cut.units() > 0) {
         row(out, &format!("Less {}, on {}", step.clause, step.due), step.cut)?;
     }
 
     row(out, "Unpaid", settlement.unpaid)?;
     row(out, "Paid", settlement.paid)
+}
+
+/// Returns the clause on insured values and all that it took, which is in none of the steps.
+fn cut_at_insured_values(settlement: &Settlement) -> Option<(&str, Money)> {
+    let reductions = settlement.objects.iter().flat_map(|line| &line.reductions);
+    let caps: Vec<_> = reductions.filter(|reduction| reduction.term.is_none()).collect();
+    let cents = caps.iter().map(|cap| cap.amount.units()).sum();
+    Some((&caps.first()?.clause, Money::from_units(cents)))
 }
 
 fn write_object(out: &mut impl Write, line: &ObjectSettlement) -> io::Result<()> {
