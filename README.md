@@ -113,6 +113,7 @@ That each number is in its range, and that no clause is blank.
   random claims compare them with a plain model.
 - That this routine doesn't panic. A panic would come back as `Error::Call`.
 - The wording of each `Problem`.
+- That `total_loss_at` is 100 in a policy made by `Policy::with_defaults`.
 - The time that a call takes.
 - The Rust caller in hosts/rust, with the statement that it prints, and the passing of values to and
   from it. `sh test/hosts.sh` runs its tests.

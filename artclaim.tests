@@ -15,6 +15,11 @@ test "the policy's threshold decides on a total loss" {
   expect settle(policy, Findings { objects: [restorable("painting", 500, 10)] }).paid == 1000
 }
 
+test "unless the policy says otherwise, a total loss starts at the full insured value" {
+  policy = policy_for([insured("painting", 1000)])
+  expect settle(policy, Findings { objects: [restorable("painting", 999.99, 0)] }).paid == 999.99
+}
+
 test "nothing is paid if nothing is insured" {
   expect settle(policy_for([]), Findings { objects: [] }).paid == 0
 }

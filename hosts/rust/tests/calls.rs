@@ -48,6 +48,11 @@ fn the_figures_that_explain_a_total_loss_come_back_in_their_own_fields() {
 }
 
 #[test]
+fn the_default_threshold_for_a_total_loss_is_the_full_value() {
+    assert_eq!(policy(vec![]).total_loss_at, "100".parse().unwrap());
+}
+
+#[test]
 fn a_problem_arrives_as_its_own_type_with_a_message() {
     let result = settle(&policy(vec![vase("a", "1")]), &findings("b", Damage::Destroyed));
     let Err(stet::Error::Failed(problem)) = result else { panic!("{result:?}") };
