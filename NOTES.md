@@ -7,7 +7,7 @@ changes what is paid, so the insurer should confirm them.
 1. **What if several deductibles apply to one event?** Only one is taken: the one that would take
    the most from the objects that it covers, at its own place in the policy's order.
 2. **When is a set broken?** When a member is a total loss. A member that is restored doesn't break
-   it, even if it has lost value.
+   it, even if it has lost nearly all of its value and the assessor gave a finding for the set.
 3. **Is the insured value an agreed value?** It's taken to be. So there is no market value, no cut
    for underinsurance and no deduction for salvage.
 4. **Can a policy move the cap at the insured value?** No. It comes before all of the stated terms.
@@ -15,10 +15,24 @@ changes what is paid, so the insurer should confirm them.
    and values that an earlier loss lowered, have to be up to date in the policy that is passed in.
 6. **Should a deductible count if a later limit absorbs it?** It does. So one on an object that a
    later limit excludes can displace the general deductible, and the policyholder is paid as if there
-   were none. Listing the deductibles after all the limits avoids this.
+   were none. Listing the deductibles after all the limits avoids this. The alternative is to take
+   the deductible that leaves the lowest final payment.
 7. **May a deductible raise the payment?** It can, if it's followed by a wide limit and then a narrow
    one. It shifts the wide limit's cut away from objects that the narrow one doesn't cover. Listing
-   the deductibles after all the limits avoids this too.
+   the deductibles after all the limits avoids this too. The alternative is to refuse that order.
+8. **May more damage lower the payment?** It can. Under an event limit of 100,000 and then a limit of
+   10,000 on paper, a destroyed painting worth 100,000 is paid in full. If a drawing worth 400,000
+   is destroyed too, the two get 30,000, since the drawing takes up most of the event limit and
+   then loses it. Listing narrow limits first avoids this, and the alternative is to refuse any
+   other order. A deductible on only some objects does the same on a smaller scale, if it follows a
+   limit that's already used up.
+9. **Does a limit on a lost member cover what its set loses?** No. Loss to a set belongs to the
+   survivors, so they're paid even if the member that broke the set is excluded by a limit of zero.
+   The alternative is that an excluded member doesn't break its set.
+10. **Should a threshold of zero, or a term that lists no objects, be refused?** Both are accepted,
+    though they may be fields that were left unfilled. With `total_loss_at` at zero, every object
+    that has a finding is a total loss, even if the finding is of no damage. An empty term takes
+    nothing.
 
 ## Rules that must always hold
 1. No object is paid above its insured value.

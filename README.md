@@ -44,7 +44,8 @@ fn main() -> Result<(), Box<dyn std::error::Error>> {
 ```
 
 **Pass all of an event's damage in one call.** If more is found later, settle the whole event again
-and pay the difference. A second call with only the new damage would take a second deductible.
+and pay the difference. A second call with only the new damage would take a second deductible. The
+difference can be negative, for one object or for the whole event (question 8 in NOTES.md).
 
 Input that contradicts itself, or a broken set that has survivors and no finding, comes back as
 `Error::Failed(Problem)`. A number outside its range or a blank clause comes back as `Error::Call`.
@@ -60,6 +61,9 @@ Input that contradicts itself, or a broken set that has survivors and no finding
 4. **The policy's terms,** in the order listed. Each is a deductible, a limit on a group of objects
    or a limit per object, and works on what the earlier ones left. Nest limits by giving one a part
    of another's objects. A deductible or a group's cut is shared in proportion to what is due.
+
+**The order of the terms changes the payment.** Unless the policy's wording says otherwise, list
+narrow limits before the wide ones that contain them, and deductibles last.
 
 A term takes time only for the objects that it covers. A store of 100,000 damaged objects takes
 about 0.3 s, even with a limit for each. NOTES.md has the smaller rules, and the questions for the
@@ -100,6 +104,7 @@ For every call:
   caller.
 - They say what a deductible cuts at its own place in the order. A later limit can absorb that cut,
   so the final payment isn't always lower for it. See questions 6 and 7 in NOTES.md.
+- They don't compare one claim with another. More damage can lower the payment.
 - They don't say which `Problem` is given if the input has several.
 - They rely on what Stet's standard library claims, and end at the value that `settle` returns.
 

@@ -1,4 +1,6 @@
-import ./samples { destroyed, if_broken, insured, limit, member, only, policy_for, restorable }
+import ./samples {
+  deductible, destroyed, if_broken, insured, limit, member, only, policy_for, restorable,
+}
 import ./settlement { Reduction }
 
 test "every insured object is settled, in the policy's order" {
@@ -97,4 +99,37 @@ test "a set needs no finding unless it's broken, even beside one that is" {
     ..findings,
     objects: [destroyed("cup"), restorable("left", 1000, 0)],
   }) fails :set_not_assessed("vases")
+}
+
+// The rest follow from the stated rules, and are open questions in NOTES.md.
+test "more damage can lower the payment" {
+  objects = [insured("painting", 100_000), insured("drawing", 400_000)]
+  event = limit("event", 100_000)
+  paper = limit("paper", 10_000, only(["drawing"]))
+  one = Findings { objects: [destroyed("painting")] }
+  both = Findings { objects: [destroyed("painting"), destroyed("drawing")] }
+
+  wide_first = Policy { ..policy_for(objects), terms: [event, paper] }
+  expect settle(wide_first, one).paid == 100_000 and settle(wide_first, both).paid == 30_000
+  expect settle(Policy { ..wide_first, terms: [paper, event] }, both).paid == 100_000
+
+  scoped = Policy { ..wide_first, terms: [event, deductible("paper", 20_000, only(["drawing"]))] }
+  expect settle(scoped, one).paid == 100_000 and settle(scoped, both).paid == 80_000
+}
+
+test "an excluded object still breaks its set, and the survivor is paid" {
+  policy = Policy { ..vases, terms: [limit("excluded", 0, only(["left"]))] }
+  findings = Findings { objects: [destroyed("left")], sets: [if_broken("vases", 40)] }
+  expect settle(policy, findings).objects.map(line => line.paid) == [0, 400]
+}
+
+test "a threshold of zero writes off an object even if its finding is of no damage" {
+  policy = Policy { ..policy_for([insured("painting", 1000)]), total_loss_at: 0 }
+  expect settle(policy, Findings { objects: [restorable("painting", 0, 0)] }).paid == 1000
+}
+
+test "a term that lists no objects takes nothing" {
+  terms = [deductible("general", 50, only([])), limit("event", 5, only([]))]
+  policy = Policy { ..policy_for([insured("painting", 1000)]), terms }
+  expect settle(policy, Findings { objects: [destroyed("painting")] }).paid == 1000
 }
