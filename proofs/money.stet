@@ -70,4 +70,12 @@ pub proof fn shares_spread(total: Int, dues: [Int], shares: [Int], rows: [Size])
   prove is_pro_rata(total, dues, shares)
   dues_are_picked(dues, rows)
   all_take_part(total, picked(dues, rows))
+
+  // Each row got the standard share for its rank among the rows, and so its exact one.
+  prove exact_shares(total, dues).size == dues.size
+  prove every i, row in rows {
+    shares[row] == standard_shares(total, dues.filter(due => due > 0))[i]
+  }
+
+  prove every row in rows { shares[row] == exact_shares(total, dues)[row] }
 }

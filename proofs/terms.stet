@@ -141,7 +141,12 @@ proof fn cuts_spread(term: Term, dues: [Int], cuts: [Int], rows: [Size], is_chos
   claim is_right_cut(term, dues, cuts, is_chosen)
   claim dues.sum() == picked(dues, rows).sum() and cuts.sum() == picked(cuts, rows).sum()
 
+  // The rows hold all that's due and all that's cut, so the term sees the same amounts either way.
   sum_is_picked(dues, rows)
+  sum_is_picked(cuts, rows)
+  prove every i, row in rows {
+    picked(dues, rows)[i] == dues[row] and picked(cuts, rows)[i] == cuts[row]
+  }
 
   if term.kind is not :limit_per_object { shares_spread(cuts.sum(), dues, cuts, rows) }
 }
