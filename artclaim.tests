@@ -1,3 +1,5 @@
+import ./findings { ObjectFinding }
+import ./policy { Term }
 import ./samples {
   deductible, destroyed, if_broken, insured, limit, member, only, policy_for, restorable,
 }
@@ -99,6 +101,31 @@ test "a set needs no finding unless it's broken, even beside one that is" {
     ..findings,
     objects: [destroyed("cup"), restorable("left", 1000, 0)],
   }) fails :set_not_assessed("vases")
+}
+
+const gallery = policy_for([
+  insured("oil", 500_000),
+  insured("print", 20_000),
+  insured("bust", 1000),
+  insured("painting", 100_000),
+  insured("drawing", 400_000),
+])
+
+fn settle_gallery(damage: [ObjectFinding], terms: [Term]) -> Settlement {
+  settle(Policy { ..gallery, terms }, Findings { objects: damage })
+}
+
+test "a deductible that a limit would absorb gives way to one that is borne" {
+  oil = only(["oil"])
+  terms = [
+    deductible("oil", 5000, oil),
+    limit("oil limit", 100_000, oil),
+    deductible("general", 2000),
+  ]
+  settlement = settle_gallery([destroyed("oil"), destroyed("print")], terms)
+  expect settlement.paid == 118_000
+  expect settlement.steps.map(step => step.cut) == [0, 400_000, 2000]
+  expect settlement.objects.map(line => line.paid) == [98_333.33, 19_666.67, 0, 0, 0]
 }
 
 // The rest follow from the stated rules, and are open questions in NOTES.md.
