@@ -10,7 +10,7 @@ import ./problem { Problem }
 import ./settlement { ObjectSettlement, Settlement, losses_fit, still_fit }
 import ./terms {
   apply_terms, bears_a_deductible, is_within, takes_largest_deductible, takes_one_deductible,
-  was_applied,
+  was_applied, is_candidate, would_pay,
 }
 
 // Settles all the damage that one event did.
@@ -100,6 +100,15 @@ export fn settle(policy: Policy, findings: Findings) -> Settlement fails Problem
   // It's the one that would take the most, or the first in a tie.
   claim if succeeds {
     takes_largest_deductible(result.objects, policy.terms, result.steps)
+  }
+
+  // No deductible that had something to take would have left a lower payment.
+  claim if succeeds {
+    every k in 0..policy.terms.size {
+      if is_candidate(result.objects, policy.terms, k) {
+        result.paid.units <= would_pay(result.objects, policy.terms, k)
+      }
+    }
   }
 
   // However it's chosen, some deductible is borne if any one covers an object that's paid.

@@ -184,6 +184,23 @@ test "settlements agree with a plain model" (seed: Int) {
   }
 }
 
+test "striking out the other deductibles never lowers the payment" (seed: Int) {
+  var rng = random.new(seed)
+  for _ in 0..30 {
+    (policy, findings) = random_claim(edit rng)
+    if unassessed_set(policy, findings) is not none { continue }
+
+    paid = settle(policy, findings).paid
+    for kept in policy.terms.filter(term => term.kind is :deductible) {
+      terms = policy.terms.filter(term => term.kind is not :deductible or term == kept)
+      alone = settle(Policy { ..policy, terms }, findings)
+      if alone.steps.any(step => step.clause == kept.clause and step.cut > 0) {
+        expect paid <= alone.paid
+      }
+    }
+  }
+}
+
 test "the order of the findings makes no difference" (seed: Int) {
   var rng = random.new(seed)
   (policy, findings) = random_claim(edit rng)

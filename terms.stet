@@ -351,18 +351,20 @@ pub spec fn bears_a_deductible(lines: [ObjectSettlement], terms: [Term], steps: 
 }
 
 // The cents that would be due on each line before the term at position `k`, if the policy had only
-// its limits. Of the lines, this reads just the objects and what the cap at the insured value left.
-pub spec fn left_by_limits(lines: [ObjectSettlement], terms: [Term], k: Int) -> [Int] {
+// its limits and the given deductible. Of the lines, this reads just the objects and what the cap
+// at the insured value left.
+pub spec fn left_with(lines: [ObjectSettlement], terms: [Term], deductible: Int?, k: Int) -> [Int] {
   require lines.size <= Size.max_items()
   claim result.size == lines.size
 
   if not (0 < k <= terms.size) { return lines.map(line => line.due_before(0)) }
 
   term = terms[k - 1]
-  left = left_by_limits(lines, terms, k - 1)
+  left = left_with(lines, terms, deductible, k - 1)
   dues = in_scope(left, lines, term.scope)
   cuts = match term.kind {
-    :deductible => dues.map(_ => 0)
+    :deductible =>
+      exact_shares(if deductible == k - 1 { min(dues.sum(), term.amount.units) } else { 0 }, dues)
     :limit => exact_shares(max(dues.sum() - term.amount.units, 0), dues)
     :limit_per_object => dues.map(due => max(due - term.amount.units, 0))
   }
@@ -382,7 +384,10 @@ pub spec fn in_scope(cents: [Int], lines: [ObjectSettlement], scope: Scope) -> [
 pub spec fn would_take(lines: [ObjectSettlement], terms: [Term], k: Int) -> Int {
   require lines.size <= Size.max_items() and 0 <= k < terms.size
 
-  min(terms[k].amount.units, in_scope(left_by_limits(lines, terms, k), lines, terms[k].scope).sum())
+  min(
+    terms[k].amount.units,
+    in_scope(left_with(lines, terms, none, k), lines, terms[k].scope).sum(),
+  )
 }
 
 // True if the deductible that's taken is the one that would take the most, or the first in a tie.
@@ -405,4 +410,18 @@ pub spec fn takes_largest_deductible(
       steps[k].cut.units == if is_largest { most } else { 0 }
     }
   }
+}
+
+// The cents that the event would be paid, if the deductible at position `k` were the only one.
+pub spec fn would_pay(lines: [ObjectSettlement], terms: [Term], k: Int) -> Int {
+  require lines.size <= Size.max_items()
+
+  left_with(lines, terms, k, terms.size).sum()
+}
+
+// True if the term at position `k` is a deductible that has something to take.
+pub spec fn is_candidate(lines: [ObjectSettlement], terms: [Term], k: Int) -> Bool {
+  require lines.size <= Size.max_items()
+
+  0 <= k < terms.size and terms[k].kind is :deductible and would_take(lines, terms, k) > 0
 }

@@ -205,9 +205,9 @@ proof fn due_is_left_by_limits(
 
   require every j, term in terms { was_applied(run, term, j, steps[j], deductible == j) }
   require if deductible is some(position) { k <= position }
-  claim every i, line in run { line.due_before(k) == left_by_limits(lines, terms, k)[i] }
+  claim every i, line in run { line.due_before(k) == left_with(lines, terms, none, k)[i] }
   claim dues_before(run, terms[k].scope, k)
-    == in_scope(left_by_limits(lines, terms, k), lines, terms[k].scope)
+    == in_scope(left_with(lines, terms, none, k), lines, terms[k].scope)
 
   if k > 0 {
     due_is_left_by_limits(run, lines, terms, steps, deductible, k - 1)
@@ -220,12 +220,12 @@ proof fn limits_go_on(run: [ObjectSettlement], lines: [ObjectSettlement], terms:
   require run.size == lines.size <= Size.max_items() and 0 < k <= terms.size
 
   spec term = terms[k - 1]
-  spec left = left_by_limits(lines, terms, k - 1)
+  spec left = left_with(lines, terms, none, k - 1)
 
   require every i, line in run { line.due_before(k - 1) == left[i] }
   require is_right_cut(term, in_scope(left, lines, term.scope), cuts_at(run, k - 1), false)
 
-  claim every i, line in run { line.due_before(k) == left_by_limits(lines, terms, k)[i] }
+  claim every i, line in run { line.due_before(k) == left_with(lines, terms, none, k)[i] }
 
   prove every line in run {
     line.due_before(k) == line.due_before(k - 1) - line.cut_by(k - 1)
