@@ -4,8 +4,6 @@
 SPEC.md is a brief, and gives no policy wording. These are the readings that were chosen. Each
 changes what is paid, so the insurer should confirm them.
 
-1. **What if several deductibles apply to one event?** Only one is taken: the one that would take
-   the most from the objects that it covers, at its own place in the policy's order.
 2. **When is a set broken?** When a member is a total loss. A member that is restored doesn't break
    it, even if it has lost nearly all of its value and the assessor gave a finding for the set.
 3. **Is the insured value an agreed value?** It's taken to be. So there is no market value, no cut
@@ -13,10 +11,6 @@ changes what is paid, so the insurer should confirm them.
 4. **Can a policy move the cap at the insured value?** No. It comes before all of the stated terms.
 5. **Who remembers earlier events?** The caller. One call settles one whole event, so yearly limits,
    and values that an earlier loss lowered, have to be up to date in the policy that is passed in.
-6. **Should a deductible count if a later limit absorbs it?** It does. So one on an object that a
-   later limit excludes can displace the general deductible, and the policyholder is paid as if there
-   were none. Listing the deductibles after all the limits avoids this. The alternative is to take
-   the deductible that leaves the lowest final payment.
 7. **May a deductible raise the payment?** It can, if it's followed by a wide limit and then a narrow
    one. It shifts the wide limit's cut away from objects that the narrow one doesn't cover. Listing
    the deductibles after all the limits avoids this too. The alternative is to refuse that order.
@@ -38,7 +32,8 @@ changes what is paid, so the insurer should confirm them.
 1. No object is paid above its insured value.
 2. Loss to a set is never counted twice: no object loses more value than it had, and one that is paid
    as a total loss gets nothing more for its set.
-3. The deductible is taken once per event.
+3. The deductible is taken once per event. One at most is taken, and no other that had something to
+   take would have left a lower payment.
 4. Paid and unpaid amounts add up to the assessed loss, to the cent.
 5. Every reduction names the clause of the policy that made it.
 6. No limit is exceeded, and limits apply in the policy's stated order, each taking no more than it
@@ -49,7 +44,9 @@ changes what is paid, so the insurer should confirm them.
 - A percentage of a value is rounded to the nearest cent, and half a cent goes up.
 - A shared cut is rounded down for each object. The spare cents go to the largest remainders, and in
   a tie to the object that the policy lists first.
-- Of two deductibles that would take the same, the one that's listed first is taken.
+- Of the deductibles that would take something at their stated places, the one is taken that, as the
+  policy's only deductible, leaves the lowest final payment. In a tie it's the one that takes the
+  most, and then the one that's listed first. If none would take anything, none does.
 - A deductible that's listed before a limit can be absorbed by it, so that the full limit is paid.
 - Loss to a set plays no part in the choice between restoration and total loss.
 - A finding for a set that isn't broken adds nothing.

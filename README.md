@@ -61,13 +61,25 @@ Input that contradicts itself, or a broken set that has survivors and no finding
 4. **The policy's terms,** in the order listed. Each is a deductible, a limit on a group of objects
    or a limit per object, and works on what the earlier ones left. Nest limits by giving one a part
    of another's objects. A deductible or a group's cut is shared in proportion to what is due.
+   Only one deductible is taken: of those that have something to take, the one that leaves the
+   lowest payment.
 
 **The order of the terms changes the payment.** Unless the policy's wording says otherwise, list
 narrow limits before the wide ones that contain them, and deductibles last.
 
+NOTES.md has the smaller rules, and the questions for the insurer.
+
+## How long it takes
+
 A term takes time only for the objects that it covers. A store of 100,000 damaged objects takes
-about 0.3 s, even with a limit for each. NOTES.md has the smaller rules, and the questions for the
-insurer.
+about 0.3 s, even with a limit and then a deductible for each.
+
+**Each deductible that comes before a limit and has something to take adds one run of the limits
+that follow it.** Other deductibles add no run, and make none longer. Among 100,000 objects, a run
+takes 0.3 ms under one event limit if 1,000 of them are damaged, and 15 ms if all are. Under a limit
+for each object, it takes 10 to 25 ms. So with a deductible for each object and then an event limit,
+a claim takes 0.2 s if three are destroyed, 7 s if 10,000 are, and by that rate some 25 minutes if
+all are.
 
 ## What's proved
 
@@ -85,9 +97,10 @@ For every settlement that `settle` returns:
   were made, and none is zero or repeats a term.
 - No limit is exceeded. Each takes exactly the excess of what the earlier terms left, and a shared
   cut falls on each object to within a cent of its proportion.
-- If the policy has deductibles, one is taken, in full or as far as anything is due in its scope,
-  and the others take nothing. It's the one that would take the most if it were the only one, at its
-  place among the limits, or the first of those in a tie.
+- If any deductibles have something to take at their places among the limits, one of them is taken,
+  in full or as far as anything is due in its scope. The others take nothing, and none of them that
+  had something to take would, as the only one, have left a lower payment. In a tie it's the one
+  that takes the most, and then the first.
 - If a deductible above zero covers an object that is paid anything, some deductible makes a cut.
 
 For every call:
@@ -102,8 +115,8 @@ For every call:
 
 - They cover one call. That it holds a whole event, and that the event is paid once, is up to the
   caller.
-- They say what a deductible cuts at its own place in the order. A later limit can absorb that cut,
-  so the final payment isn't always lower for it. See questions 6 and 7 in NOTES.md.
+- They compare the deductibles with each other, and not with having none. Later limits can absorb
+  every one of them, or even leave more to be paid for it.
 - They don't compare one claim with another. More damage can lower the payment.
 - They don't say which `Problem` is given if the input has several.
 - They rely on what Stet's standard library claims, and end at the value that `settle` returns.

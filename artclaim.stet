@@ -9,7 +9,7 @@ import ./policy { Policy }
 import ./problem { Problem }
 import ./settlement { ObjectSettlement, Settlement, losses_fit, still_fit }
 import ./terms {
-  apply_terms, bears_a_deductible, is_within, takes_largest_deductible, takes_one_deductible,
+  apply_terms, bears_a_deductible, is_within, takes_best_deductible, takes_one_deductible,
   was_applied, is_candidate, would_pay,
 }
 
@@ -97,9 +97,9 @@ export fn settle(policy: Policy, findings: Findings) -> Settlement fails Problem
   // The deductible is taken once.
   claim if succeeds { takes_one_deductible(policy.terms, result.steps) }
 
-  // It's the one that would take the most, or the first in a tie.
+  // It's the one that leaves the lowest payment, or in a tie takes the most, or then is the first.
   claim if succeeds {
-    takes_largest_deductible(result.objects, policy.terms, result.steps)
+    takes_best_deductible(result.objects, policy.terms, result.steps)
   }
 
   // No deductible that had something to take would have left a lower payment.

@@ -128,6 +128,30 @@ test "a deductible that a limit would absorb gives way to one that is borne" {
   expect settlement.objects.map(line => line.paid) == [98_333.33, 19_666.67, 0, 0, 0]
 }
 
+test "of two deductibles that leave the same payment, the larger is taken" {
+  terms = [
+    deductible("general", 2000),
+    deductible("oil", 5000, only(["oil"])),
+    limit("event", 100_000),
+  ]
+  settlement = settle_gallery([destroyed("oil"), destroyed("print")], terms)
+  expect settlement.steps.map(step => step.cut) == [0, 5000, 415_000]
+  expect settlement.objects.map(line => line.paid) == [96_116.50, 3883.50, 0, 0, 0]
+}
+
+test "a deductible with nothing to take isn't chosen, even if it would leave a lower payment" {
+  oil = only(["oil"])
+  terms = [
+    deductible("bust", 500, only(["bust"])),
+    deductible("oil", 10_000, oil),
+    limit("event", 100_000),
+    limit("oil limit", 50_000, oil),
+  ]
+  settlement = settle_gallery([restorable("oil", 120_000, 0), destroyed("print")], terms)
+  expect settlement.steps.map(step => step.cut) == [0, 10_000, 30_000, 34_615.38]
+  expect settlement.paid == 65_384.62
+}
+
 // The rest follow from the stated rules, and are open questions in NOTES.md.
 test "more damage can lower the payment" {
   objects = [insured("painting", 100_000), insured("drawing", 400_000)]

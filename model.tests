@@ -157,10 +157,16 @@ fn expect_agreement(policy: Policy, findings: Findings) {
   losses = policy.objects.map(object => assessed(policy, findings, object))
   capped = List.filled_by(losses.size, i => min(losses[i], policy.objects[i].insured_value.units))
 
-  var chosen = -1, most = 0
+  var chosen = -1, lowest = 0, most = 0
   for k, term in policy.terms {
-    taken = cuts_with(policy, capped, k)[k].sum()
-    if term.kind is :deductible and taken > most { (chosen, most) = (k, taken) }
+    alone = cuts_with(policy, capped, k)
+    taken = alone[k].sum()
+    if term.kind is not :deductible or taken == 0 { continue }
+
+    paid = capped.sum() - alone.sum(cut => cut.sum())
+    if chosen == -1 or paid < lowest or (paid == lowest and taken > most) {
+      (chosen, lowest, most) = (k, paid, taken)
+    }
   }
 
   cuts = cuts_with(policy, capped, chosen)

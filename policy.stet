@@ -38,7 +38,7 @@ pub spec fn Scope.covers(self, object: Str) -> Bool {
 
 pub type TermKind =
   // What the policyholder bears of the loss to the objects in the scope. An event has only one
-  // taken: the one that would take the most at its place in the order, or the first in a tie.
+  // taken: of those that have something to take, the one that leaves the lowest payment.
   | deductible
   // The most that's paid for all the objects in the scope together.
   | limit

@@ -1,10 +1,10 @@
 // Applies a policy's terms to what's due for each object.
 
-part proofs/terms
+part deductible, proofs/deductible, proofs/terms
 
 import ./money {
-  Amount, are_ascending, exact_shares, is_shared_out, picked, share_pro_rata, shares_spread,
-  sum_is_picked,
+  Amount, are_ascending, exact_shares, is_shared_out, nothing_is_shared, picked, share_pro_rata,
+  shares_add_up, shares_spread, sum_is_picked,
 }
 import ./policy { Policy, Scope, Term }
 import ./settlement { ObjectSettlement, Reduction, Step, have_a_total, still_fit }
@@ -38,68 +38,18 @@ pub fn apply_terms(edit lines: [ObjectSettlement], policy: Policy) -> List<Step>
   claim every k, term in policy.terms { was_applied(lines, term, k, result[k], result[k].cut > 0) }
   claim every term in policy.terms { is_within(lines, term) }
   claim takes_one_deductible(policy.terms, result)
-  claim takes_largest_deductible(lines, policy.terms, result)
+  claim takes_best_deductible(lines, policy.terms, result)
+  claim pays_least(lines, policy.terms)
   claim bears_a_deductible(lines, policy.terms, result)
 
   index = index_of(lines)
-
-  // An earlier limit may leave a deductible little to take, so the choice needs a trial run.
-  var trial = copy lines
-  without_deductible = apply_in_order(edit trial, index, policy, none)
-  chosen = choose_deductible(policy.terms, without_deductible)
+  chosen = choose_deductible(lines, index, policy.terms)
   steps = apply_in_order(edit lines, index, policy, chosen)
 
-  // Both runs follow the limits alone until a deductible is taken, so the trial's figures hold.
-  prove every k, term in policy.terms {
-    min(term.amount, without_deductible[k].due).units == would_take(lines, policy.terms, k)
-  } by {
-    due_is_left_by_limits(trial, lines, policy.terms, without_deductible, none, k)
-  }
-
-  prove every k, step in steps {
-    if chosen == k { step.cut.units == would_take(lines, policy.terms, k) }
-  } by {
-    due_is_left_by_limits(lines, lines, policy.terms, steps, chosen, k)
-  }
-
-  proof largest_is_borne(lines, policy.terms, steps, chosen)
+  proof choice_stands(old lines, lines, policy.terms, chosen)
+  proof best_is_taken(lines, policy.terms, steps, chosen)
+  proof best_is_borne(lines, policy.terms, steps, chosen)
   steps
-}
-
-// Returns the position of the deductible that would take the most, given what was due at each step.
-fn choose_deductible(terms: [Term], steps: [Step]) -> Size? {
-  require steps.size == terms.size
-  claim if result is some(k) {
-    k < terms.size and terms[k].kind is :deductible and every j, other in terms {
-      taken = min(terms[k].amount, steps[k].due)
-      passed_over = min(other.amount, steps[j].due)
-      if other.kind is :deductible { passed_over < taken or (passed_over == taken and j >= k) }
-    }
-  } else {
-    terms.all(term => term.kind is not :deductible)
-  }
-
-  var chosen: Size? = none, most: Amount = 0
-  for position, term in terms {
-    invariant if chosen is some(k) {
-      k < position and terms[k].kind is :deductible and most == min(terms[k].amount, steps[k].due)
-    }
-
-    // No deductible so far would take more, and no earlier one as much.
-    invariant every j in 0..position {
-      passed_over = min(terms[j].amount, steps[j].due)
-      if terms[j].kind is :deductible {
-        chosen is some(k) and (passed_over < most or (passed_over == most and j >= k))
-      }
-    }
-
-    cut = min(term.amount, steps[position].due)
-    if term.kind is :deductible and (chosen is none or cut > most) {
-      (chosen, most) = (position, cut)
-    }
-  }
-
-  chosen
 }
 
 // Applies each limit, and the deductible at the given position. No term raises a payment, so a
@@ -205,28 +155,51 @@ spec fn are_rows_due(rows: [Size], scope: Scope, lines: [ObjectSettlement]) -> B
   }
 }
 
-// The rows are in the policy's order and not the scope's, since that decides who gets a spare cent.
 fn rows_due(scope: Scope, lines: [ObjectSettlement], index: Index) -> List<Size> {
   proved require is_index_of(index, lines) and is_indexed(scope, index)
   claim are_rows_due(result, scope, lines)
 
+  proof covers_same_rows(scope, lines, index)
+  rows_where(scope, index, lines, line => line.paid > 0)
+}
+
+spec fn covers_row(scope: Scope, index: Index, row: Int) -> Bool {
+  if scope is :objects(ids) {
+    any id in ids { index.get(id) == row }
+  }
+}
+
+// Given an item for each object, returns the rows in the scope whose items are wanted. They're in
+// the policy's order and not the scope's, since that decides who gets a spare cent.
+fn rows_where<T>(
+  scope: Scope,
+  index: Index,
+  items: [T],
+  is_wanted: pure fn(T) -> Bool,
+) -> List<Size> {
+  proved require is_one_to_one(index, items.size) and is_indexed(scope, index)
+  claim are_ascending(result, items.size)
+  claim every i, item in items {
+    (covers_row(scope, index, i) and is_wanted(item)) == any row in result { row == i }
+  }
+
   var rows = List<Size>()
   match scope {
     :all_objects => {
-      for at, line in lines {
-        if line.paid > 0 { rows.push(at) }
+      for at, item in items {
+        if is_wanted(item) { rows.push(at) }
       }
     }
     :objects(ids) => {
       for id in ids {
-        invariant rows.all_distinct(row => row) and rows.all(row => row < lines.size)
-        invariant every i, line in lines {
-          (ids.has(line.object) and not _rest.has(line.object) and line.paid > 0)
+        invariant rows.all_distinct(row => row) and rows.all(row => row < items.size)
+        invariant every i, item in items {
+          (is_wanted(item) and any seen in ids { not _rest.has(seen) and index.get(seen) == i })
             == any row in rows { row == i }
         }
 
         row = index.get(id) else never
-        if lines[row].paid > 0 { rows.push(row) }
+        if is_wanted(items[row]) { rows.push(row) }
       }
 
       rows.sort()
@@ -361,15 +334,23 @@ pub spec fn left_with(lines: [ObjectSettlement], terms: [Term], deductible: Int?
 
   term = terms[k - 1]
   left = left_with(lines, terms, deductible, k - 1)
-  dues = in_scope(left, lines, term.scope)
+  left_after(term, left, in_scope(left, lines, term.scope), is_chosen: deductible == k - 1)
+}
+
+// The cents that one term leaves of `left`, of which `dues` are those in its scope.
+pub spec fn left_after(term: Term, left: [Int], dues: [Int], is_chosen: Bool) -> [Int] {
+  opaque
+
+  claim result.size == left.size
+
+  amount = term.amount.units
   cuts = match term.kind {
-    :deductible =>
-      exact_shares(if deductible == k - 1 { min(dues.sum(), term.amount.units) } else { 0 }, dues)
-    :limit => exact_shares(max(dues.sum() - term.amount.units, 0), dues)
-    :limit_per_object => dues.map(due => max(due - term.amount.units, 0))
+    :deductible => exact_shares(if is_chosen { min(dues.sum(), amount) } else { 0 }, dues)
+    :limit => exact_shares(max(dues.sum() - amount, 0), dues)
+    :limit_per_object => dues.map(due => max(due - amount, 0))
   }
 
-  range_list(0, lines.size).map(i => left[i] - (cuts.get(i) else 0))
+  range_list(0, left.size).map(i => left[i] - (cuts.get(i) else 0))
 }
 
 // The same amounts, with zero for each line that's outside the scope.
@@ -390,28 +371,6 @@ pub spec fn would_take(lines: [ObjectSettlement], terms: [Term], k: Int) -> Int 
   )
 }
 
-// True if the deductible that's taken is the one that would take the most, or the first in a tie.
-pub spec fn takes_largest_deductible(
-  lines: [ObjectSettlement],
-  terms: [Term],
-  steps: [Step],
-) -> Bool {
-  require lines.size <= Size.max_items()
-
-  steps.size == terms.size and every k, term in terms {
-    if term.kind is :deductible {
-      most = would_take(lines, terms, k)
-      is_largest = every j, other in terms {
-        if other.kind is :deductible {
-          would_take(lines, terms, j) < most or (would_take(lines, terms, j) == most and j >= k)
-        }
-      }
-
-      steps[k].cut.units == if is_largest { most } else { 0 }
-    }
-  }
-}
-
 // The cents that the event would be paid, if the deductible at position `k` were the only one.
 pub spec fn would_pay(lines: [ObjectSettlement], terms: [Term], k: Int) -> Int {
   require lines.size <= Size.max_items()
@@ -424,4 +383,48 @@ pub spec fn is_candidate(lines: [ObjectSettlement], terms: [Term], k: Int) -> Bo
   require lines.size <= Size.max_items()
 
   0 <= k < terms.size and terms[k].kind is :deductible and would_take(lines, terms, k) > 0
+}
+
+// True if the deductible at `j` would leave a lower payment than the one at `k`, or in a tie would
+// take more, or in another tie is listed first.
+pub spec fn outranks(lines: [ObjectSettlement], terms: [Term], j: Int, k: Int) -> Bool {
+  require lines.size <= Size.max_items() and 0 <= j < terms.size and 0 <= k < terms.size
+
+  if would_pay(lines, terms, j) != would_pay(lines, terms, k) {
+    would_pay(lines, terms, j) < would_pay(lines, terms, k)
+  } else if would_take(lines, terms, j) != would_take(lines, terms, k) {
+    would_take(lines, terms, j) > would_take(lines, terms, k)
+  } else {
+    j < k
+  }
+}
+
+pub spec fn is_best(lines: [ObjectSettlement], terms: [Term], k: Int) -> Bool {
+  require lines.size <= Size.max_items()
+
+  is_candidate(lines, terms, k) and every j in 0..terms.size {
+    if is_candidate(lines, terms, j) { not outranks(lines, terms, j, k) }
+  }
+}
+
+// True if the best deductible takes what it would as the only one, and the others take nothing.
+pub spec fn takes_best_deductible(lines: [ObjectSettlement], terms: [Term], steps: [Step]) -> Bool {
+  require lines.size <= Size.max_items()
+
+  steps.size == terms.size and every k, term in terms {
+    if term.kind is :deductible {
+      steps[k].cut.units == if is_best(lines, terms, k) { would_take(lines, terms, k) } else { 0 }
+    }
+  }
+}
+
+// True if no deductible that had something to take would have left a lower payment.
+pub spec fn pays_least(lines: [ObjectSettlement], terms: [Term]) -> Bool {
+  require lines.size <= Size.max_items()
+
+  every k in 0..terms.size {
+    if is_candidate(lines, terms, k) {
+      lines.sum(line => line.paid.units) <= would_pay(lines, terms, k)
+    }
+  }
 }

@@ -78,7 +78,7 @@ test "a deductible comes off the loss or off the limit, as the order says" {
   expect settle_under([event, deductible("general", 50)]).paid == 350
 }
 
-test "of several deductibles, only the one that takes the most is taken" {
+test "of several deductibles that no limit follows, only the one that takes the most is taken" {
   general = deductible("general", 150)
   expect cuts_under([general, deductible("oil", 200, only(["oil"]))]) == [0, 200]
   expect cuts_under([deductible("sketch", 500, only(["sketch"])), general]) == [0, 150]
@@ -93,23 +93,24 @@ test "a deductible on excluded objects doesn't displace the general one" {
 }
 
 test "deductibles are compared as if each were the only one" {
-  // The limit alone leaves 150 on the print. It leaves 180 once the oil's deductible is taken.
+  // The limit alone leaves 150 on the print. It leaves 300 once the oil's deductible is taken.
   both = limit("both", 450, only(["print", "oil"]))
   print = deductible("print", 500, only(["print"]))
-  settlement = settle_under([deductible("oil", 150, only(["oil"])), both, print])
-  expect settlement.steps.map(step => step.cut) == [150, 300, 0]
-  expect settlement.steps[2].due == 180
+  settlement = settle_under([deductible("oil", 600, only(["oil"])), both, print])
+  expect settlement.steps.map(step => step.cut) == [600, 0, 0]
+  expect settlement.steps[2].due == 300
+  expect cuts_under([deductible("oil", 599.99, only(["oil"])), both, print]) == [0, 450, 150]
+  expect cuts_under([deductible("oil", 150, only(["oil"])), both, print]) == [0, 450, 150]
   expect cuts_under([deductible("oil", 149.99, only(["oil"])), both, print]) == [0, 450, 150]
 }
 
-// The next two follow from the stated order, and are open questions in NOTES.md.
-test "a deductible that a later limit absorbs still displaces the general one" {
+test "a deductible that a later limit absorbs doesn't displace the general one" {
   oil = only(["oil"])
   excluded = limit("excluded", 0, oil)
   general = deductible("general", 50)
   expect settle_under([excluded]).paid == 400
   expect settle_under([excluded, general]).paid == 350
-  expect settle_under([deductible("oil", 500, oil), excluded, general]).paid == 400
+  expect settle_under([deductible("oil", 500, oil), excluded, general]).paid == 350
 }
 
 test "a deductible can raise the payment, if a wide limit comes before a narrow one" {

@@ -51,6 +51,39 @@ proof fn all_take_part(total: Int, dues: [Int]) {
   claim exact_shares(total, dues) == standard_shares(total, dues)
 }
 
+pub proof fn nothing_is_shared(dues: [Int]) { claim exact_shares(0, dues) == dues.map(_ => 0) }
+
+pub proof fn shares_add_up(total: Int, dues: [Int]) {
+  require dues.size <= Size.max_items() and every due in dues { 0 <= due <= Int.max_value() }
+  require 0 <= total <= min(dues.sum(), Int.max_value())
+  claim exact_shares(total, dues).size == dues.size and exact_shares(total, dues).sum() == total
+
+  spec positive = dues.filter(due => due > 0)
+  spec shares = standard_shares(total, positive)
+  prove positive.sum() == dues.sum()
+  standard_shares_add_up(total, positive)
+  ranks_add_up(dues, shares, exact_shares(total, dues), dues.size)
+}
+
+proof fn standard_shares_add_up(total: Int, dues: [Int]) {
+  require dues.size <= Size.max_items() and every due in dues { 0 < due <= Int.max_value() }
+  require 0 <= total <= min(dues.sum(), Int.max_value())
+  claim standard_shares(total, dues).size == dues.size
+  claim standard_shares(total, dues).sum() == total
+}
+
+// Each amount above zero takes the next share in turn, so no share is lost or used twice.
+proof fn ranks_add_up(dues: [Int], shares: [Int], spread: [Int], n: Int) {
+  require 0 <= n <= dues.size == spread.size and shares.size == dues.count(due => due > 0)
+  require every i, share in spread {
+    share == if dues[i] > 0 { shares.get(dues[..i].count(due => due > 0)) else 0 } else { 0 }
+  }
+
+  claim spread[..n].sum() == shares[..dues[..n].count(due => due > 0)].sum()
+
+  if n > 0 { ranks_add_up(dues, shares, spread, n - 1) }
+}
+
 // To share a total among the rows on which something is due is to share it among them all.
 pub proof fn shares_spread(total: Int, dues: [Int], shares: [Int], rows: [Size]) {
   require shares.size == dues.size and are_ascending(rows, dues.size)

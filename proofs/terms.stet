@@ -3,6 +3,19 @@
 
 part of terms
 
+// True if each object has a row of its own in a list of that size.
+spec fn is_one_to_one(index: Index, size: Int) -> Bool {
+  every id, row in index {
+    row < size and every other, other_row in index { other == id or other_row != row }
+  }
+}
+
+proof fn covers_same_rows(scope: Scope, lines: [ObjectSettlement], index: Index) {
+  require is_index_of(index, lines)
+  claim is_one_to_one(index, lines.size)
+  claim every i, line in lines { covers_row(scope, index, i) == scope.covers(line.object) }
+}
+
 // True if `line` is `earlier` with the amount taken off by that term.
 spec fn is_cut(
   line: ObjectSettlement,
@@ -188,73 +201,161 @@ proof fn limit_stays_met(earlier: [ObjectSettlement], lines: [ObjectSettlement],
   claim is_within(lines, term)
 }
 
-// Until the deductible's turn, what's due in a run is just what the limits leave.
-proof fn due_is_left_by_limits(
-  run: [ObjectSettlement],
+// What would be due doesn't depend on which terms have been applied to the lines.
+proof fn same_start(
+  earlier: [ObjectSettlement],
+  lines: [ObjectSettlement],
+  terms: [Term],
+  deductible: Int?,
+  k: Int,
+) {
+  require lines.size == earlier.size <= Size.max_items() and 0 <= k <= terms.size
+  require every i, line in lines { line.continues(earlier[i]) }
+  claim left_with(lines, terms, deductible, k) == left_with(earlier, terms, deductible, k)
+
+  if k > 0 {
+    same_start(earlier, lines, terms, deductible, k - 1)
+    same_scope(earlier, lines, left_with(lines, terms, deductible, k - 1), terms[k - 1].scope)
+  }
+}
+
+proof fn same_scope(
+  earlier: [ObjectSettlement],
+  lines: [ObjectSettlement],
+  cents: [Int],
+  scope: Scope,
+) {
+  require lines.size == earlier.size == cents.size
+  require every i, line in lines { line.continues(earlier[i]) }
+  claim in_scope(cents, lines, scope) == in_scope(cents, earlier, scope)
+}
+
+proof fn choice_stands(
+  earlier: [ObjectSettlement],
+  lines: [ObjectSettlement],
+  terms: [Term],
+  chosen: Size?,
+) {
+  require lines.size == earlier.size <= Size.max_items()
+  require every i, line in lines { line.continues(earlier[i]) }
+  require is_right_choice(earlier, terms, chosen)
+  claim is_right_choice(lines, terms, chosen)
+
+  prove every k in 0..terms.size {
+    would_take(lines, terms, k) == would_take(earlier, terms, k)
+  } by {
+    same_start(earlier, lines, terms, none, k)
+    same_scope(earlier, lines, left_with(lines, terms, none, k), terms[k].scope)
+  }
+
+  prove every k in 0..terms.size { would_pay(lines, terms, k) == would_pay(earlier, terms, k) } by {
+    same_start(earlier, lines, terms, k, terms.size)
+  }
+}
+
+// At each step, what's due is what the limits and the chosen deductible leave.
+proof fn due_is_left(
   lines: [ObjectSettlement],
   terms: [Term],
   steps: [Step],
-  deductible: Size?,
+  deductible: Int?,
   k: Int,
 ) {
-  require run.size == lines.size <= Size.max_items()
-  require steps.size == terms.size and 0 <= k < terms.size
-  require every i, line in run {
-    line.object == lines[i].object and line.due_before(0) == lines[i].due_before(0)
-  }
-
-  require every j, term in terms { was_applied(run, term, j, steps[j], deductible == j) }
-  require if deductible is some(position) { k <= position }
-  claim every i, line in run { line.due_before(k) == left_with(lines, terms, none, k)[i] }
-  claim dues_before(run, terms[k].scope, k)
-    == in_scope(left_with(lines, terms, none, k), lines, terms[k].scope)
+  require lines.size <= Size.max_items() and steps.size == terms.size and 0 <= k <= terms.size
+  require every j, term in terms { was_applied(lines, term, j, steps[j], deductible == j) }
+  claim lines.map(line => line.due_before(k)) == left_with(lines, terms, deductible, k)
 
   if k > 0 {
-    due_is_left_by_limits(run, lines, terms, steps, deductible, k - 1)
-    limits_go_on(run, lines, terms, k)
+    due_is_left(lines, terms, steps, deductible, k - 1)
+    term_leaves(lines, terms[k - 1], k, steps[k - 1], deductible == k - 1)
   }
 }
 
-// If a run has followed the limits so far, it still does after a term that takes no deductible.
-proof fn limits_go_on(run: [ObjectSettlement], lines: [ObjectSettlement], terms: [Term], k: Int) {
-  require run.size == lines.size <= Size.max_items() and 0 < k <= terms.size
+proof fn term_leaves(lines: [ObjectSettlement], term: Term, k: Int, step: Step, is_chosen: Bool) {
+  require was_applied(lines, term, k - 1, step, is_chosen)
 
-  spec term = terms[k - 1]
-  spec left = left_with(lines, terms, none, k - 1)
+  spec before = lines.map(line => line.due_before(k - 1))
+  spec after = lines.map(line => line.due_before(k))
+  spec dues = in_scope(before, lines, term.scope)
 
-  require every i, line in run { line.due_before(k - 1) == left[i] }
-  require is_right_cut(term, in_scope(left, lines, term.scope), cuts_at(run, k - 1), false)
+  claim after == left_after(term, before, dues, is_chosen)
 
-  claim every i, line in run { line.due_before(k) == left_with(lines, terms, none, k)[i] }
-
-  prove every line in run {
+  prove every line in lines {
     line.due_before(k) == line.due_before(k - 1) - line.cut_by(k - 1)
   }
+
+  prove dues == dues_before(lines, term.scope, k - 1)
+  right_cut_leaves(term, before, dues, cuts_at(lines, k - 1), after, is_chosen)
 }
 
-// If even the largest deductible takes nothing, then nothing was due in any one's scope.
-proof fn largest_is_borne(lines: [ObjectSettlement], terms: [Term], steps: [Step], chosen: Size?) {
+// Until the chosen deductible has been taken, a step sees what it would under the limits alone.
+proof fn step_would_take(
+  lines: [ObjectSettlement],
+  terms: [Term],
+  steps: [Step],
+  chosen: Size?,
+  k: Int,
+) {
+  require lines.size <= Size.max_items() and steps.size == terms.size and 0 <= k < terms.size
+  require every j, term in terms { was_applied(lines, term, j, steps[j], chosen == j) }
+  require if chosen is some(position) { k <= position }
+  claim would_take(lines, terms, k) == min(terms[k].amount, steps[k].due).units
+
+  if chosen is some(position) {
+    due_is_left(lines, terms, steps, position, k)
+    same_until_taken(lines, terms, position, k)
+  } else {
+    due_is_left(lines, terms, steps, none, k)
+  }
+
+  prove dues_before(lines, terms[k].scope, k)
+    == in_scope(left_with(lines, terms, none, k), lines, terms[k].scope)
+}
+
+proof fn best_is_taken(lines: [ObjectSettlement], terms: [Term], steps: [Step], chosen: Size?) {
   require lines.size <= Size.max_items() and steps.size == terms.size
-  require every line in lines { line.adds_up() }
-  require every k, term in terms { was_applied(lines, term, k, steps[k], steps[k].cut > 0) }
-  require every j, term in terms {
+  require every line in lines { line.due_before(terms.size) == line.paid.units }
+  require every k, term in terms { was_applied(lines, term, k, steps[k], chosen == k) }
+  require is_right_choice(lines, terms, chosen)
+  claim takes_one_deductible(terms, steps)
+  claim takes_best_deductible(lines, terms, steps)
+  claim pays_least(lines, terms)
+
+  prove every k, term in terms {
     if term.kind is :deductible {
-      chosen is some(k)
-        and k < terms.size
-        and terms[k].kind is :deductible
-        and would_take(lines, terms, j) <= steps[k].cut.units
+      steps[k].cut == if chosen == k { min(term.amount, steps[k].due) } else { 0 }
     }
   }
 
+  if chosen is some(best) {
+    step_would_take(lines, terms, steps, chosen, best)
+    due_is_left(lines, terms, steps, best, terms.size)
+    prove lines.sum(line => line.paid.units) == would_pay(lines, terms, best)
+    prove every k in 0..terms.size { is_best(lines, terms, k) == (k == best) }
+  } else {
+    prove every k, term in terms {
+      would_take(lines, terms, k) == min(term.amount, steps[k].due).units
+    } by {
+      step_would_take(lines, terms, steps, none, k)
+    }
+  }
+}
+
+// If no deductible has anything to take, then nothing is paid in any one's scope.
+proof fn best_is_borne(lines: [ObjectSettlement], terms: [Term], steps: [Step], chosen: Size?) {
+  require lines.size <= Size.max_items() and steps.size == terms.size
+  require every line in lines { line.adds_up() }
+  require every k, term in terms { was_applied(lines, term, k, steps[k], chosen == k) }
+  require is_right_choice(lines, terms, chosen) and takes_best_deductible(lines, terms, steps)
   claim bears_a_deductible(lines, terms, steps)
 
-  if every k, term in terms { term.kind is not :deductible or steps[k].cut == 0 } {
+  if chosen is none {
     prove every k, term in terms {
       if term.kind is :deductible and term.amount > 0 {
         every line in lines { line.paid == 0 or not term.scope.covers(line.object) }
       }
     } by {
-      due_is_left_by_limits(lines, lines, terms, steps, none, k)
+      step_would_take(lines, terms, steps, none, k)
       unpaid_if_not_due(lines, term.scope, k)
     }
   }

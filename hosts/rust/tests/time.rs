@@ -35,10 +35,13 @@ fn time_to_settle(policy: &Policy, findings: &Findings) -> Duration {
     times.min().unwrap()
 }
 
-fn assert_is_quick(kind: TermKind, group_size: usize, destroyed: usize) {
+fn findings(destroyed: usize) -> Findings {
     let finding = |object| ObjectFinding { object, damage: Damage::Destroyed };
-    let findings =
-        Findings::with_defaults(ids().into_iter().take(destroyed).map(finding).collect());
+    Findings::with_defaults(ids().into_iter().take(destroyed).map(finding).collect())
+}
+
+fn assert_is_quick(kind: TermKind, group_size: usize, destroyed: usize) {
+    let findings = findings(destroyed);
     let wide = time_to_settle(&policy(kind, OBJECTS), &findings);
     let narrow = time_to_settle(&policy(kind, group_size), &findings);
     assert!(
@@ -60,5 +63,24 @@ fn a_term_of_any_kind_takes_time_only_for_the_objects_that_it_covers() {
                 assert_is_quick(kind, group_size, destroyed);
             }
         }
+    }
+}
+
+#[test]
+fn deductibles_are_quick_if_they_follow_the_limits_or_have_nothing_to_take() {
+    let limit = Term {
+        clause: "Art. 12".into(),
+        kind: TermKind::Limit,
+        amount: Money::from_units(200_000),
+        scope: Scope::AllObjects,
+    };
+
+    for (are_first, destroyed) in [(true, 3), (true, 300), (false, OBJECTS)] {
+        let [one, many] = [OBJECTS, 1].map(|group_size| {
+            let mut policy = policy(TermKind::Deductible, group_size);
+            policy.terms.insert(if are_first { policy.terms.len() } else { 0 }, limit.clone());
+            time_to_settle(&policy, &findings(destroyed))
+        });
+        assert!(many < 30 * one, "with {destroyed} destroyed: {many:?} against {one:?}");
     }
 }
