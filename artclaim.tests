@@ -152,6 +152,13 @@ test "a deductible with nothing to take isn't chosen, even if it would leave a l
   expect settlement.paid == 65_384.62
 }
 
+test "an unharmed object is restored, even if its threshold rounds to nothing" {
+  policy = Policy { ..policy_for([insured("card", 1)]), total_loss_at: 0.40 }
+  settlement = settle(policy, Findings { objects: [restorable("card", 0, 0)] })
+  expect settlement.paid == 0
+  expect settlement.objects[0].loss.outcome == :restored
+}
+
 // The rest follow from the stated rules, and are open questions in NOTES.md.
 test "more damage can lower the payment" {
   objects = [insured("painting", 100_000), insured("drawing", 400_000)]

@@ -88,6 +88,21 @@ fn a_percentage_for_a_total_loss_or_a_set_is_checked_at_both_ends() {
 }
 
 #[test]
+fn a_threshold_of_zero_is_rejected_and_the_next_one_up_pays_nothing_for_no_harm() {
+    let with_threshold = |rate: &str| Policy {
+        total_loss_at: rate.parse().unwrap(),
+        ..policy(vec![vase("oil", "500000")])
+    };
+    let unharmed = Damage::Restorable { cost: money("0"), depreciation: "0".parse().unwrap() };
+    let findings = findings("oil", unharmed);
+    assert!(is_rejected(&with_threshold("0"), &findings));
+
+    let settlement = settle(&with_threshold("0.01"), &findings).unwrap();
+    assert_eq!(settlement.objects[0].loss.outcome, Outcome::Restored);
+    assert_eq!(settlement.paid, money("0"));
+}
+
+#[test]
 fn a_clause_without_a_name_is_rejected() {
     let policy = Policy::with_defaults(vec![vase("a", "1")], " ".into());
     assert!(is_rejected(&policy, &findings("a", Damage::Destroyed)));
