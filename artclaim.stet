@@ -51,6 +51,26 @@ export fn settle(policy: Policy, findings: Findings) -> Settlement fails Problem
     }
   }
 
+  // An object that's found unharmed is restored, and has no loss of its own.
+  claim if succeeds {
+    every i, line in result.objects {
+      if findings.damage_to(policy.objects[i]) is some(:restorable(cost, depreciation))
+          and cost == 0
+          and depreciation == 0 {
+        line.loss.outcome is :restored and line.assessed == line.loss.set_loss
+      }
+    }
+  }
+
+  // Nor is any other written off for figures that come to nothing.
+  claim if succeeds {
+    every line in result.objects {
+      if line.loss.outcome is :not_worth_restoring(cost, lost_value, _) {
+        cost > 0 or lost_value > 0
+      }
+    }
+  }
+
   // No object is paid above its insured value, and none loses more value than it had.
   claim if succeeds {
     result.objects.size == policy.objects.size and every i, line in result.objects {
