@@ -23,10 +23,7 @@ changes what is paid, so the insurer should confirm them.
 9. **Does a limit on a lost member cover what its set loses?** No. Loss to a set belongs to the
    survivors, so they're paid even if the member that broke the set is excluded by a limit of zero.
    The alternative is that an excluded member doesn't break its set.
-10. **Should a threshold of zero, or a term that lists no objects, be refused?** Both are accepted,
-    though they may be fields that were left unfilled. With `total_loss_at` at zero, every object
-    that has a finding is a total loss, even if the finding is of no damage. An empty term takes
-    nothing.
+10. **Should a term that lists no objects be refused?** It's accepted, and takes nothing.
 
 ## Rules that must always hold
 1. No object is paid above its insured value.
@@ -38,6 +35,7 @@ changes what is paid, so the insurer should confirm them.
 5. Every reduction names the clause of the policy that made it.
 6. No limit is exceeded, and limits apply in the policy's stated order, each taking no more than it
    has to.
+7. An object that's found unharmed is never a total loss.
 
 ## Other rules
 - All amounts are in one currency, and exact to the cent. Nothing is rounded to five centimes.
@@ -48,6 +46,7 @@ changes what is paid, so the insurer should confirm them.
   policy's only deductible, leaves the lowest final payment. In a tie it's the one that takes the
   most, and then the one that's listed first. If none would take anything, none does.
 - A deductible that's listed before a limit can be absorbed by it, so that the full limit is paid.
+- The threshold for a total loss has to be above 0 and at most 100.
 - Loss to a set plays no part in the choice between restoration and total loss.
 - A finding for a set that isn't broken adds nothing.
 - The settlement has a line for every insured object, even one that lost nothing, and a step for

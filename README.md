@@ -54,7 +54,8 @@ Input that contradicts itself, or a broken set that has survivors and no finding
 
 1. **Restoration or total loss.** An object is a total loss if it's destroyed, or if its restoration
    cost and depreciation together reach `total_loss_at` percent of its insured value. Its loss is
-   then its insured value. Otherwise its loss is the cost plus the depreciation.
+   then its insured value. Otherwise its loss is the cost plus the depreciation. If both of those are
+   0.00, it counts as restored, even where the threshold rounds to 0.00.
 2. **Broken sets.** If a member of a set is a total loss, each survivor also loses the assessor's
    percentage of the value that it has left. The result is the *assessed loss*.
 3. **Insured value.** Anything above the object's insured value is cut.
@@ -86,6 +87,7 @@ all are.
 For every settlement that `settle` returns:
 
 - Each object's loss follows from the findings, as steps 1 and 2 say.
+- An object that's found unharmed is never a total loss, and so breaks no set.
 - The figures that explain why an object isn't worth restoring are the assessor's cost, and the
   assessor's and the policy's percentages of its insured value. The first two reach the third.
 - No object is paid above its insured value, and that cap takes only the excess.

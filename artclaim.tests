@@ -159,6 +159,14 @@ test "an unharmed object is restored, even if its threshold rounds to nothing" {
   expect settlement.objects[0].loss.outcome == :restored
 }
 
+test "an unharmed member breaks no set, even if its threshold rounds to nothing" {
+  cards = policy_for([member("card", 1, "cards"), member("album", 900, "cards")])
+  policy = Policy { ..cards, total_loss_at: 0.40 }
+  findings = Findings { objects: [restorable("card", 0, 0)] }
+  expect settle(policy, findings).paid == 0
+  expect settle(policy, Findings { ..findings, sets: [if_broken("cards", 50)] }).paid == 0
+}
+
 // The rest follow from the stated rules, and are open questions in NOTES.md.
 test "more damage can lower the payment" {
   objects = [insured("painting", 100_000), insured("drawing", 400_000)]
@@ -179,11 +187,6 @@ test "an excluded object still breaks its set, and the survivor is paid" {
   policy = Policy { ..vases, terms: [limit("excluded", 0, only(["left"]))] }
   findings = Findings { objects: [destroyed("left")], sets: [if_broken("vases", 40)] }
   expect settle(policy, findings).objects.map(line => line.paid) == [0, 400]
-}
-
-test "a threshold of zero writes off an object even if its finding is of no damage" {
-  policy = Policy { ..policy_for([insured("painting", 1000)]), total_loss_at: 0 }
-  expect settle(policy, Findings { objects: [restorable("painting", 0, 0)] }).paid == 1000
 }
 
 test "a term that lists no objects takes nothing" {

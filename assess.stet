@@ -21,7 +21,8 @@ pub spec fn is_lost(object: InsuredObject, policy: Policy, findings: Findings) -
   damage = findings.damage_to(object) else return false
   :restorable(cost, depreciation) = damage else return true
   value = object.insured_value.units
-  cost.units + exact_percent(value, depreciation) >= exact_percent(value, policy.total_loss_at)
+  harm = cost.units + exact_percent(value, depreciation)
+  harm > 0 and harm >= exact_percent(value, policy.total_loss_at)
 }
 
 // True if the set has lost one member and kept another, and nothing says what that one has lost.

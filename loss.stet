@@ -1,6 +1,9 @@
 // Works out what one object has lost, before the policy takes anything off.
 
-import ./money { Amount, Money, Rate, exact_percent, percent_of }
+import ./money { Amount, Money, Percent, Rate, exact_percent, percent_of }
+
+// The percentage of its insured value at which damage makes an object a total loss.
+pub type Threshold = Percent where 0 < it <= 100, "a threshold has to be above 0 and at most 100"
 
 // What the assessor found on one object.
 pub type Damage =
@@ -40,14 +43,19 @@ pub data Loss {
 }
 
 // True if the loss is what this damage does to an object of that value, leaving its set aside.
-pub spec fn Loss.follows_from(self, value: Amount, damage: Damage?, total_loss_at: Rate) -> Bool {
+pub spec fn Loss.follows_from(
+  self,
+  value: Amount,
+  damage: Damage?,
+  total_loss_at: Threshold,
+) -> Bool {
   is_written_off = @restoration_cost == 0 and @lost_value == value
   found = damage else return @outcome is :undamaged and @restoration_cost == 0 and @lost_value == 0
   :restorable(cost, depreciation) = found else return @outcome is :destroyed and is_written_off
 
   lost = exact_percent(value.units, depreciation)
   threshold = exact_percent(value.units, total_loss_at)
-  if cost.units + lost < threshold {
+  if cost.units + lost < threshold or cost.units + lost == 0 {
     @outcome is :restored and @restoration_cost == cost and @lost_value.units == lost
   } else {
     @outcome is :not_worth_restoring(shown_cost, shown_lost, shown_threshold)
@@ -59,7 +67,7 @@ pub spec fn Loss.follows_from(self, value: Amount, damage: Damage?, total_loss_a
 }
 
 // Chooses between restoration and total loss. `total_loss_at` is a percentage of `value`.
-pub fn own_loss(value: Amount, damage: Damage?, total_loss_at: Rate) -> Loss {
+pub fn own_loss(value: Amount, damage: Damage?, total_loss_at: Threshold) -> Loss {
   claim result.follows_from(value, damage, total_loss_at) and result.set_loss == 0
   claim result.restoration_cost + result.lost_value <= value
 
@@ -70,8 +78,11 @@ pub fn own_loss(value: Amount, damage: Damage?, total_loss_at: Rate) -> Loss {
       lost_value = percent_of(value, depreciation)
       threshold = percent_of(value, total_loss_at)
 
+      // On a token value the threshold can round to zero, which even no harm would reach.
+      is_harmed = cost > 0 or lost_value > 0
+
       // This subtracts, since adding to a huge estimate could overflow.
-      if cost >= threshold - lost_value {
+      if is_harmed and cost >= threshold - lost_value {
         Loss { outcome: :not_worth_restoring(cost, lost_value, threshold), lost_value: value }
       } else {
         Loss { outcome: :restored, restoration_cost: cost, lost_value }

@@ -21,6 +21,12 @@ test "an object that would be worthless is a total loss, even if restoring it is
   expect own_loss(1000, :restorable(0, 100), 100).outcome is :not_worth_restoring(..)
 }
 
+test "a threshold that rounds to nothing is reached by a cent of harm, and by no less" {
+  expect own_loss(1, :restorable(0, 0.49), 0.40) == Loss { outcome: :restored }
+  expect own_loss(1, :restorable(0, 0.50), 0.40).outcome == :not_worth_restoring(0, 0.01, 0)
+  expect own_loss(1, :restorable(0.01, 0), 0.40).outcome == :not_worth_restoring(0.01, 0, 0)
+}
+
 test "the largest estimate doesn't overflow" {
   expect own_loss(1000, :restorable(Money.units(Int.max_value()), 50), 100).lost_value == 1000
 }

@@ -58,7 +58,7 @@ fn random_claim(edit rng: random.Rng) -> (Policy, Findings) {
     }
   }
 
-  total_loss_at: Percent = if rng.below(2) == 0 { 100 } else { random_rate(edit rng) }
+  total_loss_at: Percent = if rng.below(2) == 0 { 100 } else { max(random_rate(edit rng), 0.01) }
   (
     Policy { objects, insured_value_clause: "value", terms, total_loss_at },
     Findings { objects: found, sets },
@@ -77,6 +77,7 @@ fn repair(policy: Policy, findings: Findings, object: InsuredObject) -> (Int, In
   :restorable(cost, depreciation) = finding.damage else return none
   value = object.insured_value.units
   lost = part(value, depreciation)
+  if cost == 0 and lost == 0 { return (0, 0) }
   if cost.units + lost < part(value, policy.total_loss_at) { (cost.units, lost) } else { none }
 }
 

@@ -1,7 +1,8 @@
 // What is insured, and on what terms.
 
 import ./findings { Findings }
-import ./money { Amount, Money, Rate }
+import ./loss { Threshold }
+import ./money { Amount, Money }
 import ./problem { Problem }
 
 pub type InsuredValue = Money where it > 0, "an insured value has to be above zero"
@@ -55,8 +56,8 @@ pub data Policy {
   // These are applied in order, each to what the earlier ones left.
   terms: List<Term> = [],
   // An object is a total loss if its restoration cost and its depreciation together reach this
-  // percentage of its insured value.
-  total_loss_at: Rate = 100,
+  // percentage of its insured value, unless both are zero.
+  total_loss_at: Threshold = 100,
 }
 
 // The most that the insured values can add up to, in cents. A loss can be up to twice an object's
