@@ -45,7 +45,8 @@ fn main() -> Result<(), Box<dyn std::error::Error>> {
 
 **Pass all of an event's damage in one call.** If more is found later, settle the whole event again
 and pay the difference. A second call with only the new damage would take a second deductible. The
-difference can be negative, for one object or for the whole event (question 8 in NOTES.md).
+difference can be negative, for one object or for the whole event, since more damage can lower the
+payment.
 
 Input that contradicts itself, or a broken set that has survivors and no finding, comes back as
 `Error::Failed(Problem)`. A number outside its range or a blank clause comes back as `Error::Call`.
@@ -68,7 +69,7 @@ Input that contradicts itself, or a broken set that has survivors and no finding
 **The order of the terms changes the payment.** Unless the policy's wording says otherwise, list
 narrow limits before the wide ones that contain them, and deductibles last.
 
-NOTES.md has the smaller rules, and the questions for the insurer.
+NOTES.md has the smaller rules.
 
 ## How long it takes
 

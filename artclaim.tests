@@ -167,7 +167,7 @@ test "an unharmed member breaks no set, even if its threshold rounds to nothing"
   expect settle(policy, Findings { ..findings, sets: [if_broken("cards", 50)] }).paid == 0
 }
 
-// The rest follow from the stated rules, and are open questions in NOTES.md.
+// The rest may surprise, but are as the insurer has decided.
 test "more damage can lower the payment" {
   objects = [insured("painting", 100_000), insured("drawing", 400_000)]
   event = limit("event", 100_000)
