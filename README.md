@@ -67,7 +67,10 @@ Input that contradicts itself, or a broken set that has survivors and no finding
    lowest payment.
 
 **The order of the terms changes the payment.** Unless the policy's wording says otherwise, list
-narrow limits before the wide ones that contain them, and deductibles last.
+narrow limits before the wide ones that contain them, and deductibles last. The stated order always
+stands, but a group limit's step has `has_order_warning` set if it cut something, and later limits
+hold some, but not all, of the objects on which it left something due (rule 8 in NOTES.md). Another
+order might then pay more, so check the order against the policy's wording.
 
 NOTES.md has the smaller rules.
 
@@ -100,6 +103,7 @@ For every settlement that `settle` returns:
   were made, and none is zero or repeats a term.
 - No limit is exceeded. Each takes exactly the excess of what the earlier terms left, and a shared
   cut falls on each object to within a cent of its proportion.
+- A warning is on just the steps that rule 8 in NOTES.md describes.
 - If any deductibles have something to take at their places among the limits, one of them is taken,
   in full or as far as anything is due in its scope. The others take nothing, and none of them that
   had something to take would, as the only one, have left a lower payment. In a tie it's the one
@@ -121,6 +125,8 @@ For every call:
 - They compare the deductibles with each other, and not with having none. Later limits can absorb
   every one of them, or even leave more to be paid for it.
 - They don't compare one claim with another. More damage can lower the payment.
+- They don't compare one order of the limits with another. A warning doesn't show that another order
+  pays more, and the lack of one doesn't show that none does.
 - They don't say which `Problem` is given if the input has several.
 - They rely on what Stet's standard library claims, and end at the value that `settle` returns.
 

@@ -10,7 +10,7 @@ import ./problem { Problem }
 import ./settlement { ObjectSettlement, Settlement, losses_fit, still_fit }
 import ./terms {
   apply_terms, bears_a_deductible, is_within, takes_best_deductible, takes_one_deductible,
-  was_applied, is_candidate, would_pay,
+  was_applied, is_candidate, would_pay, needs_warning,
 }
 
 // Settles all the damage that one event did.
@@ -112,6 +112,13 @@ export fn settle(policy: Policy, findings: Findings) -> Settlement fails Problem
 
   claim if succeeds {
     every term in policy.terms { is_within(result.objects, term) }
+  }
+
+  // A warning is on just the group limits whose objects later limits hold in part.
+  claim if succeeds {
+    every k, step in result.steps {
+      step.has_order_warning == needs_warning(result.objects, policy.terms, result.steps, k)
+    }
   }
 
   // The deductible is taken once.

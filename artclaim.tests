@@ -1,7 +1,8 @@
 import ./findings { ObjectFinding }
 import ./policy { Term }
 import ./samples {
-  deductible, destroyed, if_broken, insured, limit, member, only, policy_for, restorable,
+  deductible, destroyed, if_broken, insured, limit, limit_per_object, member, only, policy_for,
+  restorable,
 }
 import ./settlement { Reduction }
 
@@ -115,6 +116,10 @@ fn settle_gallery(damage: [ObjectFinding], terms: [Term]) -> Settlement {
   settle(Policy { ..gallery, terms }, Findings { objects: damage })
 }
 
+fn warned_clauses(settlement: Settlement) -> List<Text> {
+  settlement.steps.filter(step => step.has_order_warning).map(step => Text(step.clause))
+}
+
 test "a deductible that a limit would absorb gives way to one that is borne" {
   oil = only(["oil"])
   terms = [
@@ -126,6 +131,7 @@ test "a deductible that a limit would absorb gives way to one that is borne" {
   expect settlement.paid == 118_000
   expect settlement.steps.map(step => step.cut) == [0, 400_000, 2000]
   expect settlement.objects.map(line => line.paid) == [98_333.33, 19_666.67, 0, 0, 0]
+  expect warned_clauses(settlement) == []
 }
 
 test "of two deductibles that leave the same payment, the larger is taken" {
@@ -137,6 +143,7 @@ test "of two deductibles that leave the same payment, the larger is taken" {
   settlement = settle_gallery([destroyed("oil"), destroyed("print")], terms)
   expect settlement.steps.map(step => step.cut) == [0, 5000, 415_000]
   expect settlement.objects.map(line => line.paid) == [96_116.50, 3883.50, 0, 0, 0]
+  expect warned_clauses(settlement) == []
 }
 
 test "a deductible with nothing to take isn't chosen, even if it would leave a lower payment" {
@@ -150,6 +157,34 @@ test "a deductible with nothing to take isn't chosen, even if it would leave a l
   settlement = settle_gallery([restorable("oil", 120_000, 0), destroyed("print")], terms)
   expect settlement.steps.map(step => step.cut) == [0, 10_000, 30_000, 34_615.38]
   expect settlement.paid == 65_384.62
+  expect warned_clauses(settlement) == ["event"]
+}
+
+test "a wide limit that's listed before a narrow one carries a warning" {
+  damage = [destroyed("painting"), destroyed("drawing")]
+  event = limit("event", 100_000)
+  paper = limit("paper", 10_000, only(["drawing"]))
+
+  wide_first = settle_gallery(damage, [event, paper])
+  expect wide_first.objects.map(line => line.paid) == [0, 0, 0, 20_000, 10_000]
+  expect warned_clauses(wide_first) == ["event"]
+
+  narrow_first = settle_gallery(damage, [paper, event])
+  expect narrow_first.objects.map(line => line.paid) == [0, 0, 0, 90_909.09, 9090.91]
+  expect warned_clauses(narrow_first) == []
+}
+
+test "a later limit per object causes a warning only if it leaves some object uncut" {
+  damage = [destroyed("painting"), destroyed("drawing")]
+  event = limit("event", 100_000)
+
+  one_cut = settle_gallery(damage, [event, limit_per_object("each", 60_000)])
+  expect one_cut.objects.map(line => line.paid) == [0, 0, 0, 20_000, 60_000]
+  expect warned_clauses(one_cut) == ["event"]
+
+  both_cut = settle_gallery(damage, [event, limit_per_object("each", 15_000)])
+  expect both_cut.objects.map(line => line.paid) == [0, 0, 0, 15_000, 15_000]
+  expect warned_clauses(both_cut) == []
 }
 
 test "an unharmed object is restored, even if its threshold rounds to nothing" {

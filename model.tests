@@ -129,7 +129,7 @@ fn cuts_with(policy: Policy, capped: [Int], deductible: Int) -> List<List<Int>> 
   var cuts = List<List<Int>>()
   for k, term in policy.terms {
     dues = List.filled_by(capped.size, i => {
-      is_outside = term.scope is :objects(ids) and not ids.has(policy.objects[i].id)
+      is_outside = not covers(term, policy.objects[i])
       if is_outside { 0 } else { capped[i] - cuts.sum(earlier => earlier[i]) }
     })
 
@@ -142,6 +142,32 @@ fn cuts_with(policy: Policy, capped: [Int], deductible: Int) -> List<List<Int>> 
   }
 
   cuts
+}
+
+fn covers(term: Term, object: InsuredObject) -> Bool {
+  :objects(ids) = term.scope else return true
+  ids.has(object.id)
+}
+
+fn has_warning(policy: Policy, capped: [Int], cuts: [List<Int>], k: Int) -> Bool {
+  if policy.terms[k].kind is not :limit or cuts[k].sum() == 0 { return false }
+
+  var held = 0, free = 0
+  for i, object in policy.objects {
+    left = capped[i] - cuts[..k + 1].sum(cut => cut[i])
+    if left == 0 or not covers(policy.terms[k], object) { continue }
+
+    var is_held = false
+    for j in k + 1..cuts.size {
+      later = policy.terms[j]
+      if later.kind is :limit_per_object and cuts[j][i] > 0 { is_held = true }
+      if later.kind is :limit and covers(later, object) and cuts[j].sum() > 0 { is_held = true }
+    }
+
+    if is_held { held += 1 } else { free += 1 }
+  }
+
+  held > 0 and free > 0
 }
 
 fn problem_with(policy: Policy, findings: Findings) -> Problem? {
@@ -173,6 +199,8 @@ fn expect_agreement(policy: Policy, findings: Findings) {
   cuts = cuts_with(policy, capped, chosen)
   settlement = settle(policy, findings)
   expect settlement.steps.map(step => step.cut.units) == cuts.map(cut => cut.sum())
+  expect settlement.steps.map(step => step.has_order_warning)
+    == List.filled_by(cuts.size, k => has_warning(policy, capped, cuts, k))
   expect settlement.objects.map(line => line.assessed.units) == losses
   for i, line in settlement.objects {
     var reductions: List<(Text, Int)> = [("value", losses[i] - capped[i])]

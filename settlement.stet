@@ -22,6 +22,10 @@ pub data Step {
   due: Amount,
   // How much of that it took off. It's zero for a deductible that gave way to another.
   cut: Amount,
+  // True if another order of the limits might pay more, so that the order should be checked against
+  // the policy's wording. That's when this is a group limit that cut something, and later limits
+  // hold some, but not all, of the objects on which it left something due.
+  has_order_warning: Bool = false,
 }
 
 pub data ObjectSettlement {
@@ -140,6 +144,23 @@ pub fn ObjectSettlement.reduce(edit self, take reduction: Reduction) {
   @unpaid += reduction.amount
   @paid -= reduction.amount
   @reductions.push(reduction)
+}
+
+// True if the term at that position took something. This looks at the latest reductions first.
+pub fn ObjectSettlement.was_cut_by(self, position: Size) -> Bool {
+  claim if @is_in_order() { result == (@cut_by(position) > 0) }
+
+  proof terms_ascend(self)
+  @reductions.last_where(reduction => (reduction.term else -1) <= position)?.term == position
+}
+
+// True if something was still due once the term at that position had been applied.
+pub fn ObjectSettlement.was_due_after(self, position: Size) -> Bool {
+  claim if @adds_up() and @is_in_order() { result == (@due_before(position + 1) > 0) }
+
+  proof terms_ascend(self)
+  proof due_is_paid_or_cut(self, position + 1)
+  @paid > 0 or (@reductions.last()?.term is some(last) and last > position)
 }
 
 pub fn Settlement.new(take objects: List<ObjectSettlement>, take steps: List<Step>) -> Settlement {

@@ -1,6 +1,6 @@
 // Applies a policy's terms to what's due for each object.
 
-part deductible, proofs/deductible, proofs/terms
+part deductible, warning, proofs/deductible, proofs/terms
 
 import ./money {
   Amount, are_ascending, exact_shares, is_shared_out, nothing_is_shared, picked, share_pro_rata,
@@ -41,11 +41,19 @@ pub fn apply_terms(edit lines: [ObjectSettlement], policy: Policy) -> List<Step>
   claim takes_best_deductible(lines, policy.terms, result)
   claim pays_least(lines, policy.terms)
   claim bears_a_deductible(lines, policy.terms, result)
+  claim every k, step in result {
+    step.has_order_warning == needs_warning(lines, policy.terms, result, k)
+  }
 
   index = index_of(lines)
   chosen = choose_deductible(lines, index, policy.terms)
-  steps = apply_in_order(edit lines, index, policy, chosen)
+  applied = apply_in_order(edit lines, index, policy, chosen)
 
+  proof cuts_are_cited(lines, policy)
+  warnings = order_warnings(lines, index, policy.terms, applied)
+  steps = List.filled_by(applied.size, k => Step { ..applied[k], has_order_warning: warnings[k] })
+
+  proof warnings_change_nothing(lines, policy.terms, applied, steps, chosen)
   proof choice_stands(old lines, lines, policy.terms, chosen)
   proof best_is_taken(lines, policy.terms, steps, chosen)
   proof best_is_borne(lines, policy.terms, steps, chosen)

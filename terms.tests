@@ -120,3 +120,26 @@ test "a deductible can raise the payment, if a wide limit comes before a narrow 
   expect paid_under([both, narrow]) == [100, 150, 100, 0]
   expect paid_under([deductible("oil", 300, oil), both, narrow]) == [100, 225, 100, 0]
 }
+
+fn warnings_under(terms: [Term]) -> List<Bool> {
+  settle_under(terms).steps.map(step => step.has_order_warning)
+}
+
+test "a deductible holds nothing, and nor does a limit that cuts nothing" {
+  oil = only(["oil"])
+  expect warnings_under([event, deductible("oil", 500, oil)]) == [false, false]
+  expect warnings_under([event, limit("oil", 240, oil)]) == [false, false]
+  expect warnings_under([event, limit("oil", each(239.99, 0), oil)]) == [true, false]
+}
+
+test "a group limit holds every object that it covers, even one that it took nothing from" {
+  sketch = deductible("sketch", 500, only(["sketch"]))
+  expect warnings_under([event, limit("lower", 399.99)]) == [false, false]
+  expect warnings_under([event, sketch, limit("lower", 300)]) == [false, false, false]
+}
+
+test "an object on which a limit left nothing due plays no part in its warning" {
+  excluded = limit("excluded", 0, only(["oil"]))
+  expect warnings_under([limit("cent", 0.01), excluded]) == [false, false]
+  expect warnings_under([excluded, limit("event", 300), paper]) == [false, false, false]
+}

@@ -366,3 +366,31 @@ proof fn unpaid_if_not_due(lines: [ObjectSettlement], scope: Scope, k: Int) {
   require dues_before(lines, scope, k).sum() <= 0
   claim every line in lines { line.paid == 0 or not scope.covers(line.object) }
 }
+
+spec fn cuts_only_in_scope(lines: [ObjectSettlement], term: Term, k: Int) -> Bool {
+  every line in lines { line.cut_by(k) == 0 or term.scope.covers(line.object) }
+}
+
+proof fn cuts_are_cited(lines: [ObjectSettlement], policy: Policy) {
+  require every line in lines { line.cites(policy, policy.terms.size) }
+  claim every k, term in policy.terms { cuts_only_in_scope(lines, term, k) }
+}
+
+proof fn warnings_change_nothing(
+  lines: [ObjectSettlement],
+  terms: [Term],
+  earlier: [Step],
+  steps: [Step],
+  chosen: Size?,
+) {
+  require earlier.size == steps.size == terms.size
+  require every k, step in steps {
+    step.clause == earlier[k].clause and step.due == earlier[k].due and step.cut == earlier[k].cut
+  }
+
+  require every k, term in terms { was_applied(lines, term, k, earlier[k], chosen == k) }
+  claim every k, term in terms { was_applied(lines, term, k, steps[k], chosen == k) }
+  claim every k in 0..terms.size {
+    needs_warning(lines, terms, steps, k) == needs_warning(lines, terms, earlier, k)
+  }
+}
