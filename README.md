@@ -70,7 +70,7 @@ Input that contradicts itself, or a broken set that has survivors and no finding
 narrow limits before the wide ones that contain them, and deductibles last. The stated order always
 stands, but a group limit's step has `has_order_warning` set if it cut something, and later limits
 hold some, but not all, of the objects on which it left something due (rule 8 in NOTES.md). Another
-order might then pay more, so check the order against the policy's wording.
+order might then pay more, so check the order against the policy's wording. The statement says so.
 
 NOTES.md has the smaller rules.
 

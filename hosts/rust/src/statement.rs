@@ -19,7 +19,15 @@ pub fn write(out: &mut impl Write, settlement: &Settlement) -> io::Result<()> {
     }
 
     row(out, "Unpaid", settlement.unpaid)?;
-    row(out, "Paid", settlement.paid)
+    row(out, "Paid", settlement.paid)?;
+
+    for step in settlement.steps.iter().filter(|step| step.has_order_warning) {
+        writeln!(out, "\nWarning about {}", step.clause)?;
+        writeln!(out, "  Another order of the limits might pay more.")?;
+        writeln!(out, "  The order should be checked against the policy's wording.")?;
+    }
+
+    Ok(())
 }
 
 /// Returns the clause on insured values and all that it took, which is in none of the steps.

@@ -111,3 +111,52 @@ fn in_every_section_the_loss_less_the_deductions_shown_is_what_is_paid() {
         }
     }
 }
+
+#[test]
+fn each_warning_names_its_own_clause() {
+    let terms = [(3, "1000"), (2, "200"), (1, "10")].map(|(vases, amount)| Term {
+        clause: format!("Art. {vases}"),
+        kind: TermKind::Limit,
+        amount: amount.parse().unwrap(),
+        scope: Scope::Objects((0..vases).map(|i| format!("vase {i}")).collect()),
+    });
+    let text = statement_for_set(&["0", "0"], &terms);
+    let warned: Vec<_> =
+        text.lines().filter_map(|row| row.strip_prefix("Warning about ")).collect();
+    assert_eq!(warned, ["Art. 3", "Art. 2"], "\n{text}");
+}
+
+#[test]
+fn a_warning_is_printed_for_just_the_limits_that_carry_one() {
+    let object =
+        |id: &str, value: &str| InsuredObject::with_defaults(id.into(), value.parse().unwrap());
+    let objects = vec![object("painting", "100000"), object("drawing", "400000")];
+    let destroyed = |id: &str| ObjectFinding { object: id.into(), damage: Damage::Destroyed };
+    let findings = Findings::with_defaults(vec![destroyed("painting"), destroyed("drawing")]);
+    let policy = Policy::with_defaults(objects, "Art. 8".into());
+    let under = |terms: &[&Term]| {
+        let terms = terms.iter().copied().cloned().collect();
+        written(&Policy { terms, ..policy.clone() }, &findings)
+    };
+
+    let limit = |clause: &str, amount: &str, scope| Term {
+        clause: clause.into(),
+        kind: TermKind::Limit,
+        amount: amount.parse().unwrap(),
+        scope,
+    };
+    let event = limit("Art. 12 Event", "100000", Scope::AllObjects);
+    let drawing = Scope::Objects(["drawing".into()].into_iter().collect());
+    let paper = limit("Art. 9 Paper", "10000", drawing);
+
+    let text = under(&[&event, &paper]);
+    assert_eq!(
+        text.split_once(" 30000.00\n\n").unwrap().1,
+        concat!(
+            "Warning about Art. 12 Event\n",
+            "  Another order of the limits might pay more.\n",
+            "  The order should be checked against the policy's wording.\n",
+        )
+    );
+    assert!(!under(&[&paper, &event]).contains("Warning"));
+}

@@ -84,3 +84,23 @@ fn deductibles_are_quick_if_they_follow_the_limits_or_have_nothing_to_take() {
         assert!(many < 30 * one, "with {destroyed} destroyed: {many:?} against {one:?}");
     }
 }
+
+#[test]
+fn a_warning_on_each_pair_is_found_quickly() {
+    let [wide, narrow] = [OBJECTS, 2].map(|group_size| {
+        let mut policy = policy(TermKind::Limit, group_size);
+        policy.terms.push(Term {
+            clause: "Art. 10".into(),
+            kind: TermKind::LimitPerObject,
+            amount: Money::from_units(0),
+            scope: Scope::Objects(ids().into_iter().step_by(2).collect()),
+        });
+
+        let findings = findings(OBJECTS);
+        let steps = settle(&policy, &findings).unwrap().steps;
+        let warnings = steps.iter().filter(|step| step.has_order_warning).count();
+        assert_eq!(warnings, OBJECTS / group_size);
+        time_to_settle(&policy, &findings)
+    });
+    assert!(narrow < 30 * wide, "{narrow:?} against {wide:?}");
+}
