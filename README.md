@@ -83,8 +83,8 @@ about 0.3 s, even with a limit and then a deductible for each.
 that follow it.** Other deductibles add no run, and make none longer. Among 100,000 objects, a run
 takes 0.3 ms under one event limit if 1,000 of them are damaged, and 15 ms if all are. Under a limit
 for each object, it takes 10 to 25 ms. So with a deductible for each object and then an event limit,
-a claim takes 0.2 s if three are destroyed, 7 s if 10,000 are, and by that rate some 25 minutes if
-all are.
+a claim takes 0.2 s if three are destroyed, and 7 s if 10,000 are. If all are, its 100,000 runs would
+come to some 25 minutes.
 
 ## What's proved
 

@@ -150,7 +150,6 @@ pub fn ObjectSettlement.reduce(edit self, take reduction: Reduction) {
 pub fn ObjectSettlement.was_cut_by(self, position: Size) -> Bool {
   claim if @is_in_order() { result == (@cut_by(position) > 0) }
 
-  proof terms_ascend(self)
   @reductions.last_where(reduction => (reduction.term else -1) <= position)?.term == position
 }
 
@@ -158,8 +157,6 @@ pub fn ObjectSettlement.was_cut_by(self, position: Size) -> Bool {
 pub fn ObjectSettlement.was_due_after(self, position: Size) -> Bool {
   claim if @adds_up() and @is_in_order() { result == (@due_before(position + 1) > 0) }
 
-  proof terms_ascend(self)
-  proof due_is_paid_or_cut(self, position + 1)
   @paid > 0 or (@reductions.last()?.term is some(last) and last > position)
 }
 

@@ -167,7 +167,6 @@ fn rows_due(scope: Scope, lines: [ObjectSettlement], index: Index) -> List<Size>
   proved require is_index_of(index, lines) and is_indexed(scope, index)
   claim are_rows_due(result, scope, lines)
 
-  proof covers_same_rows(scope, lines, index)
   rows_where(scope, index, lines, line => line.paid > 0)
 }
 
@@ -407,6 +406,7 @@ pub spec fn outranks(lines: [ObjectSettlement], terms: [Term], j: Int, k: Int) -
   }
 }
 
+// True if the deductible at position `k` has something to take, and no such other outranks it.
 pub spec fn is_best(lines: [ObjectSettlement], terms: [Term], k: Int) -> Bool {
   require lines.size <= Size.max_items()
 

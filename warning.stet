@@ -54,11 +54,7 @@ fn order_warnings(
 
   var warnings = List.filled(terms.size, false), is_held = List.filled(lines.size, false)
   for position, term in reverse terms {
-    invariant warnings.size == terms.size and is_held.size == lines.size
     invariant every i, line in lines { is_held[i] == is_held_from(line, terms, steps, position) }
-    invariant every k, has_warning in warnings {
-      has_warning == (k >= position and needs_warning(lines, terms, steps, k))
-    }
 
     if term.kind is :limit and steps[position].cut > 0 {
       warnings[position] = is_partly_held(lines, index, term, position, is_held)
@@ -86,7 +82,6 @@ fn is_partly_held(
     == ((any i, line in lines { leaves_due(term, position, line) and is_held[i] })
       and any i, line in lines { leaves_due(term, position, line) and not is_held[i] })
 
-  proof covers_same_rows(term.scope, lines, index)
   rows = rows_where(term.scope, index, lines, line => line.was_due_after(position))
   rows.any(row => is_held[row]) and rows.any(row => not is_held[row])
 }

@@ -88,8 +88,6 @@ proof fn same_dues(cents: [Int], scope: Scope, lines: [ObjectSettlement], index:
   require is_index_of(index, lines) and cents.size == lines.size
   claim is_one_to_one(index, lines.size)
   claim in_rows(cents, scope, index) == in_scope(cents, lines, scope)
-
-  covers_same_rows(scope, lines, index)
 }
 
 proof fn dues_are_found(trial: Trial, scope: Scope, index: Index, rows: [Size], dues: [Amount]) {
@@ -175,8 +173,6 @@ proof fn limit_is_next(
     == left_after(terms[k], left, in_rows(left, terms[k].scope, index), true)
 
   same_dues(left, terms[k].scope, lines, index)
-  spec dues = in_scope(left, lines, terms[k].scope)
-  prove left_after(terms[k], left, dues, false) == left_after(terms[k], left, dues, true)
 }
 
 proof fn others_take_nothing(
@@ -196,7 +192,6 @@ proof fn others_take_nothing(
     spec left = left_with(lines, terms, deductible, end - 1)
     spec dues = in_scope(left, lines, terms[end - 1].scope)
     nothing_is_shared(dues)
-    prove left_after(terms[end - 1], left, dues, false) == left
   }
 }
 

@@ -60,7 +60,6 @@ pub proof fn shares_add_up(total: Int, dues: [Int]) {
 
   spec positive = dues.filter(due => due > 0)
   spec shares = standard_shares(total, positive)
-  prove positive.sum() == dues.sum()
   standard_shares_add_up(total, positive)
   ranks_add_up(dues, shares, exact_shares(total, dues), dues.size)
 }

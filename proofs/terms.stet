@@ -285,7 +285,6 @@ proof fn term_leaves(lines: [ObjectSettlement], term: Term, k: Int, step: Step, 
   }
 
   prove dues == dues_before(lines, term.scope, k - 1)
-  right_cut_leaves(term, before, dues, cuts_at(lines, k - 1), after, is_chosen)
 }
 
 // Until the chosen deductible has been taken, a step sees what it would under the limits alone.
@@ -331,6 +330,8 @@ proof fn best_is_taken(lines: [ObjectSettlement], terms: [Term], steps: [Step], 
     step_would_take(lines, terms, steps, chosen, best)
     due_is_left(lines, terms, steps, best, terms.size)
     prove lines.sum(line => line.paid.units) == would_pay(lines, terms, best)
+
+    // Position breaks the last tie, so no other deductible is the best too.
     prove every k in 0..terms.size { is_best(lines, terms, k) == (k == best) }
   } else {
     prove every k, term in terms {
