@@ -38,7 +38,7 @@ None.
   limits might pay more and that the order should be checked against the policy's wording.
 - A term may list no objects, since a collection may have none of that kind. It takes nothing.
 - The threshold for a total loss has to be above 0 and at most 100.
-- Only a total loss breaks a set. A restored member doesn't, even if it has lost nearly all its value.
+- Only a total loss breaks a set. A restored member doesn't, even if it's left nearly worthless.
 - A member that's excluded by a limit of zero still breaks its set, and the survivors are paid.
 - Loss to a set plays no part in the choice between restoration and total loss.
 - A finding for a set that isn't broken adds nothing.

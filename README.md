@@ -55,8 +55,8 @@ Input that contradicts itself, or a broken set that has survivors and no finding
 
 1. **Restoration or total loss.** An object is a total loss if it's destroyed, or if its restoration
    cost and depreciation together reach `total_loss_at` percent of its insured value. Its loss is
-   then its insured value. Otherwise its loss is the cost plus the depreciation. If both of those are
-   0.00, it counts as restored, even where the threshold rounds to 0.00.
+   then its insured value. Otherwise its loss is the cost plus the depreciation. If both of those
+   are 0.00, it counts as restored, even where the threshold rounds to 0.00.
 2. **Broken sets.** If a member of a set is a total loss, each survivor also loses the assessor's
    percentage of the value that it has left. The result is the *assessed loss*.
 3. **Insured value.** Anything above the object's insured value is cut.
@@ -83,8 +83,8 @@ about 0.3 s, even with a limit and then a deductible for each.
 that follow it.** Other deductibles add no run, and make none longer. Among 100,000 objects, a run
 takes 0.3 ms under one event limit if 1,000 of them are damaged, and 15 ms if all are. Under a limit
 for each object, it takes 10 to 25 ms. So with a deductible for each object and then an event limit,
-a claim takes 0.2 s if three are destroyed, and 7 s if 10,000 are. If all are, its 100,000 runs would
-come to some 25 minutes.
+a claim takes 0.2 s if three are destroyed, and 7 s if 10,000 are. If all are, its 100,000 runs
+would come to some 25 minutes.
 
 ## What's proved
 

@@ -284,7 +284,9 @@ proof fn term_leaves(lines: [ObjectSettlement], term: Term, k: Int, step: Step, 
     line.due_before(k) == line.due_before(k - 1) - line.cut_by(k - 1)
   }
 
+  // The cuts that the lines record are the exact ones for these dues.
   prove dues == dues_before(lines, term.scope, k - 1)
+  right_cut_leaves(term, before, dues, cuts_at(lines, k - 1), after, is_chosen)
 }
 
 // Until the chosen deductible has been taken, a step sees what it would under the limits alone.
@@ -393,5 +395,19 @@ proof fn warnings_change_nothing(
   claim every k, term in terms { was_applied(lines, term, k, steps[k], chosen == k) }
   claim every k in 0..terms.size {
     needs_warning(lines, terms, steps, k) == needs_warning(lines, terms, earlier, k)
+  }
+
+  // Of a step, only its cut says what it holds.
+  prove every line in lines {
+    every k, term in terms {
+      holds(term, k, steps[k], line) == holds(term, k, earlier[k], line)
+    }
+  }
+
+  // So the same objects are held after each step.
+  prove every k in 0..terms.size {
+    every line in lines {
+      is_held_from(line, terms, steps, k + 1) == is_held_from(line, terms, earlier, k + 1)
+    }
   }
 }
