@@ -17,14 +17,19 @@ None.
 8. A group limit's step carries a warning just when it cut something, and later limits hold some,
    but not all, of the objects in its scope on which it left something due. A limit *holds* an
    object if it's a limit per object that cut it, or a group limit that covers it and cut anything
-   at all. No other step carries a warning, and a warning changes no amount.
+   at all. No other step carries a warning, and a warning changes no amount. A yearly limit is a
+   group limit.
+9. Rules 1 to 8 hold of each event in a year.
+10. Over a whole year, no object is paid above its insured value or loses more value than it had,
+    and no yearly limit is exceeded.
+11. A year's first event is settled just as it would be alone, and a later event never changes an
+    earlier one's settlement.
 
 ## Other rules
 - All amounts are in one currency, and exact to the cent. Nothing is rounded to five centimes.
 - Insured values are agreed values. So there is no market value, no cut for underinsurance and no
   deduction for salvage. Their cap comes before all of the stated terms.
-- The caller remembers earlier events. Yearly limits, and values that an earlier loss lowered, have
-  to be up to date in the policy that is passed in.
+- The call for one event knows of no earlier ones, and treats a yearly limit as wholly unused.
 - A percentage of a value is rounded to the nearest cent, and half a cent goes up.
 - A shared cut is rounded down for each object. The spare cents go to the largest remainders, and in
   a tie to the object that the policy lists first.
@@ -50,3 +55,26 @@ None.
   term or a finding for something that the policy doesn't list, and a second finding for an object
   or a set. So are insured values that add up to more than 46,116,860,184,273,879.03, beyond which
   the sum of the losses might not fit in 64 bits.
+
+### In a year
+- The caller passes the policy as written, and all the year's events in the order that they happened.
+- An object's *remaining value* starts at its insured value. Each event lowers it by the object's
+  lost value and its loss to a set, paid or not, and never by a restoration cost. It takes the place
+  of the insured value for depreciation, the threshold, a total loss and loss to a set.
+- Before any term, an object's loss is cut to the lesser of its remaining value, and its insured
+  value less all that earlier events paid for it. That's one reduction, under the clause on insured
+  values.
+- An object with no remaining value is *gone*. It keeps its line, with no loss and the outcome
+  "undamaged". It doesn't break its set again, and isn't a survivor. A later finding for it is
+  refused, even one of no harm.
+- Survivors lose value only in an event in which another member is a total loss. A set that's down to
+  one member, or none, isn't a contradiction, and a finding for it adds nothing.
+- What's left of a yearly limit is its amount, less what earlier events finally paid for the objects
+  in its scope. At its stated place it acts as a group limit of that much, also for the choice of
+  deductible and for warnings. All other terms start afresh, so each event bears its own deductible.
+- A year may have no events, but its policy is still checked. Two events with exactly the same name
+  are refused. Any other name will do, even a blank one.
+- If anything is refused, the whole year is. A problem in the policy comes first, and names no event.
+  Next comes a repeated name, and then the first event whose findings have a problem, which is named.
+- The statement gives each event under its name. It adds the remaining value and the payments so far
+  of each object with a loss in that event, and what's left of every yearly limit, by clause.
