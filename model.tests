@@ -45,7 +45,7 @@ fn random_claim(edit rng: random.Rng) -> (Policy, Findings) {
     rng.shuffle(edit ids)
     terms.push(Term {
       clause: "Art. {k}",
-      kind: TermKind.all[rng.below(3)],
+      kind: TermKind.all[rng.below(TermKind.all.size)],
       amount: Money.units(rng.below(scale) * rng.below(4)),
       scope: if rng.below(3) == 0 { :all_objects } else { :objects(Set.of(ids)) },
     })
@@ -136,7 +136,7 @@ fn cuts_with(policy: Policy, capped: [Int], deductible: Int) -> List<List<Int>> 
     amount = term.amount.units
     cuts.push(match term.kind {
       :deductible => shared_out(if k == deductible { min(amount, dues.sum()) } else { 0 }, dues)
-      :limit => shared_out(max(dues.sum() - amount, 0), dues)
+      :limit | :yearly_limit => shared_out(max(dues.sum() - amount, 0), dues)
       :limit_per_object => dues.map(due => max(due - amount, 0))
     })
   }
@@ -149,8 +149,10 @@ fn covers(term: Term, object: InsuredObject) -> Bool {
   ids.has(object.id)
 }
 
+fn is_for_group(term: Term) -> Bool { term.kind is :limit | :yearly_limit }
+
 fn has_warning(policy: Policy, capped: [Int], cuts: [List<Int>], k: Int) -> Bool {
-  if policy.terms[k].kind is not :limit or cuts[k].sum() == 0 { return false }
+  if not is_for_group(policy.terms[k]) or cuts[k].sum() == 0 { return false }
 
   var held = 0, free = 0
   for i, object in policy.objects {
@@ -161,7 +163,7 @@ fn has_warning(policy: Policy, capped: [Int], cuts: [List<Int>], k: Int) -> Bool
     for j in k + 1..cuts.size {
       later = policy.terms[j]
       if later.kind is :limit_per_object and cuts[j][i] > 0 { is_held = true }
-      if later.kind is :limit and covers(later, object) and cuts[j].sum() > 0 { is_held = true }
+      if is_for_group(later) and covers(later, object) and cuts[j].sum() > 0 { is_held = true }
     }
 
     if is_held { held += 1 } else { free += 1 }

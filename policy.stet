@@ -45,8 +45,11 @@ pub type TermKind =
   | limit
   // The most that's paid for any one object in the scope.
   | limit_per_object
+  // The most that's paid for all the objects in the scope together, over the whole year. In each
+  // event it acts as a `limit` of what the earlier events left of it.
+  | yearly_limit
 
-// A provision that can lower what's paid for one event.
+// A provision that can lower what's paid for an event.
 pub data Term { clause: Clause, kind: TermKind, amount: Amount, scope: Scope }
 
 pub data Policy {

@@ -37,3 +37,7 @@ pub fn limit(clause: Str, amount: Amount, scope: Scope = :all_objects) -> Term {
 pub fn limit_per_object(clause: Str, amount: Amount, scope: Scope = :all_objects) -> Term {
   Term { clause, kind: :limit_per_object, amount, scope }
 }
+
+pub fn yearly_limit(clause: Str, amount: Amount, scope: Scope = :all_objects) -> Term {
+  Term { clause, kind: :yearly_limit, amount, scope }
+}

@@ -6,7 +6,7 @@ import ./money {
   Amount, are_ascending, exact_shares, is_shared_out, nothing_is_shared, picked, share_pro_rata,
   shares_add_up, shares_spread, sum_is_picked,
 }
-import ./policy { Policy, Scope, Term }
+import ./policy { Policy, Scope, Term, TermKind }
 import ./settlement { ObjectSettlement, Reduction, Step, have_a_total, still_fit }
 
 // The row of each object's line, so that a term needn't look at the lines outside its scope.
@@ -225,7 +225,7 @@ fn cuts_by(term: Term, dues: [Amount], is_chosen: Bool) -> List<Amount> {
 
   match term.kind {
     :deductible => share_pro_rata(if is_chosen { min(dues.sum(), term.amount) } else { 0 }, dues)
-    :limit => share_pro_rata(excess(dues.sum(), term.amount), dues)
+    :limit | :yearly_limit => share_pro_rata(excess(dues.sum(), term.amount), dues)
     :limit_per_object => dues.map(due => excess(due, term.amount))
   }
 }
@@ -261,7 +261,7 @@ pub spec fn is_right_cut(term: Term, dues: [Int], cuts: [Int], is_chosen: Bool) 
   amount = term.amount.units
   cuts.size == dues.size and match term.kind {
     :deductible => is_shared_out(if is_chosen { min(dues.sum(), amount) } else { 0 }, dues, cuts)
-    :limit => is_shared_out(max(dues.sum() - amount, 0), dues, cuts)
+    :limit | :yearly_limit => is_shared_out(max(dues.sum() - amount, 0), dues, cuts)
     :limit_per_object => every i, due in dues { cuts[i] == max(due - amount, 0) }
   }
 }
@@ -296,8 +296,11 @@ pub spec fn was_applied(
 pub spec fn is_within(lines: [ObjectSettlement], term: Term) -> Bool {
   match term.kind {
     :deductible => true
-    :limit => lines.sum(line => if term.scope.covers(line.object) { line.paid.units } else { 0 })
-      <= term.amount.units
+    :limit | :yearly_limit => lines.sum(line => if term.scope.covers(line.object) {
+      line.paid.units
+    } else {
+      0
+    }) <= term.amount.units
     :limit_per_object => every line in lines {
       if term.scope.covers(line.object) { line.paid <= term.amount }
     }
@@ -353,7 +356,7 @@ pub spec fn left_after(term: Term, left: [Int], dues: [Int], is_chosen: Bool) ->
   amount = term.amount.units
   cuts = match term.kind {
     :deductible => exact_shares(if is_chosen { min(dues.sum(), amount) } else { 0 }, dues)
-    :limit => exact_shares(max(dues.sum() - amount, 0), dues)
+    :limit | :yearly_limit => exact_shares(max(dues.sum() - amount, 0), dues)
     :limit_per_object => dues.map(due => max(due - amount, 0))
   }
 

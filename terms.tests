@@ -1,7 +1,9 @@
 import ./artclaim { settle }
 import ./findings { Findings }
 import ./policy { Policy }
-import ./samples { deductible, destroyed, insured, limit, limit_per_object, only, policy_for }
+import ./samples {
+  deductible, destroyed, insured, limit, limit_per_object, only, policy_for, yearly_limit,
+}
 import ./settlement { Settlement }
 
 // Settles an event that destroys a sketch, a print and an oil. The bust isn't damaged.
@@ -142,4 +144,13 @@ test "an object on which a limit left nothing due plays no part in its warning" 
   excluded = limit("excluded", 0, only(["oil"]))
   expect warnings_under([limit("cent", 0.01), excluded]) == [false, false]
   expect warnings_under([excluded, limit("event", 300), paper]) == [false, false, false]
+}
+
+test "in a single event, a yearly limit is a group limit that's wholly unused" {
+  yearly_event = yearly_limit("event", 400)
+  yearly_oil = yearly_limit("oil", 100, only(["oil"]))
+  expect paid_under([yearly_event]) == [40, 120, 240, 0]
+  expect warnings_under([yearly_event, yearly_oil]) == [true, false]
+  expect settle_under([yearly_event, yearly_oil])
+    == settle_under([event, limit("oil", 100, only(["oil"]))])
 }

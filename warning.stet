@@ -6,7 +6,7 @@ part of terms
 pub spec fn holds(term: Term, k: Int, step: Step, line: ObjectSettlement) -> Bool {
   match term.kind {
     :deductible => false
-    :limit => term.scope.covers(line.object) and step.cut > 0
+    :limit | :yearly_limit => term.scope.covers(line.object) and step.cut > 0
     :limit_per_object => line.cut_by(k) > 0
   }
 }
@@ -23,7 +23,7 @@ pub spec fn is_held_from(line: ObjectSettlement, terms: [Term], steps: [Step], s
 pub spec fn needs_warning(lines: [ObjectSettlement], terms: [Term], steps: [Step], k: Int) -> Bool {
   require 0 <= k < terms.size == steps.size
 
-  terms[k].kind is :limit
+  (terms[k].kind is :limit | :yearly_limit)
     and steps[k].cut > 0
     and (any line in lines {
       leaves_due(terms[k], k, line) and is_held_from(line, terms, steps, k + 1)
@@ -36,6 +36,11 @@ pub spec fn needs_warning(lines: [ObjectSettlement], terms: [Term], steps: [Step
 // True if the term at position `k` covers the line's object, and left something due on it.
 pub spec fn leaves_due(term: Term, k: Int, line: ObjectSettlement) -> Bool {
   term.scope.covers(line.object) and line.due_before(k + 1) > 0
+}
+
+table is_group_limit(kind: TermKind) -> Bool {
+  :limit or :yearly_limit          => true
+  :deductible or :limit_per_object => false
 }
 
 // Returns whether each step needs a warning, once all the terms have been applied to the lines.
@@ -56,7 +61,7 @@ fn order_warnings(
   for position, term in reverse terms {
     invariant every i, line in lines { is_held[i] == is_held_from(line, terms, steps, position) }
 
-    if term.kind is :limit and steps[position].cut > 0 {
+    if is_group_limit(term.kind) and steps[position].cut > 0 {
       warnings[position] = is_partly_held(lines, index, term, position, is_held)
     }
 
@@ -104,7 +109,7 @@ fn mark_held(
     is_held[i] == ((old is_held)[i] or holds(term, position, step, line))
   }
 
-  if term.kind is :deductible or (term.kind is :limit and step.cut == 0) { return }
+  if term.kind is :deductible or (is_group_limit(term.kind) and step.cut == 0) { return }
 
   // No later limit cut an object that isn't held yet, so the search of its reductions is short.
   proof covers_same_rows(term.scope, lines, index)
@@ -119,6 +124,6 @@ fn mark_held(
         }
     }
 
-    is_held[row] = term.kind is :limit or lines[row].was_cut_by(position)
+    is_held[row] = is_group_limit(term.kind) or lines[row].was_cut_by(position)
   }
 }

@@ -57,7 +57,9 @@ fn one_broken_vase_is_settled_quickly_under_a_limit_for_each_pair() {
 
 #[test]
 fn a_term_of_any_kind_takes_time_only_for_the_objects_that_it_covers() {
-    for kind in [TermKind::Deductible, TermKind::Limit, TermKind::LimitPerObject] {
+    for kind in
+        [TermKind::Deductible, TermKind::Limit, TermKind::LimitPerObject, TermKind::YearlyLimit]
+    {
         for group_size in [1, 10] {
             for destroyed in [1, OBJECTS] {
                 assert_is_quick(kind, group_size, destroyed);
