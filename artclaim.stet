@@ -20,8 +20,9 @@ export fn settle(policy: Policy, findings: Findings) -> Settlement fails Problem
 
   // Input is refused just if it contradicts itself, or a broken set's survivors have no finding.
   spec is_valid = policy.is_valid() and findings.is_valid(policy)
+  spec insured_values = policy.insured_values()
 
-  claim succeeds == (is_valid and covers_broken_sets(policy, findings))
+  claim succeeds == (is_valid and covers_broken_sets(policy, insured_values, findings))
 
   // So a set that the event never touched doesn't hold up the claim.
   spec covers_touched_sets = every object in policy.objects {
@@ -33,11 +34,13 @@ export fn settle(policy: Policy, findings: Findings) -> Settlement fails Problem
   claim if is_valid and covers_touched_sets { succeeds }
 
   // A refusal never sends the caller looking for a mistake that isn't there.
-  claim if fails Problem(problem) { problem.is_true_of(policy, findings) }
+  claim if fails Problem(problem) {
+    problem.is_in_policy(policy) or problem.is_in_findings(policy, insured_values, findings)
+  }
 
   // Each object's loss follows from the findings.
   claim if succeeds {
-    are_assessed(result.objects.map(line => line.loss), policy, findings)
+    are_assessed(result.objects.map(line => line.loss), policy, insured_values, findings)
   }
 
   // The policyholder is never given figures for a total loss that don't bear it out.
@@ -144,9 +147,10 @@ export fn settle(policy: Policy, findings: Findings) -> Settlement fails Problem
   }
 
   policy.check()
-  findings.check(policy)
+  values = policy.insured_values()
+  findings.check(policy, values)
 
-  losses = assess(policy, findings)
+  losses = assess(policy, values, findings)
   var lines =
     List.filled_by(losses.size, i => { ObjectSettlement(policy.objects[i], losses[i], policy) })
 

@@ -1,5 +1,4 @@
 import ./findings { ObjectFinding }
-import ./money { Amount }
 import ./samples { destroyed, if_broken, insured, member, policy_for, restorable }
 
 const collection = policy_for([
@@ -11,9 +10,11 @@ const collection = policy_for([
   insured("print", 50),
 ])
 
-fn set_losses(objects: [ObjectFinding]) -> List<Amount> {
+const untouched = collection.insured_values()
+
+fn set_losses(objects: [ObjectFinding], values: [Amount] = untouched) -> List<Amount> {
   findings = Findings { objects, sets: [if_broken("tea", 30), if_broken("pair", 50)] }
-  assess(collection, findings).map(loss => loss.set_loss)
+  assess(collection, values, findings).map(loss => loss.set_loss)
 }
 
 test "only the survivors of the broken set lose value" {
@@ -35,8 +36,35 @@ test "a member that isn't worth restoring breaks its set, and a restored one doe
 }
 
 test "a broken set needs a finding only if a member survives" {
-  expect assess(collection, Findings { objects: [destroyed("left")] }) fails :set_not_assessed(
-    "pair"
-  )
-  expect assess(collection, Findings { objects: [destroyed("left"), destroyed("right")] }) succeeds
+  expect assess(collection, untouched, Findings {
+    objects: [destroyed("left")],
+  }) fails :set_not_assessed("pair")
+
+  expect assess(collection, untouched, Findings {
+    objects: [destroyed("left"), destroyed("right")],
+  }) succeeds
+}
+
+test "a survivor loses a share of only the value that earlier events left" {
+  expect set_losses([destroyed("jug")], [0, 700, 350, 300, 300, 50]) == [0, 210, 0, 0, 0, 0]
+}
+
+test "a member that's gone doesn't break its set again" {
+  expect set_losses([restorable("pot", 50, 0)], [0, 700, 350, 0, 150, 50]) == [0, 0, 0, 0, 0, 0]
+}
+
+test "a member that's gone isn't a survivor, so the last one's loss needs no finding for the set" {
+  losses =
+    assess(collection, [100, 1000, 500, 0, 150, 50], Findings { objects: [destroyed("right")] })
+  expect losses[3..5]
+    == [Loss { outcome: :undamaged }, Loss { outcome: :destroyed, lost_value: 150 }]
+}
+
+test "a finding for an object that's gone is refused, even one of no harm" {
+  findings = Findings {
+    objects: [destroyed("pot"), each(destroyed("cup"), restorable("cup", 0, 0))],
+  }
+
+  expect findings.check(collection, [0.01, 700, 350, 300, 300, 50]) succeeds
+  expect findings.check(collection, [0, 700, 350, 300, 300, 50]) fails :object_is_gone("cup")
 }

@@ -1,7 +1,7 @@
 // What the assessor found after one event.
 
 import ./loss { Damage }
-import ./money { Rate }
+import ./money { Amount, Rate }
 import ./policy { InsuredObject, Policy, first_repeat }
 import ./problem { Problem }
 
@@ -40,14 +40,23 @@ pub spec fn Findings.covers_set(self, name: Text) -> Bool {
   any finding in @sets { finding.set == name }
 }
 
-pub fn Findings.check(self, policy: Policy) fails Problem {
-  claim succeeds == @is_valid(policy)
-  claim if fails Problem(problem) { problem.is_true_of(policy, self) }
+// True if there's no finding for an object that's gone. `values` are the remaining values.
+pub spec fn Findings.leave_out_gone(self, policy: Policy, values: [Amount]) -> Bool {
+  require values.size == policy.objects.size
+
+  every i, object in policy.objects { values[i] > 0 or @damage_to(object) is none }
+}
+
+pub fn Findings.check(self, policy: Policy, values: [Amount]) fails Problem {
+  require values.size == policy.objects.size
+  claim succeeds == (@is_valid(policy) and @leave_out_gone(policy, values))
+  claim if fails Problem(problem) { problem.is_in_findings(policy, values, self) }
 
   insured = Set.of(policy.objects.map(object => object.id))
   assessed = @objects.map(finding => finding.object)
   if assessed.first_where(id => not insured.has(id)) is some(id) { fail :unknown_object(id) }
   if first_repeat(assessed) is some(id) { fail :object_assessed_twice(id) }
+  if @first_gone(policy, values) is some(id) { fail :object_is_gone(id) }
 
   insured_sets = Set.of(policy.objects.filter_map(object => object.set))
   assessed_sets = @sets.map(finding => finding.set)
@@ -56,4 +65,24 @@ pub fn Findings.check(self, policy: Policy) fails Problem {
   }
 
   if first_repeat(assessed_sets) is some(name) { fail :set_assessed_twice(name) }
+}
+
+// Returns an object that has a finding, but no remaining value.
+fn Findings.first_gone(self, policy: Policy, values: [Amount]) -> Text? {
+  require values.size == policy.objects.size
+  claim (result is none) == @leave_out_gone(policy, values)
+  claim if result is some(id) {
+    Problem.object_is_gone(id).is_in_findings(policy, values, self)
+  }
+
+  var gone = Set<Text>()
+  for i, object in policy.objects {
+    invariant every id: Text {
+      gone.has(id) == any j in 0..i { policy.objects[j].id == id and values[j] == 0 }
+    }
+
+    if values[i] == 0 { gone.add(object.id) }
+  }
+
+  @objects.first_where(finding => gone.has(finding.object))?.object
 }

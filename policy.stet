@@ -1,6 +1,5 @@
 // What is insured, and on what terms.
 
-import ./findings { Findings }
 import ./loss { Threshold }
 import ./money { Amount, Money }
 import ./problem { Problem }
@@ -70,6 +69,13 @@ pub const max_total_cents = Int.max_value() / 2
 // The claims about refusal use that constant, so this ties it to the amount that callers are told.
 claim max_total_cents == 46_116_860_184_273_879_03
 
+pub fn Policy.insured_values(self) -> List<Amount> {
+  claim result.size == @objects.size
+  claim every i, object in @objects { result[i] == object.insured_value }
+
+  @objects.map(object => Amount(object.insured_value))
+}
+
 pub spec fn Policy.insures(self, id: Text) -> Bool {
   any object in @objects { object.id == id }
 }
@@ -95,9 +101,7 @@ pub spec fn Policy.is_valid(self) -> Bool {
 
 pub fn Policy.check(self) fails Problem {
   claim succeeds == @is_valid()
-  claim if fails Problem(problem) {
-    every findings: Findings { problem.is_true_of(self, findings) }
-  }
+  claim if fails Problem(problem) { problem.is_in_policy(self) }
 
   if first_repeat(@objects.map(object => object.id)) is some(id) { fail :object_listed_twice(id) }
   if @unknown_in_terms() is some(id) { fail :unknown_object(id) }

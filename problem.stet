@@ -2,6 +2,7 @@
 
 import ./assess { lacks_finding }
 import ./findings { Findings }
+import ./money { Amount }
 import ./policy { Policy, max_total_cents }
 
 pub type Problem =
@@ -21,20 +22,41 @@ pub type Problem =
   | set_assessed_twice(Text)
   // This set is broken and has a surviving member, but has no finding.
   | set_not_assessed(Text)
+  // This object has a finding, but earlier events in the year left it no value.
+  | object_is_gone(Text)
 
-// True if the input really has this problem.
-pub spec fn Problem.is_true_of(self, policy: Policy, findings: Findings) -> Bool {
+// True if the policy really has this problem.
+pub spec fn Problem.is_in_policy(self, policy: Policy) -> Bool {
   match self {
     :object_listed_twice(id) => policy.objects.count(object => object.id == id) > 1
     :set_of_one(name) => policy.objects.count(object => object.set == name) == 1
     :values_too_large => policy.objects.sum(object => object.insured_value.units) > max_total_cents
+    :unknown_object(id) => not policy.insures(id) and policy.has_term_for(id)
+    else => false
+  }
+}
+
+// True if the findings really have this problem, where `values` are the remaining values.
+pub spec fn Problem.is_in_findings(
+  self,
+  policy: Policy,
+  values: [Amount],
+  findings: Findings,
+) -> Bool {
+  require values.size == policy.objects.size
+
+  match self {
     :unknown_object(id) => not policy.insures(id)
-      and (policy.has_term_for(id) or any finding in findings.objects { finding.object == id })
+      and any finding in findings.objects { finding.object == id }
     :object_assessed_twice(id) => findings.objects.count(finding => finding.object == id) > 1
+    :object_is_gone(id) => any i, object in policy.objects {
+      object.id == id and values[i] == 0 and findings.damage_to(object) is not none
+    }
     :unknown_set(name) => findings.covers_set(name)
       and every object in policy.objects { object.set != name }
     :set_assessed_twice(name) => findings.sets.count(finding => finding.set == name) > 1
-    :set_not_assessed(name) => lacks_finding(name, policy, findings)
+    :set_not_assessed(name) => lacks_finding(name, policy, values, findings)
+    else => false
   }
 }
 
@@ -49,6 +71,7 @@ Problem is Shown {
       :unknown_set(name) => "the policy doesn't have the set \"{name}\""
       :set_assessed_twice(name) => "the set \"{name}\" has more than one finding"
       :set_not_assessed(name) => "the set \"{name}\" is broken, and needs a finding"
+      :object_is_gone(id) => "the object \"{id}\" has a finding, but no value left to lose"
     }
   }
 }

@@ -9,4 +9,5 @@ test message {
   :unknown_set("s")           => `the policy doesn't have the set "s"`
   :set_assessed_twice("s")    => `the set "s" has more than one finding`
   :set_not_assessed("s")      => `the set "s" is broken, and needs a finding`
+  :object_is_gone("a")        => `the object "a" has a finding, but no value left to lose`
 }
