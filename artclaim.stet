@@ -1,19 +1,22 @@
-// Settles an art insurance claim for one event.
+// Settles an art insurance claim for one event, or for each event in a policy year.
 
 // So no sum of money can overflow, whatever the input.
 must only panic explicitly
 
-import ./assess { are_assessed, assess, covers_broken_sets }
+import ./assess { are_assessed, covers_broken_sets }
+import ./event { settle_event }
 import ./findings { Findings }
-import ./policy { Policy }
+import ./policy { Policy, first_repeat }
 import ./problem { Problem }
-import ./settlement { ObjectSettlement, Settlement, losses_fit, still_fit }
+import ./settlement { Settlement }
+import ./standing { Standing }
 import ./terms {
-  apply_terms, bears_a_deductible, is_within, takes_best_deductible, takes_one_deductible,
-  was_applied, is_candidate, would_pay, needs_warning,
+  bears_a_deductible, is_within, takes_best_deductible, takes_one_deductible, was_applied,
+  is_candidate, would_pay, needs_warning,
 }
+import ./year { Event, SettledEvent, YearProblem, settle_next }
 
-// Settles all the damage that one event did.
+// Settles all the damage that one event did, as if no other had come before it.
 export fn settle(policy: Policy, findings: Findings) -> Settlement fails Problem {
   // The other claims would all hold of a call that never came back.
   claim terminates
@@ -147,16 +150,23 @@ export fn settle(policy: Policy, findings: Findings) -> Settlement fails Problem
   }
 
   policy.check()
-  values = policy.insured_values()
-  findings.check(policy, values)
+  settle_event(policy, Standing(policy), findings)
+}
 
-  losses = assess(policy, values, findings)
-  var lines =
-    List.filled_by(losses.size, i => { ObjectSettlement(policy.objects[i], losses[i], policy) })
+// Settles each of a year's events under the policy as it's written. They have to be in the order
+// that they happened.
+export fn settle_year(policy: Policy, events: [Event]) -> List<SettledEvent> fails YearProblem {
+  policy.check() catch problem { fail YearProblem.in_policy(problem) }
+  if first_repeat(events.map(event => event.name)) is some(name) {
+    fail YearProblem.event_listed_twice(name)
+  }
 
-  proof losses_fit(lines, policy.objects)
-  spec before_terms = lines
-  steps = apply_terms(edit lines, policy)
-  proof still_fit(before_terms, lines)
-  Settlement(lines, steps)
+  var year = List<SettledEvent>(), standing = Standing(policy)
+  for event in events {
+    settled = settle_next(policy, standing, event)
+    standing = settled.standing
+    year.push(settled)
+  }
+
+  year
 }

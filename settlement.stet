@@ -109,12 +109,17 @@ pub spec fn ObjectSettlement.continues(self, earlier: ObjectSettlement) -> Bool 
     and @paid <= earlier.paid
 }
 
-// Starts an object's settlement with its loss due, as far as its insured value goes.
-pub fn ObjectSettlement.new(object: InsuredObject, loss: Loss, policy: Policy) -> ObjectSettlement {
+// Starts an object's settlement with its loss due, as far as the cap goes.
+pub fn ObjectSettlement.new(
+  object: InsuredObject,
+  loss: Loss,
+  cap: Amount,
+  policy: Policy,
+) -> ObjectSettlement {
   proved require loss.restoration_cost.units + loss.lost_value.units + loss.set_loss.units
     <= Int.max_value()
   claim result.object == object.id and result.loss == loss
-  claim result.paid == min(result.assessed, object.insured_value)
+  claim result.paid == min(result.assessed, cap)
   claim result.due_before(0) == result.paid.units
   claim result.adds_up() and result.cites(policy, 0) and result.is_in_order()
 
@@ -128,9 +133,9 @@ pub fn ObjectSettlement.new(object: InsuredObject, loss: Loss, policy: Policy) -
     paid: assessed,
   }
 
-  if assessed > object.insured_value {
+  if assessed > cap {
     clause = policy.insured_value_clause
-    line.reduce(Reduction { clause, term: none, amount: assessed - object.insured_value })
+    line.reduce(Reduction { clause, term: none, amount: assessed - cap })
   }
 
   line

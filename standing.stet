@@ -1,0 +1,47 @@
+// What a year's earlier events leave for the next one.
+
+import ./money { Amount }
+import ./policy { Policy }
+import ./settlement { ObjectSettlement }
+
+// How things stand at some point in a policy year.
+pub data Standing {
+  // One for each insured object, in the policy's order. It's the insured value, less all the value
+  // that the object has lost, whether or not that was paid. An object with none left is gone.
+  remaining_values: List<Amount>,
+  // One for each insured object, in the policy's order.
+  paid_so_far: List<Amount>,
+}
+
+// True if it has figures for each of the policy's objects, and none is above the insured value.
+pub spec fn Standing.fits(self, policy: Policy) -> Bool {
+  @remaining_values.size == @paid_so_far.size == policy.objects.size
+    and every i, object in policy.objects {
+      @remaining_values[i] <= object.insured_value and @paid_so_far[i] <= object.insured_value
+    }
+}
+
+// How things stand before the year's first event.
+pub fn Standing.new(policy: Policy) -> Standing {
+  Standing {
+    remaining_values: policy.insured_values(),
+    paid_so_far: List.filled(policy.objects.size, Amount(0)),
+  }
+}
+
+// The most that the next event can pay for the object at `i`.
+pub fn Standing.cap(self, policy: Policy, i: Size) -> Amount {
+  proved require @fits(policy) and i < policy.objects.size
+
+  min(@remaining_values[i], policy.objects[i].insured_value - @paid_so_far[i])
+}
+
+// How things stand after an event that was settled with these lines.
+pub fn Standing.after(self, lines: [ObjectSettlement]) -> Standing {
+  Standing {
+    remaining_values: List.filled_by(lines.size, i => {
+      Amount(@remaining_values[i] - lines[i].loss.lost_value - lines[i].loss.set_loss)
+    }),
+    paid_so_far: List.filled_by(lines.size, i => Amount(@paid_so_far[i] + lines[i].paid)),
+  }
+}

@@ -1,0 +1,131 @@
+import ./artclaim { settle_year }
+import ./findings { ObjectFinding, SetFinding }
+import ./money { Amount }
+import ./policy { Term }
+import ./samples {
+  deductible, destroyed, if_broken, insured, limit, member, only, policy_for, restorable,
+}
+import ./settlement { Reduction }
+
+const vases = policy_for([member("left", 30_000, "vases"), member("right", 30_000, "vases")])
+const chairs = policy_for(["A", "B", "C", "D"].map(id => member(id, 10_000, "chairs")))
+
+fn pictures(terms: [Term]) -> Policy {
+  Policy { ..policy_for([insured("painting", 100_000), insured("drawing", 400_000)]), terms }
+}
+
+fn event(name: Str, objects: [ObjectFinding], sets: [SetFinding] = []) -> Event {
+  Event { name, findings: Findings { objects, sets } }
+}
+
+fn SettledEvent.paid(self) -> List<Amount> { @settlement.objects.map(line => line.paid) }
+
+test "the second vase is worth only what the broken set left, and each event bears a deductible" {
+  year = settle_year(Policy { ..vases, terms: [deductible("general", 700)] }, [
+    event("pipe", [destroyed("left")], [if_broken("vases", 40)]),
+    event("fire", [destroyed("right")]),
+  ])
+  expect year.map(settled => settled.name) == ["pipe", "fire"]
+  expect year[0].paid() == [29_500, 11_800] and year[0].standing.remaining_values == [0, 18_000]
+  expect year[1].settlement.objects.map(line => line.assessed) == [0, 18_000]
+  expect year[1].paid() == [0, 17_300] and year[1].standing.paid_so_far == [29_500, 29_100]
+}
+
+test "a set loses value again only when another member is lost" {
+  earlier: List<Event> = [
+    event("first", [destroyed("A")], [if_broken("chairs", 20)]),
+    event("second", [restorable("B", 500, 0)], [if_broken("chairs", 20)]),
+  ]
+  year =
+    settle_year(chairs, earlier + [event("third", [destroyed("C")], [if_broken("chairs", 25)])])
+  expect year[0].paid() == [10_000, 2000, 2000, 2000]
+  expect year[1].paid() == [0, 500, 0, 0]
+  expect year[2].paid() == [0, 2000, 8000, 2000]
+  expect year[2].standing.remaining_values == [0, 6000, 0, 6000]
+
+  unassessed = earlier + [event("third", [destroyed("C")])]
+  expect settle_year(chairs, unassessed) fails :in_event("third", :set_not_assessed("chairs"))
+}
+
+test "earlier payments lower the cap, and the remaining value lowers the threshold" {
+  events: List<Event> = [
+    event("first", [restorable("painting", 40_000, 10)]),
+    event("second", [restorable("painting", 45_000, 50)]),
+  ]
+  year = settle_year(pictures([]), events)
+  expect year[0].paid() == [50_000, 0] and year[0].standing.remaining_values == [90_000, 400_000]
+
+  line = year[1].settlement.objects[0]
+  expect line.loss.outcome == :not_worth_restoring(45_000, 45_000, 90_000)
+  expect line.assessed == 90_000 and line.paid == 50_000
+  expect line.reductions == [Reduction { clause: "value", term: none, amount: 40_000 }]
+
+  third = event("third", [each(destroyed("painting"), restorable("painting", 0, 0))])
+  expect settle_year(pictures([]), events + [third]) fails :in_event(
+    "third",
+    :object_is_gone("painting"),
+  )
+}
+
+test "value that was lost is lost even if it wasn't paid, and a limit starts afresh" {
+  year = settle_year(pictures([limit("event", 10_000)]), [
+    event("first", [restorable("drawing", 0, 50)]),
+    event("second", [destroyed("drawing")]),
+  ])
+  expect year.map(settled => settled.settlement.assessed) == [200_000, 200_000]
+  expect year.map(settled => settled.settlement.paid) == [10_000, 10_000]
+  expect year.map(settled => settled.standing.remaining_values[1]) == [200_000, 0]
+}
+
+test "a loss above both the remaining value and what's left to pay has one reduction" {
+  excluded = Policy { ..chairs, terms: [limit("low", 1000, only(["B"]))] }
+  year = settle_year(excluded, [
+    event("first", [restorable("B", 0, 50)]),
+    event("second", [destroyed("A"), restorable("B", 4500, 0)], [if_broken("chairs", 100)]),
+  ])
+  expect year[1].settlement.objects[1].reductions == [
+    Reduction { clause: "value", term: none, amount: 4500 },
+    Reduction { clause: "low", term: 0, amount: 4000 },
+  ]
+}
+
+test "a survivor that loses all of its value to the set is gone" {
+  pipe = event("pipe", [destroyed("left")], [if_broken("vases", 100)])
+  year = settle_year(vases, [pipe, event("fire", [], [if_broken("vases", 50)])])
+  expect year[0].paid() == [30_000, 30_000] and year[0].standing.remaining_values == [0, 0]
+  expect year[1].settlement.assessed == 0 and year[1].standing == year[0].standing
+
+  fire = event("fire", [destroyed("right")])
+  expect settle_year(vases, [pipe, fire]) fails :in_event("fire", :object_is_gone("right"))
+}
+
+test "a year may have no events" { expect settle_year(vases, []) == [] }
+
+test "two events can't have exactly the same name" {
+  expect settle_year(vases, [event("pipe", []), event("pipe", [])]) fails :event_listed_twice(
+    "pipe"
+  )
+  expect settle_year(vases, ["pipe", "Pipe", "pipe ", ""].map(name => event(name, []))) succeeds
+}
+
+test "a problem in the policy names no event" {
+  policy = Policy { ..vases, terms: [limit("some", 5, only(["urn"]))] }
+  expect settle_year(policy, []) fails :in_policy(:unknown_object("urn"))
+  expect settle_year(policy, [event("pipe", [destroyed("urn")])]) fails :in_policy(
+    :unknown_object("urn")
+  )
+}
+
+test "the first event that has a problem is named, whatever kind a later one has" {
+  events = [event("pipe", [destroyed("left")]), event("fire", [destroyed("urn")])]
+  expect settle_year(vases, events) fails :in_event("pipe", :set_not_assessed("vases"))
+  expect settle_year(vases, events.reversed()) fails :in_event("fire", :unknown_object("urn"))
+}
+
+fn message(problem: YearProblem) -> Text { "{problem}" }
+
+test message {
+  :in_policy(:set_of_one("s"))      => `the set "s" has only one member`
+  :event_listed_twice("e")          => `more than one event is named "e"`
+  :in_event("e", :unknown_set("s")) => `in the event "e", the policy doesn't have the set "s"`
+}
