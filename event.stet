@@ -8,7 +8,8 @@ import ./settlement { ObjectSettlement, Settlement, losses_fit, still_fit }
 import ./standing { Standing }
 import ./terms { apply_terms }
 
-// Settles an event that finds things standing as `before` says.
+// Settles an event that finds things standing as `before` says. It takes each yearly limit's amount
+// from the policy, so that has to be the one in force.
 pub fn settle_event(policy: Policy, before: Standing, findings: Findings) -> Settlement
     fails Problem {
   proved require policy.is_valid() and before.fits(policy)

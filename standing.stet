@@ -1,8 +1,9 @@
 // What a year's earlier events leave for the next one.
 
 import ./money { Amount }
-import ./policy { Policy }
+import ./policy { Policy, Term }
 import ./settlement { ObjectSettlement }
+import ./terms { limits_left }
 
 // How things stand at some point in a policy year.
 pub data Standing {
@@ -11,11 +12,15 @@ pub data Standing {
   remaining_values: List<Amount>,
   // One for each insured object, in the policy's order.
   paid_so_far: List<Amount>,
+  // One for each of the policy's terms, in the same order as those and a settlement's steps. It's
+  // what's left of a yearly limit, and none for any other term.
+  limits_left: List<Amount?>,
 }
 
-// True if it has figures for each of the policy's objects, and none is above the insured value.
+// True if it has figures for the policy's objects and terms, and none is above an insured value.
 pub spec fn Standing.fits(self, policy: Policy) -> Bool {
   @remaining_values.size == @paid_so_far.size == policy.objects.size
+    and @limits_left.size == policy.terms.size
     and every i, object in policy.objects {
       @remaining_values[i] <= object.insured_value and @paid_so_far[i] <= object.insured_value
     }
@@ -26,6 +31,11 @@ pub fn Standing.new(policy: Policy) -> Standing {
   Standing {
     remaining_values: policy.insured_values(),
     paid_so_far: List.filled(policy.objects.size, Amount(0)),
+    limits_left: policy.terms.map(term => if term.kind is :yearly_limit {
+      some(term.amount)
+    } else {
+      none
+    }),
   }
 }
 
@@ -36,12 +46,24 @@ pub fn Standing.cap(self, policy: Policy, i: Size) -> Amount {
   min(@remaining_values[i], policy.objects[i].insured_value - @paid_so_far[i])
 }
 
-// How things stand after an event that was settled with these lines.
-pub fn Standing.after(self, lines: [ObjectSettlement]) -> Standing {
+// Returns the policy with what's left of each yearly limit as that limit's amount.
+pub fn Standing.policy_in_force(self, policy: Policy) -> Policy {
+  proved require @fits(policy)
+
+  terms = List.filled_by(policy.terms.size, k => {
+    Term { ..policy.terms[k], amount: @limits_left[k] else policy.terms[k].amount }
+  })
+
+  Policy { ..policy, terms }
+}
+
+// How things stand after an event that the policy in force settled with these lines.
+pub fn Standing.after(self, in_force: Policy, lines: [ObjectSettlement]) -> Standing {
   Standing {
     remaining_values: List.filled_by(lines.size, i => {
       Amount(@remaining_values[i] - lines[i].loss.lost_value - lines[i].loss.set_loss)
     }),
     paid_so_far: List.filled_by(lines.size, i => Amount(@paid_so_far[i] + lines[i].paid)),
+    limits_left: limits_left(lines, in_force),
   }
 }

@@ -1,6 +1,6 @@
 // Applies a policy's terms to what's due for each object.
 
-part deductible, warning, proofs/deductible, proofs/terms
+part deductible, warning, yearly, proofs/deductible, proofs/terms
 
 import ./money {
   Amount, are_ascending, exact_shares, is_shared_out, nothing_is_shared, picked, share_pro_rata,

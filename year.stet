@@ -44,10 +44,11 @@ pub fn settle_next(policy: Policy, before: Standing, event: Event) -> SettledEve
     fails YearProblem {
   proved require policy.is_valid() and before.fits(policy)
 
-  settlement = settle_event(policy, before, event.findings) catch problem {
+  in_force = before.policy_in_force(policy)
+  settlement = settle_event(in_force, before, event.findings) catch problem {
     fail YearProblem.in_event(event.name, problem)
   }
 
-  standing = before.after(settlement.objects)
+  standing = before.after(in_force, settlement.objects)
   SettledEvent { name: event.name, settlement, standing }
 }

@@ -4,6 +4,7 @@ import ./money { Amount }
 import ./policy { Term }
 import ./samples {
   deductible, destroyed, if_broken, insured, limit, member, only, policy_for, restorable,
+  yearly_limit,
 }
 import ./settlement { Reduction }
 
@@ -87,6 +88,60 @@ test "a loss above both the remaining value and what's left to pay has one reduc
     Reduction { clause: "value", term: none, amount: 4500 },
     Reduction { clause: "low", term: 0, amount: 4000 },
   ]
+}
+
+fn SettledEvent.cuts(self) -> List<Amount> { @settlement.steps.map(step => step.cut) }
+
+fn SettledEvent.warnings(self) -> List<Bool> {
+  @settlement.steps.map(step => step.has_order_warning)
+}
+
+test "a yearly limit is used up by what's paid after all of the terms" {
+  year = settle_year(pictures([yearly_limit("year", 100_000), deductible("general", 2000)]), [
+    event("first", [restorable("painting", 60_000, 0)]),
+    event("second", [restorable("painting", 10_000, 0), restorable("drawing", 40_000, 0)]),
+  ])
+  expect year[0].paid() == [58_000, 0] and year[0].standing.limits_left == [42_000, none]
+  expect year[1].cuts() == [8000, 2000]
+  expect year[1].paid() == [8000, 32_000] and year[1].standing.limits_left == [2000, none]
+}
+
+test "what's left of a yearly limit decides which deductible is taken" {
+  drawing = only(["drawing"])
+  terms = [
+    deductible("paper", 5000, drawing),
+    yearly_limit("year", 100_000, drawing),
+    deductible("general", 2000),
+  ]
+  year = settle_year(pictures(terms), [
+    event("first", [restorable("drawing", 80_000, 0)]),
+    event("second", [restorable("painting", 25_000, 0), restorable("drawing", 80_000, 0)]),
+  ])
+  expect year[0].cuts() == [5000, 0, 0] and year[0].standing.limits_left == [none, 25_000, none]
+  expect year[1].cuts() == [0, 55_000, 2000]
+  expect year[1].paid() == [24_000, 24_000] and year[1].standing.limits_left == [none, 1000, none]
+}
+
+test "a yearly limit that's listed before a narrow limit carries a warning once it cuts" {
+  terms = [yearly_limit("year", 150_000), limit("paper", 10_000, only(["drawing"]))]
+  year = settle_year(pictures(terms), [
+    event("first", [restorable("painting", 50_000, 0)]),
+    event("second", [destroyed("painting"), destroyed("drawing")]),
+  ])
+  expect year[0].paid() == [50_000, 0]
+  expect year[1].settlement.objects[0].reductions[0]
+    == Reduction { clause: "value", term: none, amount: 50_000 }
+  expect year[1].cuts() == [350_000, 78_888.89]
+  expect year[1].paid() == [11_111.11, 10_000] and year[1].standing.limits_left == [78_888.89, none]
+  expect year.map(settled => settled.warnings()) == [[false, false], [true, false]]
+}
+
+test "a yearly limit that's used up pays nothing more, even beside another with the same clause" {
+  terms = [yearly_limit("year", 1000, only(["painting"])), yearly_limit("year", 9000)]
+  both = [restorable("painting", 3000, 0), restorable("drawing", 3000, 0)]
+  year = settle_year(pictures(terms), ["1", "2", "3", "4"].map(name => event(name, both)))
+  expect year.map(settled => settled.paid()) == [[1000, 3000], [0, 3000], [0, 2000], [0, 0]]
+  expect year.map(settled => settled.standing.limits_left) == [[0, 5000], [0, 2000], [0, 0], [0, 0]]
 }
 
 test "a survivor that loses all of its value to the set is gone" {
