@@ -2,20 +2,30 @@
 // the library's.
 
 import random
-import ./artclaim { settle }
+import ./artclaim { settle, settle_year }
 import ./findings { Findings, ObjectFinding, SetFinding }
 import ./loss { Damage }
 import ./money { Money, Percent }
 import ./policy { InsuredObject, Policy, Term, TermKind }
 import ./problem { Problem }
+import ./settlement { Settlement }
+import ./standing { Standing }
+import ./year { Event, YearProblem }
 
-// Makes a claim that doesn't contradict itself, though any of its sets may have no finding. Small
-// amounts give ties and rounding, and large ones give wide products.
+// Small amounts give ties and rounding, and large ones give wide products.
+const scales = [12, 1000, 1_000_000_000_000_000]
+
+// Makes a claim that doesn't contradict itself, though any of its sets may have no finding.
 fn random_claim(edit rng: random.Rng) -> (Policy, Findings) {
-  scale = [12, 1000, 1_000_000_000_000_000][rng.below(3)]
-  is_small_event = rng.below(3) == 0
+  scale = scales[rng.below(3)]
+  policy = random_policy(edit rng, scale)
+  findings = random_findings(edit rng, scale, policy.objects)
+  (policy, findings)
+}
+
+fn random_policy(edit rng: random.Rng, scale: Int) -> Policy {
   set_names = ["pair", "pair", "trio", "trio", "trio"]
-  var objects = List<InsuredObject>(), found = List<ObjectFinding>()
+  var objects = List<InsuredObject>()
   for i in 0..5 + rng.below(4) {
     insured_value = Money.units(1 + rng.below(scale))
     objects.push(InsuredObject {
@@ -23,15 +33,6 @@ fn random_claim(edit rng: random.Rng) -> (Policy, Findings) {
       insured_value,
       set: set_names.get(i).map(name => Text(name)),
     })
-
-    if is_small_event and rng.below(3) > 0 { continue }
-
-    estimate = Damage.restorable(Money.units(rng.below(scale / 2)), random_rate(edit rng))
-    match rng.below(5) {
-      0 => {}
-      1 => found.push(ObjectFinding { object: "#{i}", damage: :destroyed })
-      else => found.push(ObjectFinding { object: "#{i}", damage: estimate })
-    }
   }
 
   rng.shuffle(edit objects)
@@ -51,6 +52,25 @@ fn random_claim(edit rng: random.Rng) -> (Policy, Findings) {
     })
   }
 
+  total_loss_at: Percent = if rng.below(2) == 0 { 100 } else { max(random_rate(edit rng), 0.01) }
+  Policy { objects, insured_value_clause: "value", terms, total_loss_at }
+}
+
+fn random_findings(edit rng: random.Rng, scale: Int, objects: [InsuredObject]) -> Findings {
+  is_small_event = rng.below(3) == 0
+  var found = List<ObjectFinding>()
+  for object in objects {
+    if is_small_event and rng.below(3) > 0 { continue }
+
+    estimate = Damage.restorable(Money.units(rng.below(scale / 2)), random_rate(edit rng))
+    match rng.below(5) {
+      0 => {}
+      1 => found.push(ObjectFinding { object: object.id, damage: :destroyed })
+      else => found.push(ObjectFinding { object: object.id, damage: estimate })
+    }
+  }
+
+  rng.shuffle(edit found)
   var sets = List<SetFinding>()
   for set in ["trio", "pair"] {
     if rng.below(3) > 0 {
@@ -58,11 +78,7 @@ fn random_claim(edit rng: random.Rng) -> (Policy, Findings) {
     }
   }
 
-  total_loss_at: Percent = if rng.below(2) == 0 { 100 } else { max(random_rate(edit rng), 0.01) }
-  (
-    Policy { objects, insured_value_clause: "value", terms, total_loss_at },
-    Findings { objects: found, sets },
-  )
+  Findings { objects: found, sets }
 }
 
 fn random_rate(edit rng: random.Rng) -> Percent {
@@ -71,39 +87,67 @@ fn random_rate(edit rng: random.Rng) -> Percent {
 
 fn part(cents: Int, rate: Percent) -> Int { Int((i128(cents) * rate.units + 5000) / 10_000) }
 
+// The cents that earlier events took from each object's value, and paid for it.
+data Past { lost: Map<Text, Int> = Map(), paid: Map<Text, Int> = Map() }
+
+fn Past.value_of(self, object: InsuredObject) -> Int {
+  object.insured_value.units - (@lost.get(object.id) else 0)
+}
+
+fn Past.paid_for(self, object: InsuredObject) -> Int { @paid.get(object.id) else 0 }
+
+fn Past.amount_of(self, term: Term, policy: Policy) -> Int {
+  if term.kind is not :yearly_limit { return term.amount.units }
+
+  term.amount.units
+    - policy.objects.filter(object => covers(term, object)).sum(object => @paid_for(object))
+}
+
 // Returns the restoration cost and the lost value, or none for a total loss.
-fn repair(policy: Policy, findings: Findings, object: InsuredObject) -> (Int, Int)? {
+fn repair(policy: Policy, past: Past, findings: Findings, object: InsuredObject) -> (Int, Int)? {
   finding = findings.objects.first_where(each => each.object == object.id) else return (0, 0)
   :restorable(cost, depreciation) = finding.damage else return none
-  value = object.insured_value.units
+  value = past.value_of(object)
   lost = part(value, depreciation)
   if cost == 0 and lost == 0 { return (0, 0) }
   if cost.units + lost < part(value, policy.total_loss_at) { (cost.units, lost) } else { none }
 }
 
-fn assessed(policy: Policy, findings: Findings, object: InsuredObject) -> Int {
-  (cost, lost) = repair(policy, findings, object) else return object.insured_value.units
+// Returns the restoration cost, and the value that's lost to the damage and the set together.
+fn assessed(policy: Policy, past: Past, findings: Findings, object: InsuredObject) -> (Int, Int) {
+  (cost, lost) = repair(policy, past, findings, object) else return (0, past.value_of(object))
   for finding in findings.sets {
     members = policy.objects.filter(other => other.set == finding.set)
-    if members.has(object) and members.any(other => repair(policy, findings, other) is none) {
-      return cost + lost + part(object.insured_value.units - lost, finding.depreciation)
+    if members.has(object) and members.any(other => repair(policy, past, findings, other) is none) {
+      return (cost, lost + part(past.value_of(object) - lost, finding.depreciation))
     }
   }
 
-  cost + lost
+  (cost, lost)
 }
 
 // Returns the set of the first survivor whose loss can't be worked out.
-fn unassessed_set(policy: Policy, findings: Findings) -> Text? {
+fn unassessed_set(policy: Policy, past: Past, findings: Findings) -> Text? {
   for object in policy.objects {
     name = object.set else continue
     members = policy.objects.filter(other => other.set == name)
-    is_survivor = repair(policy, findings, object) is not none
-      and members.any(other => repair(policy, findings, other) is none)
+    is_survivor = past.value_of(object) > 0
+      and repair(policy, past, findings, object) is not none
+      and members.any(other => repair(policy, past, findings, other) is none)
     if is_survivor and findings.sets.all(finding => finding.set != name) { return name }
   }
 
   none
+}
+
+fn refusal(policy: Policy, past: Past, findings: Findings) -> Problem? {
+  for finding in findings.objects {
+    if policy.objects.any(object => object.id == finding.object and past.value_of(object) == 0) {
+      return :object_is_gone(finding.object)
+    }
+  }
+
+  :set_not_assessed(try unassessed_set(policy, past, findings))
 }
 
 // Rounds each share down, and then hands out the spare cents one at a time.
@@ -125,7 +169,7 @@ fn shared_out(total: Int, dues: [Int]) -> List<Int> {
 }
 
 // Returns what each term cuts from each object, if only the given deductible is taken.
-fn cuts_with(policy: Policy, capped: [Int], deductible: Int) -> List<List<Int>> {
+fn cuts_with(policy: Policy, past: Past, capped: [Int], deductible: Int) -> List<List<Int>> {
   var cuts = List<List<Int>>()
   for k, term in policy.terms {
     dues = List.filled_by(capped.size, i => {
@@ -133,7 +177,7 @@ fn cuts_with(policy: Policy, capped: [Int], deductible: Int) -> List<List<Int>> 
       if is_outside { 0 } else { capped[i] - cuts.sum(earlier => earlier[i]) }
     })
 
-    amount = term.amount.units
+    amount = past.amount_of(term, policy)
     cuts.push(match term.kind {
       :deductible => shared_out(if k == deductible { min(amount, dues.sum()) } else { 0 }, dues)
       :limit | :yearly_limit => shared_out(max(dues.sum() - amount, 0), dues)
@@ -177,18 +221,23 @@ fn problem_with(policy: Policy, findings: Findings) -> Problem? {
   none
 }
 
-fn expect_agreement(policy: Policy, findings: Findings) {
-  if unassessed_set(policy, findings) is some(name) {
-    expect problem_with(policy, findings) == :set_not_assessed(name)
-    return
-  }
-
-  losses = policy.objects.map(object => assessed(policy, findings, object))
-  capped = List.filled_by(losses.size, i => min(losses[i], policy.objects[i].insured_value.units))
+// Checks an event's settlement, and returns the past with that event in it.
+fn expect_agreement(
+  policy: Policy,
+  past: Past,
+  findings: Findings,
+  settlement: Settlement,
+) -> Past {
+  parts = policy.objects.map(object => assessed(policy, past, findings, object))
+  losses = parts.map(((cost, lost)) => cost + lost)
+  capped = List.filled_by(losses.size, i => {
+    object = policy.objects[i]
+    min(losses[i], min(past.value_of(object), object.insured_value.units - past.paid_for(object)))
+  })
 
   var chosen = -1, lowest = 0, most = 0
   for k, term in policy.terms {
-    alone = cuts_with(policy, capped, k)
+    alone = cuts_with(policy, past, capped, k)
     taken = alone[k].sum()
     if term.kind is not :deductible or taken == 0 { continue }
 
@@ -198,8 +247,7 @@ fn expect_agreement(policy: Policy, findings: Findings) {
     }
   }
 
-  cuts = cuts_with(policy, capped, chosen)
-  settlement = settle(policy, findings)
+  cuts = cuts_with(policy, past, capped, chosen)
   expect settlement.steps.map(step => step.cut.units) == cuts.map(cut => cut.sum())
   expect settlement.steps.map(step => step.has_order_warning)
     == List.filled_by(cuts.size, k => has_warning(policy, capped, cuts, k))
@@ -211,21 +259,79 @@ fn expect_agreement(policy: Policy, findings: Findings) {
     expect line.reductions.map(each => (Text(each.clause), each.amount.units)) == reductions
     expect line.paid.units == losses[i] - reductions.sum(reduction => reduction.1)
   }
+
+  var after = copy past
+  for i, object in policy.objects {
+    after.lost.get_or_insert(object.id, 0) += parts[i].1
+    after.paid.get_or_insert(object.id, 0) += capped[i] - cuts.sum(cut => cut[i])
+  }
+
+  after
 }
 
 test "settlements agree with a plain model" (seed: Int) {
   var rng = random.new(seed)
   for _ in 0..30 {
     (policy, findings) = random_claim(edit rng)
-    expect_agreement(policy, findings)
+    problem = refusal(policy, Past {}, findings)
+    expect problem_with(policy, findings) == problem
+    if problem is none {
+      _ = expect_agreement(policy, Past {}, findings, settle(policy, findings))
+    }
   }
+}
+
+fn problem_in_year(policy: Policy, events: [Event]) -> YearProblem? {
+  _ = settle_year(policy, events) catch problem { return problem }
+  none
+}
+
+// An event that's refused is left out of the year, and the next one is tried in its place.
+test "years agree with a plain model, and no event changes an earlier one" (seed: Int) {
+  var rng = random.new(seed)
+  for _ in 0..5 {
+    scale = scales[rng.below(3)]
+    policy = random_policy(edit rng, scale)
+    var events = List<Event>(), year = settle_year(policy, []), past = Past {}
+    for n in 0..8 {
+      hit = policy.objects.filter(
+        object => rng.below(if past.value_of(object) > 0 { 2 } else { 20 }) == 0
+      )
+      findings = random_findings(edit rng, scale, hit)
+      event = Event { name: "event {n}", findings }
+      if refusal(policy, past, findings) is some(problem) {
+        expect problem_in_year(policy, events + [event]) == :in_event(event.name, problem)
+        continue
+      }
+
+      events.push(event)
+      earlier = year
+      year = settle_year(policy, events)
+      expect year.size == events.size and year[..earlier.size] == earlier
+
+      settled = year[earlier.size]
+      if earlier.is_empty() { expect settled.settlement == settle(policy, findings) }
+      past = expect_agreement(policy, past, findings, settled.settlement)
+      expect_standing(policy, past, settled.standing)
+    }
+  }
+}
+
+fn expect_standing(policy: Policy, past: Past, standing: Standing) {
+  expect standing.remaining_values.map(value => value.units)
+    == policy.objects.map(object => past.value_of(object))
+  expect standing.paid_so_far.map(paid => paid.units)
+    == policy.objects.map(object => past.paid_for(object))
+  expect standing.limits_left.map(left => left?.units) == policy.terms.map(term => {
+    if term.kind is :yearly_limit { some(past.amount_of(term, policy)) } else { none }
+  })
 }
 
 test "striking out the other deductibles never lowers the payment" (seed: Int) {
   var rng = random.new(seed)
   for _ in 0..30 {
     (policy, findings) = random_claim(edit rng)
-    if unassessed_set(policy, findings) is not none { continue }
+    if refusal(policy, Past {}, findings) is not none { continue }
 
     paid = settle(policy, findings).paid
     for kept in policy.terms.filter(term => term.kind is :deductible) {
