@@ -1,10 +1,10 @@
-//! Settles the claim for one burst pipe, and prints the working.
+//! Settles the claim for one burst pipe, and then a year of two events, and prints the working.
 mod statement;
 
 use std::error::Error;
 use stet_artclaim::{
-    settle, Damage, Findings, InsuredObject, ObjectFinding, Policy, Scope, SetFinding, Term,
-    TermKind,
+    settle, settle_year, Damage, Event, Findings, InsuredObject, ObjectFinding, Policy, Scope,
+    SetFinding, Term, TermKind,
 };
 
 type Result<T> = std::result::Result<T, Box<dyn Error>>;
@@ -52,8 +52,42 @@ fn findings() -> Result<Findings> {
     })
 }
 
+fn policy_with_yearly_limit() -> Result<Policy> {
+    let mut policy = policy()?;
+    policy.terms.push(Term {
+        clause: "Art. 13 Yearly limit".into(),
+        kind: TermKind::YearlyLimit,
+        amount: "60000".parse()?,
+        scope: Scope::AllObjects,
+    });
+
+    Ok(policy)
+}
+
+fn events() -> Result<Vec<Event>> {
+    let pipe = Findings {
+        objects: vec![ObjectFinding { object: "left vase".into(), damage: Damage::Destroyed }],
+        sets: vec![SetFinding { set: "vases".into(), depreciation: "40".parse()? }],
+    };
+
+    let soot = Damage::Restorable { cost: "12000".parse()?, depreciation: "0".parse()? };
+    let fire = Findings::with_defaults(vec![
+        ObjectFinding { object: "painting".into(), damage: soot },
+        ObjectFinding { object: "right vase".into(), damage: Damage::Destroyed },
+    ]);
+
+    Ok(vec![
+        Event { name: "Pipe in March".into(), findings: pipe },
+        Event { name: "Fire in October".into(), findings: fire },
+    ])
+}
+
 fn main() -> Result<()> {
     let settlement = settle(&policy()?, &findings()?)?;
     statement::write(&mut std::io::stdout(), &settlement)?;
+
+    println!("\n== A policy year ==\n");
+    let year = settle_year(&policy_with_yearly_limit()?, &events()?)?;
+    statement::write_year(&mut std::io::stdout(), &year)?;
     Ok(())
 }

@@ -1,6 +1,6 @@
-//! Writes out a settlement for the policyholder.
+//! Writes out a settlement, or a year of them, for the policyholder.
 use std::io::{self, Write};
-use stet_artclaim::{Money, ObjectSettlement, Outcome, Settlement};
+use stet_artclaim::{Money, ObjectSettlement, Outcome, SettledEvent, Settlement};
 
 pub fn write(out: &mut impl Write, settlement: &Settlement) -> io::Result<()> {
     for line in settlement.objects.iter().filter(|line| line.assessed.units() > 0) {
@@ -28,6 +28,44 @@ pub fn write(out: &mut impl Write, settlement: &Settlement) -> io::Result<()> {
     }
 
     Ok(())
+}
+
+pub fn write_year(out: &mut impl Write, year: &[SettledEvent]) -> io::Result<()> {
+    for (i, event) in year.iter().enumerate() {
+        if i > 0 {
+            writeln!(out)?;
+        }
+
+        writeln!(out, "Event: {}\n", event.name)?;
+        write(out, &event.settlement)?;
+        write_standing(out, event)?;
+    }
+
+    Ok(())
+}
+
+fn write_standing(out: &mut impl Write, event: &SettledEvent) -> io::Result<()> {
+    let SettledEvent { settlement, standing, .. } = event;
+    let mut rows = Vec::new();
+    for (i, line) in settlement.objects.iter().enumerate() {
+        if line.assessed.units() > 0 {
+            rows.push(("Remaining value of", &line.object, standing.remaining_values[i]));
+            rows.push(("Paid so far for", &line.object, standing.paid_so_far[i]));
+        }
+    }
+
+    for (step, left) in settlement.steps.iter().zip(&standing.limits_left) {
+        if let Some(left) = left {
+            rows.push(("Left of", &step.clause, *left));
+        }
+    }
+
+    if !rows.is_empty() {
+        writeln!(out, "\nAfter this event")?;
+    }
+
+    rows.into_iter()
+        .try_for_each(|(words, name, amount)| row(out, &format!("{words} {name}"), amount))
 }
 
 /// Returns the clause on insured values and all that it took, which is in none of the steps.

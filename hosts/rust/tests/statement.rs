@@ -160,3 +160,51 @@ fn a_warning_is_printed_for_just_the_limits_that_carry_one() {
     );
     assert!(!under(&[&paper, &event]).contains("Warning"));
 }
+
+fn written_year(policy: &Policy, events: &[Event]) -> String {
+    let mut text = Vec::new();
+    statement::write_year(&mut text, &settle_year(policy, events).unwrap()).unwrap();
+    String::from_utf8(text).unwrap()
+}
+
+#[test]
+fn a_year_shows_each_object_with_a_loss_even_if_unpaid_and_each_yearly_limit_even_if_unused() {
+    let object = |id: &str| InsuredObject::with_defaults(id.into(), "1000".parse().unwrap());
+    let term = |clause: &str, kind, amount: &str, id: &str| Term {
+        clause: clause.into(),
+        kind,
+        amount: amount.parse().unwrap(),
+        scope: Scope::Objects([id.into()].into()),
+    };
+    let policy = Policy {
+        terms: vec![
+            term("Art. 9", TermKind::Limit, "0", "oil"),
+            term("Art. 13", TermKind::YearlyLimit, "500", "bust"),
+        ],
+        ..Policy::with_defaults(vec![object("bust"), object("oil")], "Art. 8".into())
+    };
+    let damage =
+        Damage::Restorable { cost: "50".parse().unwrap(), depreciation: "10".parse().unwrap() };
+    let findings = Findings::with_defaults(vec![ObjectFinding { object: "oil".into(), damage }]);
+
+    let text = written_year(&policy, &[Event { name: "pipe".into(), findings: findings.clone() }]);
+    let as_alone = format!("Event: pipe\n\n{}\n", written(&policy, &findings));
+    assert_eq!(
+        text.strip_prefix(&as_alone).unwrap(),
+        concat!(
+            "After this event\n",
+            "  Remaining value of oil                            900.00\n",
+            "  Paid so far for oil                                 0.00\n",
+            "  Left of Art. 13                                   500.00\n",
+        )
+    );
+}
+
+#[test]
+fn a_year_with_no_loss_and_no_yearly_limit_adds_no_figures() {
+    let policy = Policy::with_defaults(vec![], "Art. 8".into());
+    let findings = Findings::with_defaults(vec![]);
+    let expected = format!("Event: alarm\n\n{}", written(&policy, &findings));
+    assert_eq!(written_year(&policy, &[Event { name: "alarm".into(), findings }]), expected);
+    assert_eq!(written_year(&policy, &[]), "");
+}
