@@ -123,3 +123,34 @@ fn a_term_needs_a_name_and_an_amount_that_is_not_negative() {
         assert_eq!(is_rejected(&policy, &findings("a", Damage::Destroyed)), is_bad);
     }
 }
+
+fn event(name: &str, findings: Findings) -> Event {
+    Event { name: name.into(), findings }
+}
+
+#[test]
+fn a_problem_in_a_year_arrives_with_its_event_and_its_object() {
+    let events = ["pipe", "fire"].map(|name| event(name, findings("a", Damage::Destroyed)));
+    let result = settle_year(&policy(vec![vase("a", "1")]), &events);
+    let Err(stet::Error::Failed(problem)) = result else { panic!("{result:?}") };
+    assert_eq!(
+        problem,
+        YearProblem::InEvent { event: "fire".into(), problem: Problem::ObjectIsGone("a".into()) }
+    );
+    assert_eq!(
+        problem.to_string(),
+        "in the event \"fire\", the object \"a\" has a finding, but no value left to lose"
+    );
+}
+
+#[test]
+fn a_number_outside_its_range_rejects_the_whole_year() {
+    let events = [("pipe", "0"), ("fire", "100.01")].map(|(name, rate)| {
+        let damage = Damage::Restorable { cost: money("0"), depreciation: rate.parse().unwrap() };
+        event(name, findings("a", damage))
+    });
+    let result = settle_year(&policy(vec![vase("a", "1")]), &events);
+    let Err(stet::Error::Call(error)) = result else { panic!("{result:?}") };
+    assert_eq!(error.kind, stet::ErrorKind::InvalidArgument);
+    assert!(error.to_string().contains("events[1].findings.objects[0]"), "{error}");
+}

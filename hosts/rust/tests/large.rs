@@ -78,3 +78,43 @@ fn one_broken_pair_needs_no_findings_for_the_rest_of_the_store() {
     findings.sets.push(SetFinding { set: "pair 0".into(), depreciation: "100".parse().unwrap() });
     assert_eq!(settle(&policy, &findings).unwrap().paid.units(), 100_000 + 100_037);
 }
+
+#[test]
+fn twelve_events_in_the_whole_store_use_up_a_yearly_limit_to_the_cent() {
+    const EVENT: i64 = ROOMS as i64 * ROOM_LIMIT - DEDUCTIBLE;
+    let mut policy = policy();
+    policy.terms.push(Term {
+        clause: "Year".into(),
+        kind: TermKind::YearlyLimit,
+        amount: Money::from_units(11 * EVENT + 1),
+        scope: Scope::AllObjects,
+    });
+
+    // Every object is damaged in every event, and some are lost in the last.
+    let damage =
+        Damage::Restorable { cost: Money::from_units(30_000), depreciation: "2".parse().unwrap() };
+    let finding = |i| ObjectFinding { object: id(i), damage: damage.clone() };
+    let damp = Findings::with_defaults((0..OBJECTS).map(finding).collect());
+    let mut events: Vec<_> =
+        (1..12).map(|n| Event { name: format!("damp {n}"), findings: damp.clone() }).collect();
+    events.push(Event { name: "flood".into(), findings: findings() });
+
+    let start = std::time::Instant::now();
+    let year = settle_year(&policy, &events).unwrap();
+    println!("settled a year in {:?}", start.elapsed());
+
+    let payments: Vec<_> = year.iter().map(|event| event.settlement.paid.units()).collect();
+    assert_eq!(payments, [&[EVENT; 11][..], &[1]].concat());
+
+    let standing = &year[11].standing;
+    assert_eq!(standing.limits_left.last(), Some(&Some(Money::from_units(0))));
+    for (i, object) in policy.objects.iter().enumerate() {
+        let lines = || year.iter().map(|event| &event.settlement.objects[i]);
+        let paid: i64 = lines().map(|line| line.paid.units()).sum();
+        let lost: i64 =
+            lines().map(|line| line.loss.lost_value.units() + line.loss.set_loss.units()).sum();
+        assert_eq!(standing.paid_so_far[i].units(), paid);
+        assert_eq!(standing.remaining_values[i].units(), object.insured_value.units() - lost);
+        assert!(paid.max(lost) <= object.insured_value.units());
+    }
+}

@@ -1,5 +1,5 @@
-//! Checks that many narrow terms take about as long as one wide one. Both are timed in the same
-//! run, so the machine's speed doesn't matter.
+//! Checks that many narrow terms take about as long as one wide one, and a year as long as its
+//! events. Both are timed in the same run, so the machine's speed doesn't matter.
 use std::time::{Duration, Instant};
 use stet_artclaim::*;
 
@@ -26,13 +26,17 @@ fn policy(kind: TermKind, group_size: usize) -> Policy {
 }
 
 /// Takes the best of three, so that a busy moment isn't counted.
-fn time_to_settle(policy: &Policy, findings: &Findings) -> Duration {
+fn best_time<T>(call: impl Fn() -> T) -> Duration {
     let times = (0..3).map(|_| {
         let start = Instant::now();
-        settle(policy, findings).unwrap();
+        call();
         start.elapsed()
     });
     times.min().unwrap()
+}
+
+fn time_to_settle(policy: &Policy, findings: &Findings) -> Duration {
+    best_time(|| settle(policy, findings).unwrap())
 }
 
 fn findings(destroyed: usize) -> Findings {
@@ -105,4 +109,19 @@ fn a_warning_on_each_pair_is_found_quickly() {
         time_to_settle(&policy, &findings)
     });
     assert!(narrow < 30 * wide, "{narrow:?} against {wide:?}");
+}
+
+#[test]
+fn a_year_takes_about_as_long_as_its_events_even_with_a_yearly_limit_for_each_object() {
+    let damage =
+        Damage::Restorable { cost: Money::from_units(5000), depreciation: "1".parse().unwrap() };
+    let finding = |object| ObjectFinding { object, damage: damage.clone() };
+    let findings = Findings::with_defaults(ids().into_iter().map(finding).collect());
+    let events: Vec<_> =
+        (0..24).map(|n| Event { name: n.to_string(), findings: findings.clone() }).collect();
+
+    let policy = policy(TermKind::YearlyLimit, 1);
+    let separately = 24 * time_to_settle(&policy, &findings);
+    let together = best_time(|| settle_year(&policy, &events).unwrap());
+    assert!(together < 6 * separately, "{together:?} against {separately:?}");
 }
