@@ -26,8 +26,25 @@ pub spec fn Standing.fits(self, policy: Policy) -> Bool {
     }
 }
 
+// True if no object has lost value or been paid for, and the yearly limits are wholly unused.
+pub spec fn Standing.is_untouched(self, policy: Policy) -> Bool {
+  @fits(policy)
+    and (every i, object in policy.objects {
+      @remaining_values[i] == object.insured_value and @paid_so_far[i] == 0
+    })
+    and every k, term in policy.terms {
+      if term.kind is :yearly_limit {
+        @limits_left[k] == term.amount
+      } else {
+        @limits_left[k] is none
+      }
+    }
+}
+
 // How things stand before the year's first event.
 pub fn Standing.new(policy: Policy) -> Standing {
+  claim result.is_untouched(policy)
+
   Standing {
     remaining_values: policy.insured_values(),
     paid_so_far: List.filled(policy.objects.size, Amount(0)),
