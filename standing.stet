@@ -1,9 +1,10 @@
 // What a year's earlier events leave for the next one.
 
+import ./event { are_capped }
 import ./money { Amount }
 import ./policy { Policy, Term }
-import ./settlement { ObjectSettlement }
-import ./terms { limits_left }
+import ./settlement { ObjectSettlement, have_a_total }
+import ./terms { is_left_of, is_within, limits_left, paid_under }
 
 // How things stand at some point in a policy year.
 pub data Standing {
@@ -63,9 +64,21 @@ pub fn Standing.cap(self, policy: Policy, i: Size) -> Amount {
   min(@remaining_values[i], policy.objects[i].insured_value - @paid_so_far[i])
 }
 
-// Returns the policy with what's left of each yearly limit as that limit's amount.
+// True if `in_force` is the policy, with what's left of each yearly limit as that limit's amount.
+pub spec fn Standing.puts_in_force(self, in_force: Policy, policy: Policy) -> Bool {
+  @fits(policy)
+    and in_force.objects == policy.objects
+    and in_force.insured_value_clause == policy.insured_value_clause
+    and in_force.total_loss_at == policy.total_loss_at
+    and in_force.terms.size == policy.terms.size
+    and every k, term in policy.terms {
+      identical(in_force.terms[k], Term { ..term, amount: @limits_left[k] else term.amount })
+    }
+}
+
 pub fn Standing.policy_in_force(self, policy: Policy) -> Policy {
   proved require @fits(policy)
+  claim @puts_in_force(result, policy)
 
   terms = List.filled_by(policy.terms.size, k => {
     Term { ..policy.terms[k], amount: @limits_left[k] else policy.terms[k].amount }
@@ -74,8 +87,35 @@ pub fn Standing.policy_in_force(self, policy: Policy) -> Policy {
   Policy { ..policy, terms }
 }
 
+// True if this is `before`, less the value that the lines lost and with what they were paid.
+pub spec fn Standing.follows(
+  self,
+  before: Standing,
+  in_force: Policy,
+  lines: [ObjectSettlement],
+) -> Bool {
+  @fits(in_force)
+    and before.fits(in_force)
+    and lines.size == in_force.objects.size
+    and (every i, line in lines {
+      @remaining_values[i].units
+          == before.remaining_values[i].units
+            - line.loss.lost_value.units
+            - line.loss.set_loss.units
+        and @paid_so_far[i].units == before.paid_so_far[i].units + line.paid.units
+    })
+    and every k, term in in_force.terms {
+      is_left_of(@limits_left[k], term, paid_under(lines, term.scope))
+    }
+}
+
 // How things stand after an event that the policy in force settled with these lines.
 pub fn Standing.after(self, in_force: Policy, lines: [ObjectSettlement]) -> Standing {
+  proved require in_force.is_valid() and are_capped(lines, in_force, self)
+  proved require have_a_total(lines) and every line in lines { line.adds_up() }
+  proved require every term in in_force.terms { is_within(lines, term) }
+  claim result.follows(self, in_force, lines)
+
   Standing {
     remaining_values: List.filled_by(lines.size, i => {
       Amount(@remaining_values[i] - lines[i].loss.lost_value - lines[i].loss.set_loss)

@@ -107,7 +107,7 @@ proof fn dues_fit(lines: [ObjectSettlement], scope: Scope, rows: [Size], dues: [
   require have_a_total(lines) and every line in lines { line.adds_up() }
   require are_rows_due(rows, scope, lines)
   require dues.size == rows.size and every i, row in rows { dues[i] == lines[row].paid }
-  claim dues.sum(due => due.units) <= Int.max_value()
+  claim dues.sum(due => due.units) == paid_under(lines, scope) <= Int.max_value()
 
   spec all_dues = lines.map(line => if scope.covers(line.object) { line.paid.units } else { 0 })
   sum_is_picked(all_dues, rows)
