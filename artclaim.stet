@@ -14,7 +14,10 @@ import ./terms {
   bears_a_deductible, is_within, takes_best_deductible, takes_one_deductible, was_applied,
   is_candidate, would_pay, needs_warning,
 }
-import ./year { Event, SettledEvent, YearProblem, settle_next }
+import ./year {
+  Event, SettledEvent, YearProblem, are_settled, settle_next, standing_after, stops_at, sums_up,
+  total_lost, total_paid, total_under,
+}
 
 // Settles all the damage that one event did, as if no other had come before it.
 export fn settle(policy: Policy, findings: Findings) -> Settlement fails Problem {
@@ -156,13 +159,51 @@ export fn settle(policy: Policy, findings: Findings) -> Settlement fails Problem
 // Settles each of a year's events under the policy as it's written. They have to be in the order
 // that they happened.
 export fn settle_year(policy: Policy, events: [Event]) -> List<SettledEvent> fails YearProblem {
+  claim terminates
+
+  // A year is refused just if it has a problem, and the refusal says truly where that is.
+  claim if succeeds {
+    policy.is_valid() and events.all_distinct(event => event.name)
+  }
+
+  claim if fails YearProblem(problem) { problem.is_true_of(policy, events) }
+
+  // Each event keeps every rule for an event, from what the one before it left.
+  claim if succeeds {
+    result.size == events.size and are_settled(result, policy, events)
+  }
+
+  // The figures after each event account for it and all the earlier ones, as the policy is written.
+  claim if succeeds {
+    every e, settled in result { sums_up(settled.standing, result[..e + 1], policy) }
+  }
+
+  // Over the whole year, no object is paid above its insured value or loses more value than it had.
+  claim if succeeds {
+    every i, object in policy.objects {
+      total_paid(result, i) <= object.insured_value.units
+        and total_lost(result, i) <= object.insured_value.units
+    }
+  }
+
+  // No yearly limit is exceeded.
+  claim if succeeds {
+    every term in policy.terms {
+      if term.kind is :yearly_limit { total_under(result, term.scope) <= term.amount.units }
+    }
+  }
+
   policy.check() catch problem { fail YearProblem.in_policy(problem) }
   if first_repeat(events.map(event => event.name)) is some(name) {
     fail YearProblem.event_listed_twice(name)
   }
 
   var year = List<SettledEvent>(), standing = Standing(policy)
-  for event in events {
+  for at, event in events {
+    invariant year.size == at and are_settled(year, policy, events)
+    invariant standing == standing_after(year, at, policy) and sums_up(standing, year, policy)
+    invariant every e, earlier in year { sums_up(earlier.standing, year[..e + 1], policy) }
+
     settled = settle_next(policy, standing, event)
     standing = settled.standing
     year.push(settled)
