@@ -152,6 +152,11 @@ export fn settle(policy: Policy, findings: Findings) -> Settlement fails Problem
     bears_a_deductible(result.objects, policy.terms, result.steps)
   }
 
+  // It's the same working as for a year's first event.
+  claim if succeeds {
+    settle_event(policy, Standing(policy), findings) returns same and identical(same, result)
+  }
+
   policy.check()
   settle_event(policy, Standing(policy), findings)
 }
@@ -171,6 +176,20 @@ export fn settle_year(policy: Policy, events: [Event]) -> List<SettledEvent> fai
   // Each event keeps every rule for an event, from what the one before it left.
   claim if succeeds {
     result.size == events.size and are_settled(result, policy, events)
+  }
+
+  // The first is worked out just as `settle` does it.
+  claim if succeeds and events.size > 0 {
+    settle_event(policy, Standing(policy), events[0].findings) returns same
+      and identical(same, result[0].settlement)
+  }
+
+  // Nothing else goes into an event's settlement, and so no later event does.
+  claim if succeeds {
+    every e, settled in result {
+      settle_next(policy, standing_after(result, e, policy), events[e]) returns same
+        and identical(same, settled)
+    }
   }
 
   // The figures after each event account for it and all the earlier ones, as the policy is written.
@@ -203,6 +222,10 @@ export fn settle_year(policy: Policy, events: [Event]) -> List<SettledEvent> fai
     invariant year.size == at and are_settled(year, policy, events)
     invariant standing == standing_after(year, at, policy) and sums_up(standing, year, policy)
     invariant every e, earlier in year { sums_up(earlier.standing, year[..e + 1], policy) }
+    invariant every e, earlier in year {
+      settle_next(policy, standing_after(year, e, policy), events[e]) returns same
+        and identical(same, earlier)
+    }
 
     settled = settle_next(policy, standing, event)
     standing = settled.standing

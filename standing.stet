@@ -79,6 +79,7 @@ pub spec fn Standing.puts_in_force(self, in_force: Policy, policy: Policy) -> Bo
 pub fn Standing.policy_in_force(self, policy: Policy) -> Policy {
   proved require @fits(policy)
   claim @puts_in_force(result, policy)
+  claim if @is_untouched(policy) { identical(result, policy) }
 
   terms = List.filled_by(policy.terms.size, k => {
     Term { ..policy.terms[k], amount: @limits_left[k] else policy.terms[k].amount }

@@ -52,6 +52,9 @@ pub fn settle_next(policy: Policy, before: Standing, event: Event) -> SettledEve
   }
 
   claim if succeeds { result.settles(event, policy, before) }
+  claim if succeeds and before.is_untouched(policy) {
+    settle_event(policy, before, event.findings) returns same and identical(same, result.settlement)
+  }
 
   in_force = before.policy_in_force(policy)
   settlement = settle_event(in_force, before, event.findings) catch problem {
@@ -64,6 +67,8 @@ pub fn settle_next(policy: Policy, before: Standing, event: Event) -> SettledEve
 
 // True if this settles the event by every rule, under the policy that `before` puts in force.
 pub spec fn SettledEvent.settles(self, event: Event, policy: Policy, before: Standing) -> Bool {
+  opaque
+
   @name == event.name and can_be_settled(policy, before, event.findings) and any in_force: Policy {
     before.puts_in_force(in_force, policy)
       and is_settled(@settlement, in_force, before, event.findings)
