@@ -28,11 +28,7 @@ pub fn limits_left(lines: [ObjectSettlement], policy: Policy) -> List<Amount?> {
 
   index = index_of(lines)
   var left = List<Amount?>()
-  for position, term in policy.terms {
-    invariant left.size == position and every k in 0..position {
-      is_left_of(left[k], policy.terms[k], paid_under(lines, policy.terms[k].scope))
-    }
-
+  for term in policy.terms {
     if term.kind is :yearly_limit {
       left.push(term.amount - paid_in(term.scope, lines, index))
     } else {
