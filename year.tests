@@ -163,6 +163,11 @@ test "two events can't have exactly the same name" {
   expect settle_year(vases, ["pipe", "Pipe", "pipe ", ""].map(name => event(name, []))) succeeds
 }
 
+test "a repeated name is refused before any findings, so the event that's named is never in doubt" {
+  events = [event("pipe", [destroyed("urn")]), event("fire", []), event("pipe", [])]
+  expect settle_year(vases, events) fails :event_listed_twice("pipe")
+}
+
 test "a problem in the policy names no event" {
   policy = Policy { ..vases, terms: [limit("some", 5, only(["urn"]))] }
   expect settle_year(policy, []) fails :in_policy(:unknown_object("urn"))
