@@ -57,7 +57,7 @@ None.
   the sum of the losses might not fit in 64 bits.
 
 ### In a year
-- The caller passes the policy as written, and all the year's events in the order that they happened.
+- The caller passes the policy as written, and all of the events in the order that they happened.
 - An object's *remaining value* starts at its insured value. Each event lowers it by the object's
   lost value and its loss to a set, paid or not, and never by a restoration cost. It takes the place
   of the insured value for depreciation, the threshold, a total loss and loss to a set.
@@ -67,14 +67,17 @@ None.
 - An object with no remaining value is *gone*. It keeps its line, with no loss and the outcome
   "undamaged". It doesn't break its set again, and isn't a survivor. A later finding for it is
   refused, even one of no harm.
-- Survivors lose value only in an event in which another member is a total loss. A set that's down to
-  one member, or none, isn't a contradiction, and a finding for it adds nothing.
+- Survivors lose value only in an event in which another member is a total loss. A set that's down
+  to one member, or none, isn't a contradiction, and a finding for it adds nothing.
 - What's left of a yearly limit is its amount, less what earlier events finally paid for the objects
   in its scope. At its stated place it acts as a group limit of that much, also for the choice of
   deductible and for warnings. All other terms start afresh, so each event bears its own deductible.
 - A year may have no events, but its policy is still checked. Two events with exactly the same name
   are refused. Any other name will do, even a blank one.
-- If anything is refused, the whole year is. A problem in the policy comes first, and names no event.
-  Next comes a repeated name, and then the first event whose findings have a problem, which is named.
+- If anything is refused, the whole year is. A problem in the policy comes first, and names no
+  event. Next comes a repeated name, and then the first event whose findings have a problem, which
+  is named.
+- A number outside its range is `Error::Call`, as it is for one event. Its message gives the
+  positions of the event and the finding, and not their names.
 - The statement gives each event under its name. It adds the remaining value and the payments so far
   of each object with a loss in that event, and what's left of every yearly limit, by clause.

@@ -2,11 +2,12 @@
 
 Calculates an art insurance settlement, as a library for a claims system written in Rust. Give
 `settle` a policy and an assessor's findings for one event, and it returns the working for each
-insured object. It keeps no state, reads no files and makes no payments.
+insured object. `settle_year` does the same for each event in a policy year. The library keeps no
+state, reads no files and makes no payments.
 
 ## Using it
 
-Build the crate, and run the demo, which settles a burst pipe and prints a statement:
+Build the crate, and run the demo, which prints the statements for a burst pipe and for a year:
 
     stet release --lib rust artclaim.stet -o dist/rust
     cargo run --manifest-path hosts/rust/Cargo.toml
@@ -51,6 +52,31 @@ payment.
 Input that contradicts itself, or a broken set that has survivors and no finding, comes back as
 `Error::Failed(Problem)`. A number outside its range or a blank clause comes back as `Error::Call`.
 
+### A year of several events
+
+`settle` knows of no earlier event. If there was one, pass `settle_year` the policy as written and
+**all of the year's events, in the order that they happened.** To go on with the vases:
+
+```rust
+let fire = ObjectFinding { object: "right".into(), damage: Damage::Destroyed };
+let events = [
+    Event { name: "pipe".into(), findings },
+    Event { name: "fire".into(), findings: Findings::with_defaults(vec![fire]) },
+];
+
+for SettledEvent { name, settlement, standing } in settle_year(&policy, &events)? {
+    // pipe: 41300.00, which leaves 18000.00, and then fire: 17300.00, which leaves 0.00
+    println!("{name}: {}, which leaves {}", settlement.paid, standing.remaining_values[1]);
+}
+```
+
+`standing` is how things stand after the event. Its `remaining_values` and `paid_so_far` are in the
+order of the policy's objects. Its `limits_left` is in the order of the terms, and has `Some` for
+each yearly limit. If you correct an earlier event, the later ones may change too.
+
+If anything is refused, the whole year is. `Error::Failed(YearProblem)` is a `Problem` in the
+policy, a name that two events share, or a `Problem` with the name of the first event that has one.
+
 ## How a claim is settled
 
 1. **Restoration or total loss.** An object is a total loss if it's destroyed, or if its restoration
@@ -65,6 +91,13 @@ Input that contradicts itself, or a broken set that has survivors and no finding
    of another's objects. A deductible or a group's cut is shared in proportion to what is due.
    Only one deductible is taken: of those that have something to take, the one that leaves the
    lowest payment.
+
+**In a year,** an object's *remaining value* takes the place of its insured value in steps 1 and 2.
+It's the insured value, less the value that earlier events took, whether or not that was paid. Step
+3 cuts to the lesser of that, and the insured value less what was paid for the object. An object
+with no value left is gone, and a finding for it is refused. A *yearly limit* is a group limit of
+what the earlier events' payments left of it, and `settle` treats it as unused. Other terms start
+afresh.
 
 **The order of the terms changes the payment.** Unless the policy's wording says otherwise, list
 narrow limits before the wide ones that contain them, and deductibles last. The stated order always
@@ -85,6 +118,11 @@ takes 0.3 ms under one event limit if 1,000 of them are damaged, and 15 ms if al
 for each object, it takes 10 to 25 ms. So with a deductible for each object and then an event limit,
 a claim takes 0.2 s if three are destroyed, and 7 s if 10,000 are. If all are, its 100,000 runs
 would come to some 25 minutes.
+
+A year takes about as long as its events would separately. Twelve events that each damage 100,000
+objects take 1.2 s with no terms, and under 4 s with a yearly limit and a deductible for each
+object. Every event has a line for each object and a step for each term, so that last year needs 1.4
+GB.
 
 ## What's proved
 
@@ -110,7 +148,7 @@ For every settlement that `settle` returns:
   that takes the most, and then the first.
 - If a deductible above zero covers an object that is paid anything, some deductible makes a cut.
 
-For every call:
+For every call of `settle`:
 
 - A claim is refused if it has one of the contradictions listed in NOTES.md, or if a set that is
   broken and has a survivor has no finding. No other claim gets a `Problem`, so a set that the event
@@ -118,17 +156,34 @@ For every call:
 - The `Problem` is one that the input really has, and names the right object or set.
 - The call comes to an end, and the library's own arithmetic never overflows.
 
+For every call of `settle_year`:
+
+- Each event's settlement keeps all the rules above, with remaining values in place of insured
+  values, the year's cap, and what's left of each yearly limit as its amount.
+- An object that's gone has no loss, breaks no set and isn't a survivor.
+- The figures after each event account exactly for it and all the earlier ones: each object's
+  remaining value, what it has been paid so far, and what's left of each yearly limit.
+- Over the whole year, no object is paid above its insured value or loses more value than it had,
+  and no yearly limit is exceeded.
+- The first event's settlement is the one that `settle` returns for it. If two years that are both
+  settled begin with the same events, those are settled the same in both.
+- A year is refused just if the policy contradicts itself, two events have the same name, or an
+  event's findings would be refused as above or name an object that's gone. The problem is one that
+  the input really has. One in the policy names no event, and one in the findings names the first
+  event that has any.
+- The call comes to an end, and the library's own arithmetic never overflows.
+
 ## Where the proofs stop
 
-- They cover one call. That it holds a whole event, and that the event is paid once, is up to the
-  caller.
+- That a call holds a whole event, or a whole year in its true order, and that each event is paid
+  once, is up to the caller.
 - They compare the deductibles with each other, and not with having none. Later limits can absorb
   every one of them, or even leave more to be paid for it.
-- They don't compare one claim with another. More damage can lower the payment.
+- They don't compare an event's findings with other findings. More damage can lower the payment.
 - They don't compare one order of the limits with another. A warning doesn't show that another order
   pays more, and the lack of one doesn't show that none does.
-- They don't say which `Problem` is given if the input has several.
-- They rely on what Stet's standard library claims, and end at the value that `settle` returns.
+- They don't say which `Problem` is given if the policy or an event has several.
+- They rely on what Stet's standard library claims, and end at the value that a call returns.
 
 ## What's checked on every call
 
@@ -139,8 +194,9 @@ That each number is in its range, and that no clause is blank.
 - Which object gets a spare cent. The shares are proved to be those of Stet's standard routine, and
   random claims compare them with a plain model.
 - That this routine doesn't panic. A panic would come back as `Error::Call`.
-- The wording of each `Problem`.
+- The wording of each `Problem` and `YearProblem`, and that a repeated name is reported before a
+  problem in the findings.
 - That `total_loss_at` is 100 in a policy made by `Policy::with_defaults`.
 - The time that a call takes.
-- The Rust caller in hosts/rust, with the statement that it prints, and the passing of values to and
-  from it. `sh test/hosts.sh` runs its tests.
+- The Rust caller in hosts/rust, with the statements that it prints, and the passing of values to
+  and from it. `sh test/hosts.sh` runs its tests.

@@ -10,7 +10,7 @@ import ./policy { Clause, InsuredObject, Policy, max_total_cents }
 pub data Reduction {
   clause: Clause,
   // The position of the term that made it, in the policy's `terms` and the settlement's `steps`.
-  // It's none for the cap at the insured value.
+  // It's none for the cap at the insured value, or at what a year's earlier events left of it.
   term: Size?,
   amount: Amount,
 }
