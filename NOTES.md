@@ -1,16 +1,18 @@
 # Notes
 
 ## Open questions
-None.
+- May rounding pay a few centimes more than the loss? With no term, a loss of 1,234.53 is nearest
+  to 1,234.55, which would leave -0.02 unpaid. Rule 4 is read as ruling that out, so 1,234.50 is
+  paid. None of the ticket's cases rounds above a loss.
 
 ## Rules that must always hold
 1. No object is paid above its insured value.
 2. Loss to a set is never counted twice: no object loses more value than it had, and one that is paid
    as a total loss gets nothing more for its set.
 3. The deductible is taken once per event. One at most is taken, and no other that had something to
-   take would have left a lower payment.
-4. Paid and unpaid amounts add up to the assessed loss, to the cent.
-5. Every reduction names the clause of the policy that made it.
+   take would have left a lower payment before rounding.
+4. Paid and unpaid amounts add up to the assessed loss, to the cent. Neither is ever negative.
+5. Every reduction names the clause of the policy that made it, and so does any rounding.
 6. No limit is exceeded, and limits apply in the policy's stated order, each taking no more than it
    has to.
 7. An object that's found unharmed is never a total loss.
@@ -24,9 +26,12 @@ None.
     and no yearly limit is exceeded.
 11. A year's first event is settled just as it would be alone, and a later event never changes an
     earlier one's settlement.
+12. Under a rounding clause, each object's payment is a multiple of 0.05, and is less than 0.05 from
+    what the terms left for it. Rules 1, 4, 6 and 10 hold of the rounded payments. Without such a
+    clause, no payment is rounded.
 
 ## Other rules
-- All amounts are in one currency, and exact to the cent. Nothing is rounded to five centimes.
+- All amounts are in one currency, and exact to the cent.
 - Insured values are agreed values. So there is no market value, no cut for underinsurance and no
   deduction for salvage. Their cap comes before all of the stated terms.
 - The call for one event knows of no earlier ones, and treats a yearly limit as wholly unused.
@@ -56,6 +61,20 @@ None.
   or a set. So are insured values that add up to more than 46,116,860,184,273,879.03, beyond which
   the sum of the losses might not fit in 64 bits.
 
+### Under a rounding clause
+- Rounding comes after all of the terms, and changes no assessed loss, cut, choice of deductible or
+  warning in that event. The event's payment is the sum of its objects', and isn't rounded again.
+- A payment goes to the nearest multiple of 0.05. But it goes down if going up would pass the
+  object's assessed loss, its insured value (in a year, its cap), or any limit that covers it,
+  wherever that stands among the terms and whether or not it cut anything.
+- What other objects lose by rounding makes room under a group limit. If there's room for only some
+  to go up, those that need 0.01 come before those that need 0.02, and then the policy's order
+  decides. No payment goes up by more than 0.02, even to make up for another.
+- Rounding isn't among an object's reductions or the event's steps. What's unpaid is the sum of the
+  reductions, plus what rounding took or less what it added.
+- The statement shows it after the cuts, as "Plus" or "Less" and the clause. Where it comes to
+  nothing, for an object or for the event, the settlement has no rounding and the statement no row.
+
 ### In a year
 - The caller passes the policy as written, and all of the events in the order that they happened.
 - An object's *remaining value* starts at its insured value. Each event lowers it by the object's
@@ -72,6 +91,8 @@ None.
 - What's left of a yearly limit is its amount, less what earlier events finally paid for the objects
   in its scope. At its stated place it acts as a group limit of that much, also for the choice of
   deductible and for warnings. All other terms start afresh, so each event bears its own deductible.
+- What has been paid so far and what's left of a yearly limit go by the rounded payments. Remaining
+  values aren't rounded.
 - A year may have no events, but its policy is still checked. Two events with exactly the same name
   are refused. Any other name will do, even a blank one.
 - If anything is refused, the whole year is. A problem in the policy comes first, and names no
