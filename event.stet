@@ -7,8 +7,8 @@ import ./problem { Problem }
 import ./settlement { ObjectSettlement, Settlement, Step, losses_fit, still_fit }
 import ./standing { Standing }
 import ./terms {
-  apply_terms, bears_a_deductible, is_within, needs_warning, pays_least, takes_best_deductible,
-  takes_one_deductible, was_applied,
+  apply_terms, bears_a_deductible, is_within, needs_warning, pays_least, round_payments,
+  takes_best_deductible, takes_one_deductible, was_applied,
 }
 
 // Settles an event that finds things standing as `before` says. It takes each yearly limit's amount
@@ -34,7 +34,8 @@ pub fn settle_event(policy: Policy, before: Standing, findings: Findings) -> Set
   spec before_terms = lines
   steps = apply_terms(edit lines, policy)
   proof still_fit(before_terms, lines)
-  Settlement(lines, steps)
+  round_payments(edit lines, policy)
+  Settlement(lines, steps, policy)
 }
 
 // True if the findings contradict neither the policy nor the earlier events, and lack nothing.

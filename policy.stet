@@ -60,6 +60,8 @@ pub data Policy {
   // An object is a total loss if its restoration cost and its depreciation together reach this
   // percentage of its insured value, unless both are zero.
   total_loss_at: Threshold = 100,
+  // The clause, if there is one, which says that each object is paid in steps of 0.05.
+  rounding_clause: Clause? = none,
 }
 
 // The most that the insured values can add up to, in cents. A loss can be up to twice an object's

@@ -3,7 +3,7 @@
 part proofs/settlement
 
 import ./loss { Loss }
-import ./money { Amount }
+import ./money { Amount, Money }
 import ./policy { Clause, InsuredObject, Policy, max_total_cents }
 
 // A part of an object's loss that isn't paid, and the clause that says so.
@@ -28,6 +28,13 @@ pub data Step {
   has_order_warning: Bool = false,
 }
 
+// What the policy's rounding clause did to a payment, after all of the terms.
+pub data Rounding {
+  clause: Clause,
+  // It's above zero if rounding added to the payment, and below zero if it took from it.
+  change: Money,
+}
+
 pub data ObjectSettlement {
   object: Text,
   loss: Loss,
@@ -35,7 +42,9 @@ pub data ObjectSettlement {
   assessed: Amount,
   // In the order that they were made.
   reductions: List<Reduction>,
-  // The sum of the reductions.
+  // It's none if rounding changed nothing.
+  rounding: Rounding? = none,
+  // The sum of the reductions, less the change that rounding made.
   unpaid: Amount,
   paid: Amount,
 }
@@ -47,6 +56,8 @@ pub data Settlement {
   // term, so what it takes is in `unpaid` and the objects' reductions, but in no step.
   steps: List<Step>,
   assessed: Amount,
+  // The sum of the objects' roundings. It's none if that comes to nothing.
+  rounding: Rounding? = none,
   unpaid: Amount,
   paid: Amount,
 }
@@ -141,7 +152,7 @@ pub fn ObjectSettlement.new(
   line
 }
 
-// Moves an amount from paid to unpaid. Nothing else changes either of them.
+// Moves an amount from paid to unpaid. Only this and `round_to` change either of them.
 pub fn ObjectSettlement.reduce(edit self, take reduction: Reduction) {
   require 0 < reduction.amount <= @paid
   proved require @paid.units + @unpaid.units == @assessed.units
@@ -149,6 +160,19 @@ pub fn ObjectSettlement.reduce(edit self, take reduction: Reduction) {
   @unpaid += reduction.amount
   @paid -= reduction.amount
   @reductions.push(reduction)
+}
+
+// Pays that amount in place of what the terms left.
+pub fn ObjectSettlement.round_to(edit self, payment: Amount, clause: Clause) {
+  require payment <= @assessed
+
+  @rounding = rounding_of(payment - @paid, clause)
+  @unpaid = @assessed - payment
+  @paid = payment
+}
+
+fn rounding_of(change: Money, clause: Clause) -> Rounding? {
+  if change == 0 { none } else { Rounding { clause, change } }
 }
 
 // True if the term at that position took something. This looks at the latest reductions first.
@@ -165,13 +189,23 @@ pub fn ObjectSettlement.was_due_after(self, position: Size) -> Bool {
   @paid > 0 or (@reductions.last()?.term is some(last) and last > position)
 }
 
-pub fn Settlement.new(take objects: List<ObjectSettlement>, take steps: List<Step>) -> Settlement {
+pub fn Settlement.new(
+  take objects: List<ObjectSettlement>,
+  take steps: List<Step>,
+  policy: Policy,
+) -> Settlement {
   proved require have_a_total(objects) and every line in objects { line.adds_up() }
 
   assessed = objects.sum(line => line.assessed)
   unpaid = objects.sum(line => line.unpaid)
   paid = objects.sum(line => line.paid)
-  Settlement { objects, steps, assessed, unpaid, paid }
+  rounding = if policy.rounding_clause is some(clause) {
+    rounding_of(objects.sum(line => line.rounding?.change else 0), clause)
+  } else {
+    none
+  }
+
+  Settlement { objects, steps, assessed, rounding, unpaid, paid }
 }
 
 // True if the sum of the losses fits in 64 bits.

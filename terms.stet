@@ -1,10 +1,10 @@
 // Applies a policy's terms to what's due for each object.
 
-part deductible, warning, yearly, proofs/deductible, proofs/terms
+part deductible, rounding, warning, yearly, proofs/deductible, proofs/terms
 
 import ./money {
-  Amount, are_ascending, exact_shares, is_shared_out, nothing_is_shared, picked, share_pro_rata,
-  shares_add_up, shares_spread, sum_is_picked,
+  Amount, Money, are_ascending, exact_shares, is_shared_out, nothing_is_shared, picked,
+  share_pro_rata, shares_add_up, shares_spread, sum_is_picked,
 }
 import ./policy { Policy, Scope, Term, TermKind }
 import ./settlement { ObjectSettlement, Reduction, Step, have_a_total, still_fit }

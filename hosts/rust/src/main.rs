@@ -34,6 +34,7 @@ fn policy() -> Result<Policy> {
             term("Art. 12 Water damage", TermKind::Limit, "90000", Scope::AllObjects)?,
         ],
         total_loss_at: "100".parse()?,
+        rounding_clause: None,
     })
 }
 

@@ -129,6 +129,27 @@ fn event(name: &str, findings: Findings) -> Event {
 }
 
 #[test]
+fn there_is_no_rounding_clause_by_default() {
+    assert_eq!(policy(vec![]).rounding_clause, None);
+}
+
+#[test]
+fn a_rounding_clause_without_a_name_is_rejected_by_both_calls() {
+    let findings = findings("a", Damage::Destroyed);
+    for (clause, is_bad) in [("Art. 20", false), (" ", true), ("", true)] {
+        let policy =
+            Policy { rounding_clause: Some(clause.into()), ..policy(vec![vase("a", "1")]) };
+        assert_eq!(is_rejected(&policy, &findings), is_bad);
+
+        let is_year_rejected = matches!(
+            settle_year(&policy, &[event("pipe", findings.clone())]),
+            Err(stet::Error::Call(error)) if error.kind == stet::ErrorKind::InvalidArgument
+        );
+        assert_eq!(is_year_rejected, is_bad);
+    }
+}
+
+#[test]
 fn a_problem_in_a_year_arrives_with_its_event_and_its_object() {
     let events = ["pipe", "fire"].map(|name| event(name, findings("a", Damage::Destroyed)));
     let result = settle_year(&policy(vec![vase("a", "1")]), &events);
