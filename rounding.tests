@@ -1,9 +1,13 @@
-import ./artclaim { settle }
+import ./artclaim { settle, settle_year }
 import ./findings { Findings, ObjectFinding }
 import ./money { Amount, Money }
 import ./policy { Policy, Term }
-import ./samples { deductible, insured, policy_for, restorable }
+import ./samples {
+  deductible, destroyed, if_broken, insured, limit, limit_per_object, member, only, policy_for,
+  restorable, yearly_limit,
+}
 import ./settlement { Rounding, Settlement }
+import ./year { Event, SettledEvent }
 
 fn pictures(terms: [Term]) -> Policy {
   objects = [insured("painting", 100_000), insured("drawing", 400_000)]
@@ -56,4 +60,122 @@ test "rounding can take all that's left, and leaves a multiple of 0.05 alone" {
 
   coin = restore(policy, [700.05])
   expect coin.paid == 0.05 and coin.objects[0].rounding is none and coin.rounding is none
+}
+
+test "a payment goes to the nearest multiple of 0.05" {
+  (cost, paid): (Amount, Amount) =
+    each((710.01, 10), (710.02, 10), (710.03, 10.05), (710.04, 10.05), (710.08, 10.10))
+  expect restore(pictures([deductible("general", 700)]), [cost]).paid == paid
+}
+
+test "what rounding adds is no longer unpaid" {
+  settlement = restore(pictures([deductible("general", 700)]), [1234.53])
+  line = settlement.objects[0]
+  expect line.reductions.map(reduction => reduction.amount) == [700] and line.rounding == by(0.02)
+  expect line.paid == 534.55 and line.unpaid == 699.98
+  expect settlement.rounding == by(0.02) and settlement.unpaid == 699.98
+}
+
+test "roundings that cancel out come to nothing for the event" {
+  settlement = restore(pictures([deductible("general", 1000)]), [10_000, 20_000])
+  expect settlement.objects.map(line => line.reductions[0].amount) == [333.33, 666.67]
+  expect settlement.objects.map(line => line.rounding) == [by(-0.02), by(0.02)]
+  expect settlement.payments() == [9666.65, 19_333.35]
+  expect settlement.paid == 29_000 and settlement.rounding is none
+}
+
+test "rounding never pays more than the assessed loss" {
+  settlement = restore(pictures([]), [1234.53])
+  expect settlement.paid == 1234.50 and settlement.rounding == by(-0.03)
+}
+
+test "rounding never pays more than the insured value" {
+  objects = [member("left", 1000, "vases"), member("right", 1000.04, "vases")]
+  findings = Findings {
+    objects: [destroyed("left"), restorable("right", 600, 0)],
+    sets: [if_broken("vases", 50)],
+  }
+
+  survivor = settle(Policy { ..pictures([]), objects }, findings).objects[1]
+  expect survivor.assessed == 1100.02 and survivor.paid == 1000 and survivor.rounding == by(-0.04)
+}
+
+test "rounding never exceeds a limit, even one that cut nothing" {
+  term = each(limit("l", 500.04), limit_per_object("l", 500.04), yearly_limit("l", 500.04))
+  expect restore(pictures([term]), [900]).paid == 500
+  expect restore(pictures([deductible("general", 700), term]), [1200.03]).paid == 500
+}
+
+test "rounding can reach a limit, and use the room that a later term made" {
+  terms = [deductible("general", 700), each(limit("l", 500.05), limit_per_object("l", 500.05))]
+  expect restore(pictures(terms), [1200.03]).paid == 500.05
+  expect restore(pictures([limit("l", 900.03), deductible("general", 700)]), [5000]).paid == 200.05
+}
+
+test "under a group limit, those that need least go up first, and then those listed first" {
+  settlement = restore(chairs([limit("event", 100)]), [2000, 2000, 2000])
+  expect settlement.objects.map(line => line.reductions[0].amount) == [1966.67, 1966.67, 1966.66]
+  expect settlement.payments() == [33.35, 33.30, 33.35] and settlement.rounding is none
+}
+
+test "a payment that a narrow limit holds down leaves its room under a wide one to the others" {
+  terms = [
+    limit_per_object("A", 10.04, only(["A"])),
+    deductible("B", 1, only(["B"])),
+    limit("event", 20.07),
+  ]
+  expect restore(chairs(terms), [50, 11.03]).payments() == [10, 10.05, 0]
+}
+
+test "no payment goes up from 0.02 over, even if a limit then isn't reached" {
+  expect restore(chairs([limit("event", 30.05)]), [50, 50, 50]).payments() == [10, 10, 10]
+}
+
+test "the deductible is chosen by the payments before rounding" {
+  terms = [deductible("A", 700.01, only(["A"])), deductible("B", 700, only(["B"]))]
+  expect restore(chairs(terms), [1000.04, 1000]).payments() == [300.05, 1000, 0]
+  expect restore(chairs(terms[1..]), [1000.04, 1000]).payments() == [1000, 300, 0]
+}
+
+test "the largest value can be rounded" {
+  objects = [insured("hoard", 46_116_860_184_273_879.03)]
+  terms = [limit("event", 92_233_720_368_547_758.07), deductible("general", 0.05)]
+  settlement =
+    settle(Policy { ..pictures(terms), objects }, Findings { objects: [destroyed("hoard")] })
+  expect settlement.paid == 46_116_860_184_273_879 and settlement.rounding == by(0.02)
+}
+
+// Settles a year in which the policy's first object is restored at each of these costs.
+fn restore_in_turn(policy: Policy, costs: [Amount]) -> List<SettledEvent> {
+  settle_year(policy, List.filled_by(costs.size, e => Event {
+    name: "{e}",
+    findings: costing(policy, [costs[e]]),
+  }))
+}
+
+test "a year goes by the rounded payments" {
+  policy = pictures([deductible("general", 700), yearly_limit("year", 100_000)])
+  year = restore_in_turn(policy, [1234.53, 2000.01])
+  expect year.map(settled => settled.settlement.paid) == [534.55, 1300]
+  expect year.map(settled => settled.standing.paid_so_far[0]) == [534.55, 1834.55]
+  expect year.map(settled => settled.standing.limits_left[1]) == [99_465.45, 98_165.45]
+  expect year[1].standing.remaining_values[0] == 100_000
+}
+
+test "rounding never pays more than is left of a yearly limit or an insured value" {
+  limited = restore_in_turn(pictures([yearly_limit("year", 1000.04)]), [600, 600, 600])
+  expect limited.map(settled => settled.settlement.paid) == [600, 400, 0]
+  expect limited[2].standing.limits_left == [0.04]
+
+  capped = restore_in_turn(Policy { ..pictures([]), objects: [insured("print", 1000.04)] }, [
+    600, 600, 600,
+  ])
+  expect capped.map(settled => settled.settlement.paid) == [600, 400, 0]
+}
+
+test "a remaining value isn't rounded" {
+  findings = Findings { objects: [restorable("print", 0, 10)] }
+  policy = Policy { ..pictures([]), objects: [insured("print", 100.20)] }
+  year = settle_year(policy, [Event { name: "damp", findings }])
+  expect year[0].settlement.paid == 10 and year[0].standing.remaining_values == [90.18]
 }

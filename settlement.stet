@@ -162,6 +162,12 @@ pub fn ObjectSettlement.reduce(edit self, take reduction: Reduction) {
   @reductions.push(reduction)
 }
 
+// The assessed loss, as far as the cap at the insured value goes.
+pub fn ObjectSettlement.capped_loss(self) -> Amount {
+  @assessed
+    - @reductions.sum(reduction => if reduction.term is none { reduction.amount } else { 0 })
+}
+
 // Pays that amount in place of what the terms left.
 pub fn ObjectSettlement.round_to(edit self, payment: Amount, clause: Clause) {
   require payment <= @assessed
