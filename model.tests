@@ -8,7 +8,7 @@ import ./loss { Damage }
 import ./money { Money, Percent }
 import ./policy { InsuredObject, Policy, Term, TermKind }
 import ./problem { Problem }
-import ./settlement { Settlement }
+import ./settlement { Rounding, Settlement }
 import ./standing { Standing }
 import ./year { Event, YearProblem }
 
@@ -55,6 +55,8 @@ fn random_policy(edit rng: random.Rng, scale: Int) -> Policy {
   total_loss_at: Percent = if rng.below(2) == 0 { 100 } else { max(random_rate(edit rng), 0.01) }
   Policy { objects, insured_value_clause: "value", terms, total_loss_at }
 }
+
+fn with_rounding(policy: Policy) -> Policy { Policy { ..policy, rounding_clause: "coins" } }
 
 fn random_findings(edit rng: random.Rng, scale: Int, objects: [InsuredObject]) -> Findings {
   is_small_event = rng.below(3) == 0
@@ -216,6 +218,47 @@ fn has_warning(policy: Policy, capped: [Int], cuts: [List<Int>], k: Int) -> Bool
   held > 0 and free > 0
 }
 
+// Returns the payments, given what the terms left of the capped losses.
+fn rounded(policy: Policy, past: Past, capped: [Int], left: [Int]) -> List<Int> {
+  if policy.rounding_clause is none { return left }
+
+  nearest = left.map(cents => (cents + 2) / 5 * 5)
+  if can_pay(policy, past, capped, nearest) { return nearest }
+
+  var paid = left.map(cents => cents / 5 * 5)
+  for needed in [1, 2] {
+    for i in 0..left.size {
+      if nearest[i] - left[i] != needed { continue }
+
+      paid[i] += 5
+      if not can_pay(policy, past, capped, paid) { paid[i] -= 5 }
+    }
+  }
+
+  paid
+}
+
+fn can_pay(policy: Policy, past: Past, capped: [Int], paid: [Int]) -> Bool {
+  for i, cents in paid {
+    if cents > capped[i] { return false }
+  }
+
+  policy.terms.all(term => {
+    covered =
+      List.filled_by(paid.size, i => if covers(term, policy.objects[i]) { paid[i] } else { 0 })
+    amount = past.amount_of(term, policy)
+    match term.kind {
+      :deductible => true
+      :limit | :yearly_limit => covered.sum() <= amount
+      :limit_per_object => covered.all(cents => cents <= amount)
+    }
+  })
+}
+
+fn rounding_by(cents: Int) -> Rounding? {
+  if cents == 0 { none } else { Rounding { clause: "coins", change: Money.units(cents) } }
+}
+
 fn problem_with(policy: Policy, findings: Findings) -> Problem? {
   _ = settle(policy, findings) catch problem { return problem }
   none
@@ -252,18 +295,25 @@ fn expect_agreement(
   expect settlement.steps.map(step => step.has_order_warning)
     == List.filled_by(cuts.size, k => has_warning(policy, capped, cuts, k))
   expect settlement.objects.map(line => line.assessed.units) == losses
+
+  left = List.filled_by(capped.size, i => capped[i] - cuts.sum(cut => cut[i]))
+  payments = rounded(policy, past, capped, left)
+  expect settlement.paid.units == payments.sum()
+  expect settlement.unpaid.units == losses.sum() - payments.sum()
+  expect settlement.rounding == rounding_by(payments.sum() - left.sum())
   for i, line in settlement.objects {
     var reductions: List<(Text, Int)> = [("value", losses[i] - capped[i])]
     for k, term in policy.terms { reductions.push((term.clause, cuts[k][i])) }
     reductions.retain(reduction => reduction.1 != 0)
     expect line.reductions.map(each => (Text(each.clause), each.amount.units)) == reductions
-    expect line.paid.units == losses[i] - reductions.sum(reduction => reduction.1)
+    expect line.rounding == rounding_by(payments[i] - left[i])
+    expect line.paid.units == payments[i] and line.unpaid.units == losses[i] - payments[i]
   }
 
   var after = copy past
   for i, object in policy.objects {
     after.lost.get_or_insert(object.id, 0) += parts[i].1
-    after.paid.get_or_insert(object.id, 0) += capped[i] - cuts.sum(cut => cut[i])
+    after.paid.get_or_insert(object.id, 0) += payments[i]
   }
 
   after
@@ -272,11 +322,30 @@ fn expect_agreement(
 test "settlements agree with a plain model" (seed: Int) {
   var rng = random.new(seed)
   for _ in 0..30 {
+    (unrounded, findings) = random_claim(edit rng)
+    for policy in [unrounded, with_rounding(unrounded)] {
+      problem = refusal(policy, Past {}, findings)
+      expect problem_with(policy, findings) == problem
+      if problem is none {
+        _ = expect_agreement(policy, Past {}, findings, settle(policy, findings))
+      }
+    }
+  }
+}
+
+test "rounding changes nothing that comes before it" (seed: Int) {
+  var rng = random.new(seed)
+  for _ in 0..30 {
     (policy, findings) = random_claim(edit rng)
-    problem = refusal(policy, Past {}, findings)
-    expect problem_with(policy, findings) == problem
-    if problem is none {
-      _ = expect_agreement(policy, Past {}, findings, settle(policy, findings))
+    if refusal(policy, Past {}, findings) is not none { continue }
+
+    without = settle(policy, findings)
+    settlement = settle(with_rounding(policy), findings)
+    expect settlement.steps == without.steps
+    for i, line in settlement.objects {
+      before = without.objects[i]
+      expect line.loss == before.loss and line.reductions == before.reductions
+      expect line.paid.units % 5 == 0 and (line.paid - before.paid).units.abs() < 5
     }
   }
 }
@@ -289,9 +358,10 @@ fn problem_in_year(policy: Policy, events: [Event]) -> YearProblem? {
 // An event that's refused is left out of the year, and the next one is tried in its place.
 test "years agree with a plain model, and no event changes an earlier one" (seed: Int) {
   var rng = random.new(seed)
-  for _ in 0..5 {
+  for run in 0..10 {
     scale = scales[rng.below(3)]
-    policy = random_policy(edit rng, scale)
+    unrounded = random_policy(edit rng, scale)
+    policy = if run < 5 { unrounded } else { with_rounding(unrounded) }
     var events = List<Event>(), year = settle_year(policy, []), past = Past {}
     for n in 0..8 {
       hit = policy.objects.filter(
