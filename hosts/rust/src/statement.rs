@@ -1,6 +1,6 @@
 //! Writes out a settlement, or a year of them, for the policyholder.
 use std::io::{self, Write};
-use stet_artclaim::{Money, ObjectSettlement, Outcome, SettledEvent, Settlement};
+use stet_artclaim::{Money, ObjectSettlement, Outcome, Rounding, SettledEvent, Settlement};
 
 pub fn write(out: &mut impl Write, settlement: &Settlement) -> io::Result<()> {
     for line in settlement.objects.iter().filter(|line| line.assessed.units() > 0) {
@@ -18,6 +18,7 @@ pub fn write(out: &mut impl Write, settlement: &Settlement) -> io::Result<()> {
         row(out, &format!("Less {}, on {}", step.clause, step.due), step.cut)?;
     }
 
+    write_rounding(out, &settlement.rounding)?;
     row(out, "Unpaid", settlement.unpaid)?;
     row(out, "Paid", settlement.paid)?;
 
@@ -93,7 +94,14 @@ fn write_object(out: &mut impl Write, line: &ObjectSettlement) -> io::Result<()>
         row(out, &format!("Less {}", reduction.clause), reduction.amount)?;
     }
 
+    write_rounding(out, &line.rounding)?;
     row(out, "Paid", line.paid)
+}
+
+fn write_rounding(out: &mut impl Write, rounding: &Option<Rounding>) -> io::Result<()> {
+    let Some(Rounding { clause, change }) = rounding else { return Ok(()) };
+    let word = if change.units() > 0 { "Plus" } else { "Less" };
+    row(out, &format!("{word} {clause}"), Money::from_units(change.units().abs()))
 }
 
 fn describe(outcome: &Outcome) -> String {

@@ -208,3 +208,94 @@ fn a_year_with_no_loss_and_no_yearly_limit_adds_no_figures() {
     assert_eq!(written_year(&policy, &[Event { name: "alarm".into(), findings }]), expected);
     assert_eq!(written_year(&policy, &[]), "");
 }
+
+/// Objects that are restored at these costs, under a deductible and the rounding clause "Art. 20".
+fn rounded_claim(deductible: &str, costs: &[(&str, &str)]) -> (Policy, Findings) {
+    let objects = costs
+        .iter()
+        .map(|&(id, _)| InsuredObject::with_defaults(id.into(), "100000".parse().unwrap()));
+    let policy = Policy {
+        terms: vec![Term {
+            clause: "Art. 11".into(),
+            kind: TermKind::Deductible,
+            amount: deductible.parse().unwrap(),
+            scope: Scope::AllObjects,
+        }],
+        rounding_clause: Some("Art. 20".into()),
+        ..Policy::with_defaults(objects.collect(), "Art. 8".into())
+    };
+
+    let found = costs.iter().map(|&(id, cost)| ObjectFinding {
+        object: id.into(),
+        damage: Damage::Restorable {
+            cost: cost.parse().unwrap(),
+            depreciation: "0".parse().unwrap(),
+        },
+    });
+    (policy, Findings::with_defaults(found.collect()))
+}
+
+fn rounded_statement(deductible: &str, costs: &[(&str, &str)]) -> String {
+    let (policy, findings) = rounded_claim(deductible, costs);
+    written(&policy, &findings)
+}
+
+#[test]
+fn rounding_follows_the_cuts_and_says_whether_it_added_or_took() {
+    assert_eq!(
+        rounded_statement("1000", &[("painting", "10000"), ("drawing", "20000")]),
+        concat!(
+            "painting: restored\n",
+            "  Restoration                                     10000.00\n",
+            "  Assessed loss                                   10000.00\n",
+            "  Less Art. 11                                      333.33\n",
+            "  Less Art. 20                                        0.02\n",
+            "  Paid                                             9666.65\n",
+            "\n",
+            "drawing: restored\n",
+            "  Restoration                                     20000.00\n",
+            "  Assessed loss                                   20000.00\n",
+            "  Less Art. 11                                      666.67\n",
+            "  Plus Art. 20                                        0.02\n",
+            "  Paid                                            19333.35\n",
+            "\n",
+            "Whole event\n",
+            "  Assessed loss                                   30000.00\n",
+            "  Less Art. 11, on 30000.00                        1000.00\n",
+            "  Unpaid                                           1000.00\n",
+            "  Paid                                            29000.00\n",
+        )
+    );
+}
+
+#[test]
+fn the_whole_event_shows_the_sum_of_the_roundings() {
+    let text = rounded_statement("1000", &[("A", "2000"), ("B", "2000"), ("C", "2000")]);
+    assert_eq!(
+        text.split_once("Whole event\n").unwrap().1,
+        concat!(
+            "  Assessed loss                                    6000.00\n",
+            "  Less Art. 11, on 6000.00                         1000.00\n",
+            "  Less Art. 20                                        0.05\n",
+            "  Unpaid                                           1000.05\n",
+            "  Paid                                             4999.95\n",
+        )
+    );
+}
+
+#[test]
+fn rounding_has_a_row_unless_it_comes_to_nothing_even_if_nothing_is_paid() {
+    assert!(!rounded_statement("700", &[("painting", "700.05")]).contains("Art. 20"));
+    for section in rounded_statement("700", &[("painting", "700.02")]).split("\n\n") {
+        assert_eq!((total(section, "Less Art. 20"), total(section, "Paid")), (2, 0), "\n{section}");
+    }
+}
+
+#[test]
+fn a_year_shows_the_rounding_and_goes_by_the_rounded_payment() {
+    let (policy, findings) = rounded_claim("700", &[("painting", "1234.53")]);
+    let text = written_year(&policy, &[Event { name: "pipe".into(), findings }]);
+    let (object, rest) = text.split_once("Whole event").unwrap();
+    assert_eq!([object, rest].map(|part| total(part, "Plus Art. 20")), [2, 2], "\n{text}");
+    assert_eq!(total(rest, "Paid so far for painting"), 534_55, "\n{text}");
+}
