@@ -118,3 +118,25 @@ fn twelve_events_in_the_whole_store_use_up_a_yearly_limit_to_the_cent() {
         assert!(paid.max(lost) <= object.insured_value.units());
     }
 }
+
+#[test]
+fn a_whole_store_is_rounded_within_the_limit_of_every_room() {
+    let (mut policy, findings) = (policy(), findings());
+    policy.terms.retain(|term| term.kind == TermKind::Limit);
+    let without = settle(&policy, &findings).unwrap();
+    policy.rounding_clause = Some("Rounding".into());
+    let settlement = settle(&policy, &findings).unwrap();
+
+    assert_eq!(settlement.steps, without.steps);
+    let mut rooms = [0; ROOMS];
+    for (i, (line, unrounded)) in settlement.objects.iter().zip(&without.objects).enumerate() {
+        let change = line.paid.units() - unrounded.paid.units();
+        assert!(line.paid.units() % 5 == 0 && (-4..=2).contains(&change), "{line:?}");
+        assert_eq!(line.rounding.as_ref().map_or(0, |rounding| rounding.change.units()), change);
+        rooms[i % ROOMS] += line.paid.units();
+    }
+
+    assert!(rooms.iter().all(|&paid| paid <= ROOM_LIMIT), "{rooms:?}");
+    assert!(rooms.contains(&ROOM_LIMIT), "{rooms:?}");
+    assert_eq!(settlement.paid.units(), rooms.iter().sum());
+}

@@ -125,3 +125,20 @@ fn a_year_takes_about_as_long_as_its_events_even_with_a_yearly_limit_for_each_ob
     let together = best_time(|| settle_year(&policy, &events).unwrap());
     assert!(together < 6 * separately, "{together:?} against {separately:?}");
 }
+
+#[test]
+fn rounding_adds_little_time_even_if_every_limit_holds_payments_down() {
+    let findings = findings(OBJECTS);
+    for group_size in [1, 7, OBJECTS] {
+        // Each limit leaves 0.03 over for every object in a full group.
+        let mut policy = policy(TermKind::Limit, group_size);
+        for term in &mut policy.terms {
+            term.amount = Money::from_units(50_003 * group_size as i64);
+        }
+
+        let without = time_to_settle(&policy, &findings);
+        policy.rounding_clause = Some("Art. 20".into());
+        let with = time_to_settle(&policy, &findings);
+        assert!(with < 6 * without, "in groups of {group_size}: {with:?} against {without:?}");
+    }
+}
