@@ -8,11 +8,11 @@ import ./event { settle_event }
 import ./findings { Findings }
 import ./policy { Policy, first_repeat }
 import ./problem { Problem }
-import ./settlement { Settlement }
+import ./settlement { Settlement, shows_change }
 import ./standing { Standing }
 import ./terms {
-  bears_a_deductible, is_within, takes_best_deductible, takes_one_deductible, was_applied,
-  is_candidate, would_pay, needs_warning,
+  are_rounded, bears_a_deductible, is_within, takes_best_deductible, takes_one_deductible,
+  was_applied, is_candidate, would_pay, needs_warning,
 }
 import ./year {
   Event, SettledEvent, YearProblem, are_settled, settle_next, standing_after, stops_at, sums_up,
@@ -138,11 +138,12 @@ export fn settle(policy: Policy, findings: Findings) -> Settlement fails Problem
     takes_best_deductible(result.objects, policy.terms, result.steps)
   }
 
-  // No deductible that had something to take would have left a lower payment.
+  // No deductible that had something to take would have left a lower payment before rounding.
   claim if succeeds {
     every k in 0..policy.terms.size {
       if is_candidate(result.objects, policy.terms, k) {
-        result.paid.units <= would_pay(result.objects, policy.terms, k)
+        result.objects.sum(line => line.paid.units - line.rounded_by())
+          <= would_pay(result.objects, policy.terms, k)
       }
     }
   }
@@ -150,6 +151,37 @@ export fn settle(policy: Policy, findings: Findings) -> Settlement fails Problem
   // However it's chosen, some deductible is borne if any one covers an object that's paid.
   claim if succeeds {
     bears_a_deductible(result.objects, policy.terms, result.steps)
+  }
+
+  // Under a rounding clause, each payment is a multiple of 0.05, and less than 0.05 from what the
+  // terms left. Without one, it's just what they left.
+  claim if succeeds {
+    every line in result.objects {
+      change = line.paid.units - line.due_before(policy.terms.size)
+      shows_change(line.rounding, change, policy.rounding_clause)
+        and if policy.rounding_clause is none {
+          change == 0
+        } else {
+          line.paid.units % 5 == 0 and -5 < change < 5
+        }
+    }
+  }
+
+  // It's the nearest multiple, unless that would break a rule.
+  claim if succeeds { are_rounded(result.objects, policy) }
+
+  // Rounding never pays for more than was lost.
+  claim if succeeds {
+    every line in result.objects { line.paid <= line.assessed }
+  }
+
+  // The event's rounding is the sum of the objects'.
+  claim if succeeds {
+    shows_change(
+      result.rounding,
+      result.objects.sum(line => line.rounded_by()),
+      policy.rounding_clause,
+    )
   }
 
   // It's the same working as for a year's first event.

@@ -4,11 +4,11 @@ import ./assess { are_assessed, assess, covers_broken_sets }
 import ./findings { Findings }
 import ./policy { Policy, Term }
 import ./problem { Problem }
-import ./settlement { ObjectSettlement, Settlement, Step, losses_fit, still_fit }
+import ./settlement { ObjectSettlement, Settlement, Step, losses_fit, shows_change, still_fit }
 import ./standing { Standing }
 import ./terms {
-  apply_terms, bears_a_deductible, is_within, needs_warning, pays_least, round_payments,
-  takes_best_deductible, takes_one_deductible, was_applied,
+  apply_terms, are_rounded, terms_stand, bears_a_deductible, is_within, needs_warning, pays_least,
+  round_payments, takes_best_deductible, takes_one_deductible, was_applied,
 }
 
 // Settles an event that finds things standing as `before` says. It takes each yearly limit's amount
@@ -34,7 +34,12 @@ pub fn settle_event(policy: Policy, before: Standing, findings: Findings) -> Set
   spec before_terms = lines
   steps = apply_terms(edit lines, policy)
   proof still_fit(before_terms, lines)
+
+  spec unrounded = lines
   round_payments(edit lines, policy)
+  proof still_fit(unrounded, lines)
+  proof terms_stand(unrounded, lines, policy.terms, steps)
+  prove lines.map(line => line.loss) == losses
   Settlement(lines, steps, policy)
 }
 
@@ -65,6 +70,12 @@ pub spec fn is_settled(
     and settlement.paid.units == lines.sum(line => line.paid.units)
     and settlement.paid.units + settlement.unpaid.units == settlement.assessed.units
     and follow_terms(lines, settlement.steps, policy.terms)
+    and are_rounded(lines, policy)
+    and shows_change(
+      settlement.rounding,
+      lines.sum(line => line.rounded_by()),
+      policy.rounding_clause,
+    )
 }
 
 // True if no object loses more than its remaining value, and each one's loss is first cut to the

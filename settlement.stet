@@ -62,11 +62,14 @@ pub data Settlement {
   paid: Amount,
 }
 
-// True if all of the object's loss is either paid or in one of its reductions.
+// The cents that rounding added to the payment, which are negative if it took some.
+pub spec fn ObjectSettlement.rounded_by(self) -> Int { @rounding?.change.units else 0 }
+
+// True if all of the object's loss is either paid, or accounted for by its reductions and rounding.
 pub spec fn ObjectSettlement.adds_up(self) -> Bool {
   @assessed.units == @loss.restoration_cost.units + @loss.lost_value.units + @loss.set_loss.units
     and @paid.units + @unpaid.units == @assessed.units
-    and @unpaid.units == @reductions.sum(reduction => reduction.amount.units)
+    and @unpaid.units == @reductions.sum(reduction => reduction.amount.units) - @rounded_by()
 }
 
 // True if each reduction names the clause on insured values, or that of a term which covers this
@@ -111,13 +114,31 @@ pub spec fn ObjectSettlement.due_before(self, k: Int) -> Int {
   })
 }
 
-// True if this settles the same loss as `earlier`, from the same start, and pays no more.
-pub spec fn ObjectSettlement.continues(self, earlier: ObjectSettlement) -> Bool {
+// True if this settles the same loss as `earlier`, from the same start.
+pub spec fn ObjectSettlement.starts_as(self, earlier: ObjectSettlement) -> Bool {
   @object == earlier.object
     and @loss == earlier.loss
     and @assessed == earlier.assessed
     and @due_before(0) == earlier.due_before(0)
-    and @paid <= earlier.paid
+}
+
+// True if this starts as `earlier` does, has been rounded no further, and pays no more.
+pub spec fn ObjectSettlement.continues(self, earlier: ObjectSettlement) -> Bool {
+  @starts_as(earlier) and @rounding == earlier.rounding and @paid <= earlier.paid
+}
+
+// True if this differs from `earlier` only by rounding.
+pub spec fn ObjectSettlement.has_working_of(self, earlier: ObjectSettlement) -> Bool {
+  @starts_as(earlier) and @reductions == earlier.reductions
+}
+
+// True if it shows a change of so many cents under that clause, or is none for no change.
+pub spec fn shows_change(rounding: Rounding?, cents: Int, clause: Clause?) -> Bool {
+  if rounding is some(shown) {
+    cents != 0 and shown.change.units == cents and clause == shown.clause
+  } else {
+    cents == 0
+  }
 }
 
 // Starts an object's settlement with its loss due, as far as the cap goes.
@@ -129,7 +150,7 @@ pub fn ObjectSettlement.new(
 ) -> ObjectSettlement {
   proved require loss.restoration_cost.units + loss.lost_value.units + loss.set_loss.units
     <= Int.max_value()
-  claim result.object == object.id and result.loss == loss
+  claim result.object == object.id and result.loss == loss and result.rounding is none
   claim result.paid == min(result.assessed, cap)
   claim result.due_before(0) == result.paid.units
   claim result.adds_up() and result.cites(policy, 0) and result.is_in_order()
@@ -164,13 +185,18 @@ pub fn ObjectSettlement.reduce(edit self, take reduction: Reduction) {
 
 // The assessed loss, as far as the cap at the insured value goes.
 pub fn ObjectSettlement.capped_loss(self) -> Amount {
+  proved require @adds_up() and @rounding is none
+  claim result.units == @due_before(0) and @paid <= result <= @assessed
+
   @assessed
     - @reductions.sum(reduction => if reduction.term is none { reduction.amount } else { 0 })
 }
 
 // Pays that amount in place of what the terms left.
 pub fn ObjectSettlement.round_to(edit self, payment: Amount, clause: Clause) {
-  require payment <= @assessed
+  proved require payment <= @assessed and @adds_up() and @rounding is none
+  claim @paid == payment and @adds_up() and @has_working_of(old self)
+  claim shows_change(@rounding, payment.units - (old @paid).units, clause)
 
   @rounding = rounding_of(payment - @paid, clause)
   @unpaid = @assessed - payment
@@ -190,7 +216,9 @@ pub fn ObjectSettlement.was_cut_by(self, position: Size) -> Bool {
 
 // True if something was still due once the term at that position had been applied.
 pub fn ObjectSettlement.was_due_after(self, position: Size) -> Bool {
-  claim if @adds_up() and @is_in_order() { result == (@due_before(position + 1) > 0) }
+  claim if @adds_up() and @is_in_order() and @rounding is none {
+    result == (@due_before(position + 1) > 0)
+  }
 
   @paid > 0 or (@reductions.last()?.term is some(last) and last > position)
 }
@@ -201,6 +229,20 @@ pub fn Settlement.new(
   policy: Policy,
 ) -> Settlement {
   proved require have_a_total(objects) and every line in objects { line.adds_up() }
+  proved require every line in objects {
+    -5 < line.rounded_by() < 5
+      and shows_change(line.rounding, line.rounded_by(), policy.rounding_clause)
+  }
+
+  claim result.objects == objects and result.steps == steps
+  claim result.assessed.units == objects.sum(line => line.assessed.units)
+  claim result.paid.units == objects.sum(line => line.paid.units)
+  claim result.paid.units + result.unpaid.units == result.assessed.units
+  claim shows_change(
+    result.rounding,
+    objects.sum(line => line.rounded_by()),
+    policy.rounding_clause,
+  )
 
   assessed = objects.sum(line => line.assessed)
   unpaid = objects.sum(line => line.unpaid)

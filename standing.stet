@@ -70,6 +70,7 @@ pub spec fn Standing.puts_in_force(self, in_force: Policy, policy: Policy) -> Bo
     and in_force.objects == policy.objects
     and in_force.insured_value_clause == policy.insured_value_clause
     and in_force.total_loss_at == policy.total_loss_at
+    and in_force.rounding_clause == policy.rounding_clause
     and in_force.terms.size == policy.terms.size
     and every k, term in policy.terms {
       identical(in_force.terms[k], Term { ..term, amount: @limits_left[k] else term.amount })

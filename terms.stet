@@ -1,13 +1,13 @@
 // Applies a policy's terms to what's due for each object.
 
-part deductible, rounding, warning, yearly, proofs/deductible, proofs/terms
+part deductible, rounding, warning, yearly, proofs/deductible, proofs/rounding, proofs/terms
 
 import ./money {
   Amount, Money, are_ascending, exact_shares, is_shared_out, nothing_is_shared, picked,
   share_pro_rata, shares_add_up, shares_spread, sum_is_picked,
 }
-import ./policy { Policy, Scope, Term, TermKind }
-import ./settlement { ObjectSettlement, Reduction, Step, have_a_total, still_fit }
+import ./policy { Clause, Policy, Scope, Term, TermKind }
+import ./settlement { ObjectSettlement, Reduction, Step, have_a_total, shows_change, still_fit }
 
 // The row of each object's line, so that a term needn't look at the lines outside its scope.
 type Index = Map<Text, Size>
@@ -28,7 +28,7 @@ pub fn apply_terms(edit lines: [ObjectSettlement], policy: Policy) -> List<Step>
   proved require have_a_total(lines) and policy.is_valid() and lines.size == policy.objects.size
   proved require every i, line in lines { line.object == policy.objects[i].id }
   proved require every line in lines {
-    line.adds_up() and line.cites(policy, 0) and line.is_in_order()
+    line.adds_up() and line.cites(policy, 0) and line.is_in_order() and line.rounding is none
   }
 
   claim result.size == policy.terms.size and lines.size == old lines.size
@@ -71,7 +71,7 @@ fn apply_in_order(
   proved require have_a_total(lines) and is_index_of(index, lines)
   proved require every term in policy.terms { is_indexed(term.scope, index) }
   proved require every line in lines {
-    line.adds_up() and line.cites(policy, 0) and line.is_in_order()
+    line.adds_up() and line.cites(policy, 0) and line.is_in_order() and line.rounding is none
   }
 
   claim result.size == policy.terms.size and lines.size == old lines.size
@@ -121,7 +121,7 @@ fn apply(
   proved require have_a_total(lines) and is_index_of(index, lines)
   proved require every term in policy.terms { is_indexed(term.scope, index) }
   proved require every line in lines {
-    line.adds_up() and line.cites(policy, position) and line.is_in_order()
+    line.adds_up() and line.cites(policy, position) and line.is_in_order() and line.rounding is none
   }
 
   claim lines.size == old lines.size
@@ -381,7 +381,8 @@ pub spec fn would_take(lines: [ObjectSettlement], terms: [Term], k: Int) -> Int 
   )
 }
 
-// The cents that the event would be paid, if the deductible at position `k` were the only one.
+// The cents that the event would be paid before rounding, if the deductible at position `k` were
+// the only one.
 pub spec fn would_pay(lines: [ObjectSettlement], terms: [Term], k: Int) -> Int {
   require lines.size <= Size.max_items()
 
@@ -429,13 +430,13 @@ pub spec fn takes_best_deductible(lines: [ObjectSettlement], terms: [Term], step
   }
 }
 
-// True if no deductible that had something to take would have left a lower payment.
+// True if no deductible that had something to take would have left less before rounding.
 pub spec fn pays_least(lines: [ObjectSettlement], terms: [Term]) -> Bool {
   require lines.size <= Size.max_items()
 
   every k in 0..terms.size {
     if is_candidate(lines, terms, k) {
-      lines.sum(line => line.paid.units) <= would_pay(lines, terms, k)
+      lines.sum(line => line.paid.units - line.rounded_by()) <= would_pay(lines, terms, k)
     }
   }
 }

@@ -52,7 +52,10 @@ fn order_warnings(
 ) -> List<Bool> {
   require steps.size == terms.size
   proved require is_index_of(index, lines) and every term in terms { is_indexed(term.scope, index) }
-  proved require every line in lines { line.adds_up() and line.is_in_order() }
+  proved require every line in lines {
+    line.adds_up() and line.is_in_order() and line.rounding is none
+  }
+
   proved require every k, term in terms { cuts_only_in_scope(lines, term, k) }
   claim result.size == terms.size
   claim every k, has_warning in result { has_warning == needs_warning(lines, terms, steps, k) }
@@ -82,7 +85,10 @@ fn is_partly_held(
   proved require is_held.size == lines.size
     and is_index_of(index, lines)
     and is_indexed(term.scope, index)
-  proved require every line in lines { line.adds_up() and line.is_in_order() }
+  proved require every line in lines {
+    line.adds_up() and line.is_in_order() and line.rounding is none
+  }
+
   claim result
     == ((any i, line in lines { leaves_due(term, position, line) and is_held[i] })
       and any i, line in lines { leaves_due(term, position, line) and not is_held[i] })

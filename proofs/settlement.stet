@@ -16,6 +16,6 @@ pub proof fn losses_fit(lines: [ObjectSettlement], objects: [InsuredObject]) {
 
 pub proof fn still_fit(earlier: [ObjectSettlement], lines: [ObjectSettlement]) {
   require lines.size == earlier.size and have_a_total(earlier)
-  require every i, line in lines { line.continues(earlier[i]) }
+  require every i, line in lines { line.starts_as(earlier[i]) }
   claim have_a_total(lines)
 }

@@ -74,7 +74,8 @@ proof fn cut_is_recorded(
   position: Size,
 ) {
   require position < policy.terms.size and earlier.adds_up() and earlier.cites(policy, position)
-  require is_cut(line, earlier, amount, policy.terms[position], position)
+  require earlier.rounding is none
+    and is_cut(line, earlier, amount, policy.terms[position], position)
   claim is_recorded(line, earlier, position)
 }
 
@@ -88,7 +89,7 @@ proof fn cuts_are_recorded(
 ) {
   require position < policy.terms.size
   require every line in earlier {
-    line.adds_up() and line.cites(policy, position) and line.is_in_order()
+    line.adds_up() and line.cites(policy, position) and line.is_in_order() and line.rounding is none
   }
 
   require are_rows_due(rows, policy.terms[position].scope, earlier)
@@ -210,7 +211,7 @@ proof fn same_start(
   k: Int,
 ) {
   require lines.size == earlier.size <= Size.max_items() and 0 <= k <= terms.size
-  require every i, line in lines { line.continues(earlier[i]) }
+  require every i, line in lines { line.starts_as(earlier[i]) }
   claim left_with(lines, terms, deductible, k) == left_with(earlier, terms, deductible, k)
 
   if k > 0 {
@@ -226,7 +227,7 @@ proof fn same_scope(
   scope: Scope,
 ) {
   require lines.size == earlier.size == cents.size
-  require every i, line in lines { line.continues(earlier[i]) }
+  require every i, line in lines { line.starts_as(earlier[i]) }
   claim in_scope(cents, lines, scope) == in_scope(cents, earlier, scope)
 }
 
@@ -240,6 +241,15 @@ proof fn choice_stands(
   require every i, line in lines { line.continues(earlier[i]) }
   require is_right_choice(earlier, terms, chosen)
   claim is_right_choice(lines, terms, chosen)
+
+  same_trials(earlier, lines, terms)
+}
+
+proof fn same_trials(earlier: [ObjectSettlement], lines: [ObjectSettlement], terms: [Term]) {
+  require lines.size == earlier.size <= Size.max_items()
+  require every i, line in lines { line.starts_as(earlier[i]) }
+  claim every k in 0..terms.size { would_take(lines, terms, k) == would_take(earlier, terms, k) }
+  claim every k in 0..terms.size { would_pay(lines, terms, k) == would_pay(earlier, terms, k) }
 
   prove every k in 0..terms.size {
     would_take(lines, terms, k) == would_take(earlier, terms, k)
@@ -315,7 +325,10 @@ proof fn step_would_take(
 
 proof fn best_is_taken(lines: [ObjectSettlement], terms: [Term], steps: [Step], chosen: Size?) {
   require lines.size <= Size.max_items() and steps.size == terms.size
-  require every line in lines { line.due_before(terms.size) == line.paid.units }
+  require every line in lines {
+    line.due_before(terms.size) == line.paid.units and line.rounding is none
+  }
+
   require every k, term in terms { was_applied(lines, term, k, steps[k], chosen == k) }
   require is_right_choice(lines, terms, chosen)
   claim takes_one_deductible(terms, steps)
@@ -347,7 +360,7 @@ proof fn best_is_taken(lines: [ObjectSettlement], terms: [Term], steps: [Step], 
 // If no deductible has anything to take, then nothing is paid in any one's scope.
 proof fn best_is_borne(lines: [ObjectSettlement], terms: [Term], steps: [Step], chosen: Size?) {
   require lines.size <= Size.max_items() and steps.size == terms.size
-  require every line in lines { line.adds_up() }
+  require every line in lines { line.adds_up() and line.rounding is none }
   require every k, term in terms { was_applied(lines, term, k, steps[k], chosen == k) }
   require is_right_choice(lines, terms, chosen) and takes_best_deductible(lines, terms, steps)
   claim bears_a_deductible(lines, terms, steps)
@@ -365,7 +378,7 @@ proof fn best_is_borne(lines: [ObjectSettlement], terms: [Term], steps: [Step], 
 }
 
 proof fn unpaid_if_not_due(lines: [ObjectSettlement], scope: Scope, k: Int) {
-  require every line in lines { line.adds_up() }
+  require every line in lines { line.adds_up() and line.rounding is none }
   require dues_before(lines, scope, k).sum() <= 0
   claim every line in lines { line.paid == 0 or not scope.covers(line.object) }
 }
