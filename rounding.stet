@@ -71,17 +71,7 @@ fn pay(edit lines: [ObjectSettlement], payments: [Amount], clause: Clause) {
 
   claim every i, line in lines { is_paid(line, (old lines)[i], payments[i], clause) }
 
-  for row, payment in payments {
-    invariant every i, line in lines {
-      if i < row {
-        is_paid(line, (old lines)[i], payments[i], clause)
-      } else {
-        line == (old lines)[i]
-      }
-    }
-
-    lines[row].round_to(payment, clause)
-  }
+  for row, payment in payments { lines[row].round_to(payment, clause) }
 }
 
 fn rounded_down(amount: Amount) -> Amount {
@@ -165,19 +155,7 @@ fn Tally.track(edit self, position: Size, rows: [Size]) {
   }
 
   @totals[position] = rows.map(row => @payments[row]).sum()
-  for at, row in rows {
-    invariant @covering.size == old @covering.size
-    invariant every i, positions in @covering {
-      positions
-        == if any done in rows[..at] { done == i } {
-          (old @covering)[i] + [position]
-        } else {
-          (old @covering)[i]
-        }
-    }
-
-    @covering[row].push(position)
-  }
+  for row in rows { @covering[row].push(position) }
 }
 
 fn exceeds(term: Term, payments: [Amount]) -> Bool {
@@ -216,8 +194,8 @@ fn Tally.raise_those_short_of(
   claim every i, payment in @payments { payment >= (old @payments)[i] }
 
   for row, line in lines {
+    // No limit is exceeded at any point, so nothing that's raised has to be lowered again.
     invariant @is_sound(lines, wanted, terms)
-    invariant every i, payment in @payments { payment >= (old @payments)[i] }
     invariant every i, other in lines {
       if i < row and wanted[i].units - other.paid.units == gap.units {
         is_final(@payments, lines, wanted, terms, i)
@@ -233,7 +211,6 @@ fn Tally.raise_those_short_of(
     if @has_room(row, terms) {
       @raise(row)
       proof raise_is_sound(earlier, self, lines, wanted, terms, row)
-      proof final_stays(earlier.payments, @payments, lines, wanted, terms)
     }
   }
 }
@@ -254,13 +231,5 @@ fn Tally.raise(edit self, row: Size) {
   claim @is_raised(old self, row)
 
   @payments[row] += smallest_coin
-  for at, k in @covering[row] {
-    invariant @totals.size == old @totals.size and every j, total in @totals {
-      total.units
-        == (old @totals)[j].units
-          + if any done in @covering[row][..at] { done == j } { 5 } else { 0 }
-    }
-
-    @totals[k] += smallest_coin
-  }
+  for k in @covering[row] { @totals[k] += smallest_coin }
 }

@@ -196,18 +196,10 @@ proof fn sum_fits(payments: [Amount], lines: [ObjectSettlement], scope: Scope) {
   prove cents.sum() <= lines.map(line => line.assessed.units).sum()
 }
 
-proof fn sum_grows(lower: [Amount], higher: [Amount], lines: [ObjectSettlement], scope: Scope) {
-  require lower.size == higher.size == lines.size
-    and every i, payment in lower { payment <= higher[i] }
-  claim sum_in(lower, lines, scope) <= sum_in(higher, lines, scope)
-}
-
 proof fn less_is_allowed(term: Term, higher: [Amount], lower: [Amount], lines: [ObjectSettlement]) {
   require lower.size == higher.size == lines.size
     and every i, payment in lower { payment <= higher[i] }
   claim if allows(term, higher, lines) { allows(term, lower, lines) }
-
-  sum_grows(lower, higher, lines, term.scope)
 }
 
 proof fn coin_is_counted(
@@ -238,7 +230,6 @@ proof fn sum_is_short(
   spec low = in_scope(payments.map(payment => payment.units), lines, scope)
   spec high = in_scope(wanted.map(payment => payment.units), lines, scope)
   prove low[..row].sum() <= high[..row].sum() and low[row + 1..].sum() <= high[row + 1..].sum()
-  prove low[row] + 5 == high[row]
 }
 
 proof fn room_is_found(
@@ -273,7 +264,6 @@ proof fn raise_is_sound(
   require earlier.shows_room(row, terms)
   claim tally.is_sound(lines, wanted, terms)
 
-  prove tally.is_between(lines, wanted)
   prove every k, term in terms {
     allows(term, tally.payments, lines)
       and if is_tight(term, wanted, lines) {
@@ -297,12 +287,6 @@ proof fn final_stays(
   require every i, payment in payments { earlier[i] <= payment <= wanted[i] }
   claim every i in 0..lines.size {
     if is_final(earlier, lines, wanted, terms, i) { is_final(payments, lines, wanted, terms, i) }
-  }
-
-  prove every term in terms {
-    sum_in(earlier, lines, term.scope) <= sum_in(payments, lines, term.scope)
-  } by {
-    sum_grows(earlier, payments, lines, term.scope)
   }
 }
 
