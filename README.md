@@ -30,6 +30,7 @@ fn main() -> Result<(), Box<dyn std::error::Error>> {
             scope: Scope::AllObjects,
         }],
         total_loss_at: "100".parse()?,
+        rounding_clause: None,
     };
     let findings = Findings {
         objects: vec![ObjectFinding { object: "left".into(), damage: Damage::Destroyed }],
@@ -51,6 +52,13 @@ payment.
 
 Input that contradicts itself, or a broken set that has survivors and no finding, comes back as
 `Error::Failed(Problem)`. A number outside its range or a blank clause comes back as `Error::Call`.
+
+### Paying in steps of five centimes
+
+Set `rounding_clause: Some("Art. 20".into())`, and both calls pay each object a multiple of 0.05.
+Each object's line and the settlement then have a `rounding`, with the `clause` and the `change`,
+which is above zero if it added and below zero if it took. It's `None` where it comes to nothing.
+Rounding isn't among the `reductions` or the `steps`, but `paid` and `unpaid` include it.
 
 ### A year of several events
 
@@ -91,13 +99,18 @@ policy, a name that two events share, or a `Problem` with the name of the first 
    of another's objects. A deductible or a group's cut is shared in proportion to what is due.
    Only one deductible is taken: of those that have something to take, the one that leaves the
    lowest payment.
+5. **Rounding,** if the policy has a clause for it. Each object's payment goes to the nearest
+   multiple of 0.05, but **it goes down if going up would pass the object's assessed loss, its cap
+   in step 3, or a limit.** So with no deductible or cut, a loss of 10.03 is paid 10.00, and three
+   equal shares of a limit of 100 are paid 33.35, 33.30 and 33.35. The earlier steps are as they'd
+   be without it.
 
 **In a year,** an object's *remaining value* takes the place of its insured value in steps 1 and 2.
 It's the insured value, less the value that earlier events took, whether or not that was paid. Step
 3 cuts to the lesser of that, and the insured value less what was paid for the object. An object
 with no value left is gone, and a finding for it is refused. A *yearly limit* is a group limit of
 what the earlier events' payments left of it, and `settle` treats it as unused. Other terms start
-afresh.
+afresh. What was paid is the rounded amount, and remaining values aren't rounded.
 
 **The order of the terms changes the payment.** Unless the policy's wording says otherwise, list
 narrow limits before the wide ones that contain them, and deductibles last. The stated order always
@@ -110,7 +123,8 @@ NOTES.md has the smaller rules.
 ## How long it takes
 
 A term takes time only for the objects that it covers. A store of 100,000 damaged objects takes
-about 0.3 s, even with a limit and then a deductible for each.
+about 0.3 s, even with a limit and then a deductible for each. A rounding clause adds up to about a
+quarter.
 
 **Each deductible that comes before a limit and has something to take adds one run of the limits
 that follow it.** Other deductibles add no run, and make none longer. Among 100,000 objects, a run
@@ -121,7 +135,7 @@ would come to some 25 minutes.
 
 A year takes about as long as its events would separately. Twelve events that each damage 100,000
 objects take 1.2 s with no terms, and under 4 s with a yearly limit and a deductible for each
-object. Every event has a line for each object and a step for each term, so that last year needs 1.4
+object. Every event has a line for each object and a step for each term, so that last year needs 1.5
 GB.
 
 ## What's proved
@@ -136,17 +150,24 @@ For every settlement that `settle` returns:
 - Loss to a set is never counted twice. Only a survivor has one, and together with its own lost
   value that's never more than its insured value.
 - Paid and unpaid amounts add up to the assessed loss, for each object and for the event. What's
-  unpaid on an object is the sum of its reductions, and each of those names the clause on insured
-  values, or the clause of a term that covers the object. They're listed in the order that they
-  were made, and none is zero or repeats a term.
-- No limit is exceeded. Each takes exactly the excess of what the earlier terms left, and a shared
-  cut falls on each object to within a cent of its proportion.
+  unpaid on an object is the sum of its reductions, less the change that rounding made. Each
+  reduction names the clause on insured values, or the clause of a term that covers the object.
+  They're listed in the order that they were made, and none is zero or repeats a term.
+- No limit is exceeded, even after rounding. Each takes exactly the excess of what the earlier terms
+  left, and a shared cut falls on each object to within a cent of its proportion.
 - A warning is on just the steps that rule 8 in NOTES.md describes.
 - If any deductibles have something to take at their places among the limits, one of them is taken,
   in full or as far as anything is due in its scope. The others take nothing, and none of them that
-  had something to take would, as the only one, have left a lower payment. In a tie it's the one
-  that takes the most, and then the first.
+  had something to take would, as the only one, have left a lower payment before rounding. In a tie
+  it's the one that takes the most, and then the first.
 - If a deductible above zero covers an object that is paid anything, some deductible makes a cut.
+- Under a rounding clause, each object's payment is a multiple of 0.05, and is less than 0.05 from
+  what the terms left for it. It's the nearest one, or else the one below where 0.05 more would pass
+  the object's assessed loss, its cap, or a limit given what the others are paid. Without such a
+  clause, each object is paid just what the terms left.
+- No object is paid more than its assessed loss, and the event is paid the sum of its objects.
+- The rounding that's shown for an object is just what it changed, and the event's is the sum of
+  those. Each names the policy's rounding clause, and is left out just if it comes to nothing.
 
 For every call of `settle`:
 
@@ -179,6 +200,7 @@ For every call of `settle_year`:
   once, is up to the caller.
 - They compare the deductibles with each other, and not with having none. Later limits can absorb
   every one of them, or even leave more to be paid for it.
+- Where limits overlap without nesting, another choice of which payments to round up might pay more.
 - They don't compare an event's findings with other findings. More damage can lower the payment.
 - They don't compare one order of the limits with another. A warning doesn't show that another order
   pays more, and the lack of one doesn't show that none does.
@@ -194,9 +216,12 @@ That each number is in its range, and that no clause is blank.
 - Which object gets a spare cent. The shares are proved to be those of Stet's standard routine, and
   random claims compare them with a plain model.
 - That this routine doesn't panic. A panic would come back as `Error::Call`.
+- Which payments are rounded up if a limit has room for only some of them.
+- That the same claim has the same losses, reductions and steps with and without a rounding clause.
+  Both are proved to keep the same rules for those, but only tests compare the two calls.
 - The wording of each `Problem` and `YearProblem`, and that a repeated name is reported before a
   problem in the findings.
-- That `total_loss_at` is 100 in a policy made by `Policy::with_defaults`.
+- That a policy made by `Policy::with_defaults` has a `total_loss_at` of 100 and no rounding clause.
 - The time that a call takes.
 - The Rust caller in hosts/rust, with the statements that it prints, and the passing of values to
   and from it. `sh test/hosts.sh` runs its tests.
