@@ -144,30 +144,30 @@ For every settlement that `settle` returns:
 
 - Each object's loss follows from the findings, as steps 1 and 2 say.
 - An object that's found unharmed is never a total loss, and so breaks no set.
-- The figures that explain why an object isn't worth restoring are the assessor's cost, and the
-  assessor's and the policy's percentages of its insured value. The first two reach the third.
+- If an object isn't worth restoring, the cost, lost value and threshold that are shown for it
+  follow from the findings and the policy. The cost and the lost value together reach the threshold.
 - No object is paid above its insured value, and that cap takes only the excess.
 - Loss to a set is never counted twice. Only a survivor has one, and together with its own lost
   value that's never more than its insured value.
 - Paid and unpaid amounts add up to the assessed loss, for each object and for the event. What's
-  unpaid on an object is the sum of its reductions, less the change that rounding made. Each
-  reduction names the clause on insured values, or the clause of a term that covers the object.
+  unpaid on an object is the sum of its reductions, plus what rounding took or less what it added.
+- Each reduction names the clause on insured values, or the clause of a term that covers the object.
   They're listed in the order that they were made, and none is zero or repeats a term.
 - No limit is exceeded, even after rounding. Each takes exactly the excess of what the earlier terms
   left, and a shared cut falls on each object to within a cent of its proportion.
-- A warning is on just the steps that rule 8 in NOTES.md describes.
-- If any deductibles have something to take at their places among the limits, one of them is taken,
-  in full or as far as anything is due in its scope. The others take nothing, and none of them that
-  had something to take would, as the only one, have left a lower payment before rounding. In a tie
-  it's the one that takes the most, and then the first.
+- A step has a warning about the order of the limits if, and only if, rule 8 in NOTES.md says so.
+- Exactly one deductible is taken, if any has something to take at its place among the terms. It
+  takes its full amount, or all that's due for its objects if that's less.
+- Of the deductibles with something to take, the one that's taken leaves the lowest payment before
+  rounding. In a tie it's the one that takes the most, and then the one that's listed first.
 - If a deductible above zero covers an object that is paid anything, some deductible makes a cut.
 - Under a rounding clause, each object's payment is a multiple of 0.05, and is less than 0.05 from
-  what the terms left for it. It's the nearest one, or else the one below where 0.05 more would pass
-  the object's assessed loss, its cap, or a limit given what the others are paid. Without such a
-  clause, each object is paid just what the terms left.
+  what the terms left for it. Without such a clause, each object is paid exactly what they left.
+- Rounding takes the nearest multiple, with one exception. It goes down if going up would pass the
+  object's assessed loss, its cap in step 3, or a limit, given what the other objects are paid.
 - No object is paid more than its assessed loss, and the event is paid the sum of its objects.
-- The rounding that's shown for an object is just what it changed, and the event's is the sum of
-  those. Each names the policy's rounding clause, and is left out just if it comes to nothing.
+- An object's `rounding` shows exactly how much its payment was changed, and the event's is the sum
+  of those. Each names the policy's rounding clause, and is `None` only if it comes to nothing.
 
 For every call of `settle`:
 
@@ -188,20 +188,23 @@ For every call of `settle_year`:
   and no yearly limit is exceeded.
 - The first event's settlement is the one that `settle` returns for it. If two years that are both
   settled begin with the same events, those are settled the same in both.
-- A year is refused just if the policy contradicts itself, two events have the same name, or an
-  event's findings would be refused as above or name an object that's gone. The problem is one that
-  the input really has. One in the policy names no event, and one in the findings names the first
-  event that has any.
+- A year is refused if the policy contradicts itself, two events have the same name, or an event's
+  findings would be refused as above or name an object that's gone. No other year gets a
+  `YearProblem`.
+- The `YearProblem` is one that the input really has. A problem in the policy names no event, and a
+  problem in the findings names the first event that has one.
 - The call comes to an end, and the library's own arithmetic never overflows.
 
 ## Where the proofs stop
 
 - That a call holds a whole event, or a whole year in its true order, and that each event is paid
   once, is up to the caller.
-- They compare the deductibles with each other, and not with having none. Later limits can absorb
-  every one of them, or even leave more to be paid for it.
+- A deductible is proved to make its cut, but not to lower the final payment. Later limits can
+  absorb the cut, or even leave more to be paid than with no deductible.
+- Rounding is bounded for each object, so for the event it can come to 0.04 less or 0.02 more for
+  every object with a loss. Among thousands of objects, it can give back a whole deductible.
 - Where limits overlap without nesting, another choice of which payments to round up might pay more.
-- They don't compare an event's findings with other findings. More damage can lower the payment.
+- The proofs don't compare one set of findings with another. More damage can lower the payment.
 - They don't compare one order of the limits with another. A warning doesn't show that another order
   pays more, and the lack of one doesn't show that none does.
 - They don't say which `Problem` is given if the policy or an event has several.
@@ -215,7 +218,8 @@ That each number is in its range, and that no clause is blank.
 
 - Which object gets a spare cent. The shares are proved to be those of Stet's standard routine, and
   random claims compare them with a plain model.
-- That this routine doesn't panic. A panic would come back as `Error::Call`.
+- That sharing out a cut never panics. The proved rules about answers and refusals are for calls
+  that don't panic, and a panic would come back as `Error::Call`.
 - Which payments are rounded up if a limit has room for only some of them.
 - That the same claim has the same losses, reductions and steps with and without a rounding clause.
   Both are proved to keep the same rules for those, but only tests compare the two calls.
