@@ -1,10 +1,5 @@
 # Notes
 
-## Open questions
-- May rounding pay a few centimes more than the loss? With no term, a loss of 1,234.53 is nearest
-  to 1,234.55, which would leave -0.02 unpaid. Rule 4 is read as ruling that out, so 1,234.50 is
-  paid. None of the ticket's cases rounds above a loss.
-
 ## Rules that must always hold
 1. No object is paid above its insured value.
 2. Loss to a set is never counted twice: no object loses more value than it had, and one that is paid
@@ -29,6 +24,8 @@
 12. Under a rounding clause, each object's payment is a multiple of 0.05, and is less than 0.05 from
     what the terms left for it. Rules 1, 4, 6 and 10 hold of the rounded payments. Without such a
     clause, no payment is rounded.
+13. Rounding never pays more than the assessed loss. With no term, a loss of 1,234.53 is paid
+    1,234.50.
 
 ## Other rules
 - All amounts are in one currency, and exact to the cent.
