@@ -39,6 +39,9 @@ export fn settle(policy: Policy, findings: Findings) -> Settlement fails Problem
 
   claim if is_valid and covers_touched_sets { succeeds }
 
+  // No set is paid in part because some of its members have it under another spelling.
+  claim if succeeds { policy.spells_sets_one_way() }
+
   // A refusal never sends the caller looking for a mistake that isn't there.
   claim if fails Problem(problem) {
     problem.is_in_policy(policy) or problem.is_in_findings(policy, insured_values, findings)
@@ -204,6 +207,9 @@ export fn settle_year(policy: Policy, events: [Event]) -> List<SettledEvent> fai
   }
 
   claim if fails YearProblem(problem) { problem.is_true_of(policy, events) }
+
+  // No set is paid in part because some of its members have it under another spelling.
+  claim if succeeds { policy.spells_sets_one_way() }
 
   // Each event keeps every rule for an event, from what the one before it left.
   claim if succeeds {

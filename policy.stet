@@ -2,6 +2,7 @@
 
 import ./loss { Threshold }
 import ./money { Amount, Money }
+import ./name { are_alike }
 import ./problem { Problem }
 
 pub type InsuredValue = Money where it > 0, "an insured value has to be above zero"
@@ -85,6 +86,17 @@ pub spec fn Policy.insures(self, id: Text) -> Bool {
 // True if one of the terms lists this object by name.
 pub spec fn Policy.has_term_for(self, id: Text) -> Bool {
   any term in @terms { term.scope is :objects(ids) and ids.has(id) }
+}
+
+// True if objects whose sets have names that are alike are always in the very same set.
+pub spec fn Policy.spells_sets_one_way(self) -> Bool {
+  every object in @objects {
+    every other in @objects {
+      if object.set is some(name) and other.set is some(spelling) and are_alike(name, spelling) {
+        name == spelling
+      }
+    }
+  }
 }
 
 // True if the policy doesn't contradict itself, and its values aren't too large.
