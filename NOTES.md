@@ -26,6 +26,9 @@
     clause, no payment is rounded.
 13. Rounding never pays more than the assessed loss. With no term, a loss of 1,234.53 is paid
     1,234.50.
+14. Nothing is settled in which two different sets have names that are *alike*. Names are alike if
+    they differ only in case, in white space at either end, or in whether an accented letter is one
+    character or two. Accents themselves count.
 
 ## Other rules
 - All amounts are in one currency, and exact to the cent.
@@ -51,12 +54,16 @@
 - A finding for a set that isn't broken adds nothing.
 - The settlement has a line for every insured object, even one that lost nothing, and a step for
   every term. A term that takes nothing from an object isn't among its reductions.
-- Ids and the names of sets are compared exactly, with their case and spaces.
+- Ids are compared exactly, with their case and spaces, and a finding has to name its set exactly.
+- Case and white space are as Unicode has them, for no language in particular. So "ß" is alike to
+  "SS" and "ss", and the Turkish "ı" isn't alike to "I".
+- Two sets that are alike are refused with both spellings, in the policy's order, even if one of
+  them has only one member.
 - An insured value has to be above zero, and an object is in at most one set.
-- These contradictions are refused: an object that's listed twice, a set with only one member, a
-  term or a finding for something that the policy doesn't list, and a second finding for an object
-  or a set. So are insured values that add up to more than 46,116,860,184,273,879.03, beyond which
-  the sum of the losses might not fit in 64 bits.
+- These contradictions are refused: an object that's listed twice, two sets whose names are alike, a
+  set with only one member, a term or a finding for something that the policy doesn't list, and a
+  second finding for an object or a set. So are insured values that add up to more than
+  46,116,860,184,273,879.03, beyond which the sum of the losses might not fit in 64 bits.
 
 ### Under a rounding clause
 - Rounding comes after all of the terms, and changes no assessed loss, cut, choice of deductible or

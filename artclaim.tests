@@ -68,7 +68,7 @@ test "a survivor's restoration and lost value are paid only up to its insured va
 }
 
 test "a set with one member is refused" {
-  policy = policy_for([member("left", 1, "vases"), member("right", 1, "Vases")])
+  policy = policy_for([member("left", 1, "vases"), member("right", 1, "vasse")])
   expect settle(policy, Findings { objects: [] }) fails :set_of_one("vases")
 }
 
@@ -86,9 +86,21 @@ test "a set that's spelled in two ways is refused by both calls, whatever the fi
   spelling = each("Stu\u{308}hle", "ST\u{dc}HLE", "St\u{fc}hle ")
   findings = each(broken_chair, Findings { objects: [] }, Findings { objects: [destroyed("E")] })
   policy = chairs_with(spelling)
-  expect settle(policy, findings) fails _
-  expect settle_year(policy, [Event { name: "pipe", findings }]) fails :in_policy(_)
-  expect settle_year(policy, []) fails :in_policy(_)
+  both = Problem.sets_alike("St\u{fc}hle", spelling)
+  events = [Event { name: "pipe", findings }]
+  expect settle(policy, findings) fails Problem(problem) and problem == both
+  expect settle_year(policy, events) fails :in_policy(problem) and problem == both
+  expect settle_year(policy, []) fails :in_policy(problem) and problem == both
+}
+
+test "both spellings are given, even if one of them has only one member" {
+  policy = policy_for([member("left", 1, "vases"), member("right", 1, "Vases")])
+  expect settle(policy, Findings { objects: [] }) fails :sets_alike("vases", "Vases")
+}
+
+test "a sharp s is alike to its capitals" {
+  policy = policy_for([member("left", 1, "Gefäße"), member("right", 1, "GEFÄSSE")])
+  expect settle(policy, Findings { objects: [] }) fails :sets_alike("Gefäße", "GEFÄSSE")
 }
 
 test "a set that's spelled in one way is paid as a whole" {

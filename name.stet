@@ -7,3 +7,33 @@ import unicode
 pub spec fn are_alike(name: Text, other: Text) -> Bool {
   unicode.name_key(name) == unicode.name_key(other)
 }
+
+// True if no name is alike to an earlier one.
+pub spec fn are_unalike(names: [Text]) -> Bool {
+  every i, name in names {
+    every j in 0..i { not are_alike(names[j], name) }
+  }
+}
+
+// Finds the first name that's alike to an earlier one, and returns the positions of both, in order.
+pub fn find_alike(names: [Text]) -> (Size, Size)? {
+  claim (result is none) == are_unalike(names)
+  claim if result is some((earlier, later)) {
+    earlier < later < names.size
+      and are_alike(names[earlier], names[later])
+      and are_unalike(names[..later])
+  }
+
+  var seen = Map<Text, Size>()
+  for at, name in names {
+    invariant are_unalike(names[..at])
+    invariant every j in 0..at { seen.has(unicode.name_key(names[j])) }
+    invariant every key, j in seen { j < at and key == unicode.name_key(names[j]) }
+
+    key = unicode.name_key(name)
+    if seen.get(key) is some(earlier) { return (earlier, at) }
+    seen[key] = at
+  }
+
+  none
+}

@@ -39,7 +39,12 @@ fn random_names(edit rng: random.Rng) -> List<Name> {
   names
 }
 
-test "a policy is refused just if two of its sets are alike" (seed: Int) {
+fn are_two_spellings(first: Str, second: Str, names: [Name]) -> Bool {
+  first != second
+    and names.any(a => names.any(b => a.typed == first and b.typed == second and a.rows == b.rows))
+}
+
+test "a policy is refused just if two of its sets are alike, with both spellings" (seed: Int) {
   var rng = random.new(seed)
   for _ in 0..30 {
     names = random_names(edit rng)
@@ -48,8 +53,10 @@ test "a policy is refused just if two of its sets are alike" (seed: Int) {
     rng.shuffle(edit objects)
     policy = policy_for(objects)
     if names.any(a => names.any(b => a.rows == b.rows and a.typed != b.typed)) {
-      expect settle(policy, Findings { objects: [] }) fails _
-      expect settle_year(policy, []) fails :in_policy(_)
+      expect settle(policy, Findings { objects: [] }) fails :sets_alike(first, second)
+        and are_two_spellings(first, second, names)
+      expect settle_year(policy, []) fails :in_policy(:sets_alike(first, second))
+        and are_two_spellings(first, second, names)
     } else {
       expect settle(policy, Findings { objects: [] }) succeeds
       expect settle_year(policy, []) succeeds

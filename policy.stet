@@ -2,7 +2,7 @@
 
 import ./loss { Threshold }
 import ./money { Amount, Money }
-import ./name { are_alike }
+import ./name { are_alike, find_alike }
 import ./problem { Problem }
 
 pub type InsuredValue = Money where it > 0, "an insured value has to be above zero"
@@ -15,7 +15,8 @@ pub data InsuredObject {
   id: Text,
   // For a member of a set, this is its share of the value of the complete set.
   insured_value: InsuredValue,
-  // The name of the pair or set that it belongs to.
+  // The name of the pair or set that it belongs to. Two names that differ only in case, in white
+  // space at either end, or in whether an accented letter is one character or two are refused.
   set: Text? = none,
 }
 
@@ -88,6 +89,10 @@ pub spec fn Policy.has_term_for(self, id: Text) -> Bool {
   any term in @terms { term.scope is :objects(ids) and ids.has(id) }
 }
 
+pub spec fn Policy.has_set(self, name: Text) -> Bool {
+  any object in @objects { object.set == name }
+}
+
 // True if objects whose sets have names that are alike are always in the very same set.
 pub spec fn Policy.spells_sets_one_way(self) -> Bool {
   every object in @objects {
@@ -107,6 +112,7 @@ pub spec fn Policy.is_valid(self) -> Bool {
         every id in ids { @insures(id) }
       }
     })
+    and @spells_sets_one_way()
     and (every object in @objects {
       object.set is none or @objects.count(other => other.set == object.set) > 1
     })
@@ -119,6 +125,9 @@ pub fn Policy.check(self) fails Problem {
 
   if first_repeat(@objects.map(object => object.id)) is some(id) { fail :object_listed_twice(id) }
   if @unknown_in_terms() is some(id) { fail :unknown_object(id) }
+
+  // This comes before a set of one, which the other spelling would explain.
+  if @alike_sets() is some((first, second)) { fail :sets_alike(first, second) }
   if @set_of_one() is some(name) { fail :set_of_one(name) }
   if @objects.sum(object => i128(object.insured_value.units)) > max_total_cents {
     fail :values_too_large
@@ -144,6 +153,16 @@ fn Policy.unknown_in_terms(self) -> Text? {
   }
 
   none
+}
+
+// Returns the names of two sets that are alike but not identical.
+fn Policy.alike_sets(self) -> (Text, Text)? {
+  claim (result is none) == @spells_sets_one_way()
+  claim if result is some((first, second)) { Problem.sets_alike(first, second).is_in_policy(self) }
+
+  names = Set.of(@objects.filter_map(object => object.set)).keys()
+  (earlier, later) = try find_alike(names)
+  (names[earlier], names[later])
 }
 
 // Returns the name of a set that has only one member.

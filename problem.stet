@@ -3,6 +3,7 @@
 import ./assess { lacks_finding }
 import ./findings { Findings }
 import ./money { Amount }
+import ./name { are_alike }
 import ./policy { Policy, max_total_cents }
 
 pub type Problem =
@@ -24,12 +25,19 @@ pub type Problem =
   | set_not_assessed(Text)
   // This object has a finding, but earlier events in the year left it no value.
   | object_is_gone(Text)
+  // The policy has sets with these two names, in this order. They differ only in case, in white
+  // space at either end, or in whether an accented letter is one character or two.
+  | sets_alike(first: Text, second: Text)
 
 // True if the policy really has this problem.
 pub spec fn Problem.is_in_policy(self, policy: Policy) -> Bool {
   match self {
     :object_listed_twice(id) => policy.objects.count(object => object.id == id) > 1
     :set_of_one(name) => policy.objects.count(object => object.set == name) == 1
+    :sets_alike(first, second) => policy.has_set(first)
+      and policy.has_set(second)
+      and first != second
+      and are_alike(first, second)
     :values_too_large => policy.objects.sum(object => object.insured_value.units) > max_total_cents
     :unknown_object(id) => not policy.insures(id) and policy.has_term_for(id)
     else => false
@@ -72,6 +80,8 @@ Problem is Shown {
       :set_assessed_twice(name) => "the set \"{name}\" has more than one finding"
       :set_not_assessed(name) => "the set \"{name}\" is broken, and needs a finding"
       :object_is_gone(id) => "the object \"{id}\" has a finding, but no value left to lose"
+      :sets_alike(first, second) =>
+        "the sets \"{first}\" and \"{second}\" differ only in case, spaces or encoding"
     }
   }
 }

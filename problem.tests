@@ -10,4 +10,5 @@ test message {
   :set_assessed_twice("s")    => `the set "s" has more than one finding`
   :set_not_assessed("s")      => `the set "s" is broken, and needs a finding`
   :object_is_gone("a")        => `the object "a" has a finding, but no value left to lose`
+  :sets_alike("s", "S")       => `the sets "s" and "S" differ only in case, spaces or encoding`
 }

@@ -61,6 +61,16 @@ fn a_problem_arrives_as_its_own_type_with_a_message() {
 }
 
 #[test]
+fn both_spellings_of_a_set_come_back_as_they_were_entered() {
+    let (first, second) = ("St\u{fc}hle", "Stu\u{308}hle");
+    let chair = |(id, set): (_, &str)| InsuredObject { set: Some(set.into()), ..vase(id, "10000") };
+    let chairs = [("A", first), ("B", first), ("C", second), ("D", second)].map(chair);
+    let result = settle(&policy(chairs.into()), &findings("A", Damage::Destroyed));
+    let Err(stet::Error::Failed(problem)) = result else { panic!("{result:?}") };
+    assert_eq!(problem, Problem::SetsAlike { first: first.into(), second: second.into() });
+}
+
+#[test]
 fn a_number_outside_its_range_is_rejected() {
     assert!(is_rejected(&policy(vec![vase("a", "0")]), &findings("a", Damage::Destroyed)));
 
