@@ -6,6 +6,7 @@ must only panic explicitly
 import ./assess { are_assessed, covers_broken_sets }
 import ./event { settle_event }
 import ./findings { Findings }
+import ./name { are_unalike }
 import ./policy { Policy, first_repeat }
 import ./problem { Problem }
 import ./settlement { Settlement, shows_change }
@@ -210,6 +211,9 @@ export fn settle_year(policy: Policy, events: [Event]) -> List<SettledEvent> fai
 
   // No set is paid in part because some of its members have it under another spelling.
   claim if succeeds { policy.spells_sets_one_way() }
+
+  // No event is paid twice because it was entered again under another spelling.
+  claim if succeeds { are_unalike(events.map(event => event.name)) }
 
   // Each event keeps every rule for an event, from what the one before it left.
   claim if succeeds {

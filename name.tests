@@ -5,6 +5,7 @@ import random
 import ./artclaim { settle, settle_year }
 import ./findings { Findings }
 import ./samples { member, policy_for }
+import ./year { Event }
 
 // Each row has the ways to type one part of a name.
 const parts: List<List<Text>> = [
@@ -60,6 +61,29 @@ test "a policy is refused just if two of its sets are alike, with both spellings
     } else {
       expect settle(policy, Findings { objects: [] }) succeeds
       expect settle_year(policy, []) succeeds
+    }
+  }
+}
+
+fn first_repeated(names: [Name]) -> Text? {
+  for i, name in names {
+    if names[..i].any(earlier => earlier.rows == name.rows) { return name.typed }
+  }
+
+  none
+}
+
+test "a year is refused just if two of its events are alike, at the first repeat" (seed: Int) {
+  var rng = random.new(seed)
+  for _ in 0..30 {
+    names = random_names(edit rng)
+    events = names.map(name => Event { name: name.typed, findings: Findings { objects: [] } })
+    if first_repeated(names) is some(repeated) {
+      expect settle_year(policy_for([]), events) fails :event_listed_twice(name)
+        and name == repeated
+    } else {
+      year = settle_year(policy_for([]), events)
+      expect year.map(settled => settled.name) == names.map(name => name.typed)
     }
   }
 }
