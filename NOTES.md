@@ -26,9 +26,9 @@
     clause, no payment is rounded.
 13. Rounding never pays more than the assessed loss. With no term, a loss of 1,234.53 is paid
     1,234.50.
-14. Nothing is settled in which two different sets have names that are *alike*. Names are alike if
-    they differ only in case, in white space at either end, or in whether an accented letter is one
-    character or two. Accents themselves count.
+14. Nothing is settled in which two different sets, or two events, have names that are *alike*.
+    Names are alike if they differ only in case, in white space at either end, or in whether an
+    accented letter is one character or two. Accents themselves count.
 
 ## Other rules
 - All amounts are in one currency, and exact to the cent.
@@ -97,8 +97,9 @@
   deductible and for warnings. All other terms start afresh, so each event bears its own deductible.
 - What has been paid so far and what's left of a yearly limit go by the rounded payments. Remaining
   values aren't rounded.
-- A year may have no events, but its policy is still checked. Two events with exactly the same name
-  are refused. Any other name will do, even a blank one.
+- A year may have no events, but its policy is still checked. Two events whose names are the same
+  or alike are refused, and the first that repeats an earlier one is named as it was entered. Any
+  other name will do, even a blank one.
 - If anything is refused, the whole year is. A problem in the policy comes first, and names no
   event. Next comes a repeated name, and then the first event whose findings have a problem, which
   is named.

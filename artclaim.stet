@@ -6,8 +6,8 @@ must only panic explicitly
 import ./assess { are_assessed, covers_broken_sets }
 import ./event { settle_event }
 import ./findings { Findings }
-import ./name { are_unalike }
-import ./policy { Policy, first_repeat }
+import ./name { are_unalike, find_alike }
+import ./policy { Policy }
 import ./problem { Problem }
 import ./settlement { Settlement, shows_change }
 import ./standing { Standing }
@@ -255,8 +255,8 @@ export fn settle_year(policy: Policy, events: [Event]) -> List<SettledEvent> fai
   }
 
   policy.check() catch problem { fail YearProblem.in_policy(problem) }
-  if first_repeat(events.map(event => event.name)) is some(name) {
-    fail YearProblem.event_listed_twice(name)
+  if find_alike(events.map(event => event.name)) is some((_, later)) {
+    fail YearProblem.event_listed_twice(events[later].name)
   }
 
   var year = List<SettledEvent>(), standing = Standing(policy)

@@ -15,13 +15,18 @@ pub spec fn are_unalike(names: [Text]) -> Bool {
   }
 }
 
+// True if the name at `at` is the first that's alike to an earlier one.
+pub spec fn is_first_repeat(names: [Text], at: Int) -> Bool {
+  0 <= at < names.size
+    and are_unalike(names[..at])
+    and any j in 0..at { are_alike(names[j], names[at]) }
+}
+
 // Finds the first name that's alike to an earlier one, and returns the positions of both, in order.
 pub fn find_alike(names: [Text]) -> (Size, Size)? {
   claim (result is none) == are_unalike(names)
   claim if result is some((earlier, later)) {
-    earlier < later < names.size
-      and are_alike(names[earlier], names[later])
-      and are_unalike(names[..later])
+    earlier < later and is_first_repeat(names, later) and are_alike(names[earlier], names[later])
   }
 
   var seen = Map<Text, Size>()

@@ -2,6 +2,7 @@
 
 import ./event { can_be_settled, is_settled, settle_event }
 import ./findings { Findings }
+import ./name { is_first_repeat }
 import ./policy { Policy, Scope }
 import ./problem { Problem }
 import ./settlement { Settlement }
@@ -9,7 +10,8 @@ import ./standing { Standing }
 import ./terms { is_left_of, paid_under }
 
 pub data Event {
-  // The caller's name for the event, which no other in the year may have. It's compared exactly.
+  // The caller's name for the event. No other in the year may have it, or one that differs only in
+  // case, in white space at either end, or in whether an accented letter is one character or two.
   name: Text,
   findings: Findings,
 }
@@ -25,7 +27,7 @@ pub data SettledEvent {
 pub type YearProblem =
   // The policy has this problem, whatever the events are.
   | in_policy(Problem)
-  // More than one event has this name.
+  // This is the first event whose name is the same as an earlier one's, or alike to it.
   | event_listed_twice(Text)
   // This is the first event whose findings have a problem.
   | in_event(event: Text, problem: Problem)
@@ -94,7 +96,9 @@ pub spec fn are_settled(year: [SettledEvent], policy: Policy, events: [Event]) -
 pub spec fn YearProblem.is_true_of(self, policy: Policy, events: [Event]) -> Bool {
   match self {
     :in_policy(problem) => problem.is_in_policy(policy)
-    :event_listed_twice(name) => policy.is_valid() and events.count(event => event.name == name) > 1
+    :event_listed_twice(name) => policy.is_valid() and any e, event in events {
+      event.name == name and is_first_repeat(events.map(other => other.name), e)
+    }
     :in_event(name, problem) => policy.is_valid()
       and any earlier: List<SettledEvent> { stops_at(earlier, policy, events, name, problem) }
   }
