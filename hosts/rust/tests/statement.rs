@@ -299,3 +299,41 @@ fn a_year_shows_the_rounding_and_goes_by_the_rounded_payment() {
     assert_eq!([object, rest].map(|part| total(part, "Plus Art. 20")), [2, 2], "\n{text}");
     assert_eq!(total(rest, "Paid so far for painting"), 534_55, "\n{text}");
 }
+
+/// The painting is insured for 100,000, and the drawing after it for 400,000.
+fn pictures(terms: &[Term]) -> Policy {
+    let objects = [("painting", "100000"), ("drawing", "400000")]
+        .map(|(id, value)| InsuredObject::with_defaults(id.into(), value.parse().unwrap()));
+    Policy { terms: terms.into(), ..Policy::with_defaults(objects.into(), "Art. 8".into()) }
+}
+
+fn restorable(cost: &str, depreciation: &str) -> Damage {
+    Damage::Restorable { cost: cost.parse().unwrap(), depreciation: depreciation.parse().unwrap() }
+}
+
+fn event(name: &str, object: &str, damage: Damage) -> Event {
+    let findings = Findings::with_defaults(vec![ObjectFinding { object: object.into(), damage }]);
+    Event { name: name.into(), findings }
+}
+
+/// Returns the label and the amount of each row that follows the year's last event.
+fn rows_after(text: &str) -> Vec<(&str, &str)> {
+    let rows = text.rsplit_once("After this event\n").unwrap().1.lines();
+    rows.map(|row| row.rsplit_once(' ').unwrap())
+        .map(|(label, amount)| (label.trim(), amount))
+        .collect()
+}
+
+#[test]
+fn an_object_that_keeps_its_value_can_have_no_cover_left() {
+    let events = [("pipe", "60000"), ("fire", "40000")]
+        .map(|(name, cost)| event(name, "painting", restorable(cost, "0")));
+    assert_eq!(
+        rows_after(&written_year(&pictures(&[]), &events)),
+        [
+            ("Remaining value of painting", "100000.00"),
+            ("Paid so far for painting", "100000.00"),
+            ("Cover left for painting, before limits", "0.00"),
+        ]
+    );
+}
