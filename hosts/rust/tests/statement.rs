@@ -337,3 +337,47 @@ fn an_object_that_keeps_its_value_can_have_no_cover_left() {
         ]
     );
 }
+
+fn term(clause: &str, kind: TermKind, amount: &str, scope: Scope) -> Term {
+    Term { clause: clause.into(), kind, amount: amount.parse().unwrap(), scope }
+}
+
+/// Returns what the cap would leave of the painting's loss, if one more event destroyed it.
+fn next_cap(policy: &Policy, events: &[Event]) -> Money {
+    let events = [events, &[event("last", "painting", Damage::Destroyed)]].concat();
+    let year = match settle_year(policy, &events) {
+        Err(stet::Error::Failed(YearProblem::InEvent {
+            problem: Problem::ObjectIsGone(_),
+            ..
+        })) => return Money::from_units(0),
+        result => result.unwrap(),
+    };
+
+    let line = &year.last().unwrap().settlement.objects[0];
+    let caps = line.reductions.iter().filter(|reduction| reduction.term.is_none());
+    Money::from_units(line.assessed.units() - caps.map(|cap| cap.amount.units()).sum::<i64>())
+}
+
+#[test]
+fn the_cover_that_is_shown_is_what_the_next_event_can_pay_before_any_term() {
+    let repairs = [("1234.53", "0"), ("60000", "0"), ("0", "50"), ("40000", "10")]
+        .map(|(cost, depreciation)| restorable(cost, depreciation));
+    for kind in [TermKind::Deductible, TermKind::Limit, TermKind::YearlyLimit] {
+        for rounding_clause in [None, Some("Art. 20".into())] {
+            let terms = [term("Art. 9", kind, "10000.01", Scope::AllObjects)];
+            let policy = Policy { rounding_clause, ..pictures(&terms) };
+            for first in &repairs {
+                for second in repairs.iter().chain([&Damage::Destroyed]) {
+                    let events = [("pipe", first), ("fire", second)]
+                        .map(|(name, damage)| event(name, "painting", damage.clone()));
+                    for so_far in [&events[..1], &events] {
+                        let text = written_year(&policy, so_far);
+                        let cap = next_cap(&policy, so_far).to_string();
+                        let row = ("Cover left for painting, before limits", cap.as_str());
+                        assert_eq!(rows_after(&text).get(2), Some(&row), "\n{text}");
+                    }
+                }
+            }
+        }
+    }
+}
