@@ -29,6 +29,7 @@
 14. Nothing is settled in which two different sets, or two events, have names that are *alike*.
     Names are alike if they differ only in case, in white space at either end, or in whether an
     accented letter is one character or two. Accents themselves count.
+15. An object's *cover left* after an event is exactly the cap that the next event puts on it.
 
 ## Other rules
 - All amounts are in one currency, and exact to the cent.
@@ -84,9 +85,9 @@
 - An object's *remaining value* starts at its insured value. Each event lowers it by the object's
   lost value and its loss to a set, paid or not, and never by a restoration cost. It takes the place
   of the insured value for depreciation, the threshold, a total loss and loss to a set.
-- Before any term, an object's loss is cut to the lesser of its remaining value, and its insured
-  value less all that earlier events paid for it. That's one reduction, under the clause on insured
-  values.
+- Before any term, an object's loss is cut to its cover left: the lesser of its remaining value, and
+  its insured value less all that earlier events paid for it. That's one reduction, under the clause
+  on insured values.
 - An object with no remaining value is *gone*. It keeps its line, with no loss and the outcome
   "undamaged". It doesn't break its set again, and isn't a survivor. A later finding for it is
   refused, even one of no harm.
@@ -105,5 +106,6 @@
   is named.
 - A number outside its range is `Error::Call`, as it is for one event. Its message gives the
   positions of the event and the finding, and not their names.
-- The statement gives each event under its name. It adds the remaining value and the payments so far
-  of each object with a loss in that event, and what's left of every yearly limit, by clause.
+- The statement gives each event under its name. It adds the remaining value, the payments so far
+  and the cover left of each object with a loss in that event, and what's left of every yearly
+  limit, by clause.

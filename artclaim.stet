@@ -239,6 +239,15 @@ export fn settle_year(policy: Policy, events: [Event]) -> List<SettledEvent> fai
     every e, settled in result { sums_up(settled.standing, result[..e + 1], policy) }
   }
 
+  // An object's cover left is exactly the cap that the next event puts on it.
+  claim if succeeds {
+    every e in 1..result.size {
+      every i, line in result[e].settlement.objects {
+        line.due_before(0) == min(line.assessed, result[e - 1].standing.cover_left[i]).units
+      }
+    }
+  }
+
   // Over the whole year, no object is paid above its insured value or loses more value than it had.
   claim if succeeds {
     every i, object in policy.objects {

@@ -27,7 +27,7 @@ pub fn settle_event(policy: Policy, before: Standing, findings: Findings) -> Set
 
   losses = assess(policy, before.remaining_values, findings)
   var lines = List.filled_by(losses.size, i => {
-    ObjectSettlement(policy.objects[i], losses[i], before.cap(policy, i), policy)
+    ObjectSettlement(policy.objects[i], losses[i], before.cover_left[i], policy)
   })
 
   proof losses_fit(lines, policy.objects)

@@ -98,6 +98,10 @@ fn Past.value_of(self, object: InsuredObject) -> Int {
 
 fn Past.paid_for(self, object: InsuredObject) -> Int { @paid.get(object.id) else 0 }
 
+fn Past.cover_for(self, object: InsuredObject) -> Int {
+  min(@value_of(object), object.insured_value.units - @paid_for(object))
+}
+
 fn Past.amount_of(self, term: Term, policy: Policy) -> Int {
   if term.kind is not :yearly_limit { return term.amount.units }
 
@@ -273,10 +277,7 @@ fn expect_agreement(
 ) -> Past {
   parts = policy.objects.map(object => assessed(policy, past, findings, object))
   losses = parts.map(((cost, lost)) => cost + lost)
-  capped = List.filled_by(losses.size, i => {
-    object = policy.objects[i]
-    min(losses[i], min(past.value_of(object), object.insured_value.units - past.paid_for(object)))
-  })
+  capped = List.filled_by(losses.size, i => min(losses[i], past.cover_for(policy.objects[i])))
 
   var chosen = -1, lowest = 0, most = 0
   for k, term in policy.terms {
@@ -392,6 +393,8 @@ fn expect_standing(policy: Policy, past: Past, standing: Standing) {
     == policy.objects.map(object => past.value_of(object))
   expect standing.paid_so_far.map(paid => paid.units)
     == policy.objects.map(object => past.paid_for(object))
+  expect standing.cover_left.map(cover => cover.units)
+    == policy.objects.map(object => past.cover_for(object))
   expect standing.limits_left.map(left => left?.units) == policy.terms.map(term => {
     if term.kind is :yearly_limit { some(past.amount_of(term, policy)) } else { none }
   })

@@ -159,6 +159,7 @@ test "a year goes by the rounded payments" {
   expect year.map(settled => settled.settlement.paid) == [534.55, 1300]
   expect year.map(settled => settled.standing.paid_so_far[0]) == [534.55, 1834.55]
   expect year.map(settled => settled.standing.limits_left[1]) == [99_465.45, 98_165.45]
+  expect year.map(settled => settled.standing.cover_left[0]) == [99_465.45, 98_165.45]
   expect year[1].standing.remaining_values[0] == 100_000
 }
 

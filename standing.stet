@@ -13,17 +13,25 @@ pub data Standing {
   remaining_values: List<Amount>,
   // One for each insured object, in the policy's order.
   paid_so_far: List<Amount>,
+  // One for each insured object, in the policy's order. It's the cap that the next event puts on
+  // the object, before any term: the lesser of its remaining value, and its insured value less all
+  // that has been paid for it.
+  cover_left: List<Amount>,
   // One for each of the policy's terms, in the same order as those and a settlement's steps. It's
   // what's left of a yearly limit, and none for any other term.
   limits_left: List<Amount?>,
 }
 
-// True if it has figures for the policy's objects and terms, and none is above an insured value.
+// True if it has figures for the policy's objects and terms, none is above an insured value, and
+// each object's cover follows from its other figures.
 pub spec fn Standing.fits(self, policy: Policy) -> Bool {
-  @remaining_values.size == @paid_so_far.size == policy.objects.size
+  @remaining_values.size == @paid_so_far.size == @cover_left.size == policy.objects.size
     and @limits_left.size == policy.terms.size
     and every i, object in policy.objects {
-      @remaining_values[i] <= object.insured_value and @paid_so_far[i] <= object.insured_value
+      @remaining_values[i] <= object.insured_value
+        and @paid_so_far[i] <= object.insured_value
+        and @cover_left[i].units
+          == min(@remaining_values[i].units, object.insured_value.units - @paid_so_far[i].units)
     }
 }
 
@@ -49,19 +57,13 @@ pub fn Standing.new(policy: Policy) -> Standing {
   Standing {
     remaining_values: policy.insured_values(),
     paid_so_far: List.filled(policy.objects.size, Amount(0)),
+    cover_left: policy.insured_values(),
     limits_left: policy.terms.map(term => if term.kind is :yearly_limit {
       some(term.amount)
     } else {
       none
     }),
   }
-}
-
-// The most that the next event can pay for the object at `i`.
-pub fn Standing.cap(self, policy: Policy, i: Size) -> Amount {
-  proved require @fits(policy) and i < policy.objects.size
-
-  min(@remaining_values[i], policy.objects[i].insured_value - @paid_so_far[i])
 }
 
 // True if `in_force` is the policy, with what's left of each yearly limit as that limit's amount.
@@ -118,11 +120,14 @@ pub fn Standing.after(self, in_force: Policy, lines: [ObjectSettlement]) -> Stan
   proved require every term in in_force.terms { is_within(lines, term) }
   claim result.follows(self, in_force, lines)
 
-  Standing {
-    remaining_values: List.filled_by(lines.size, i => {
-      Amount(@remaining_values[i] - lines[i].loss.lost_value - lines[i].loss.set_loss)
-    }),
-    paid_so_far: List.filled_by(lines.size, i => Amount(@paid_so_far[i] + lines[i].paid)),
-    limits_left: limits_left(lines, in_force),
-  }
+  remaining_values = List.filled_by(lines.size, i => {
+    Amount(@remaining_values[i] - lines[i].loss.lost_value - lines[i].loss.set_loss)
+  })
+
+  paid_so_far = List.filled_by(lines.size, i => Amount(@paid_so_far[i] + lines[i].paid))
+  cover_left = List.filled_by(lines.size, i => {
+    Amount(min(remaining_values[i], in_force.objects[i].insured_value - paid_so_far[i]))
+  })
+
+  Standing { remaining_values, paid_so_far, cover_left, limits_left: limits_left(lines, in_force) }
 }

@@ -90,6 +90,24 @@ test "a loss above both the remaining value and what's left to pay has one reduc
   ]
 }
 
+test "restoring an object uses up its cover, and not its value" {
+  year = settle_year(pictures([]), [
+    event("first", [restorable("painting", 60_000, 0)]),
+    event("second", [restorable("painting", 40_000, 0)]),
+    event("third", [destroyed("painting")]),
+  ])
+  expect year.map(settled => settled.standing.remaining_values[0]) == [100_000, 100_000, 0]
+  expect year.map(settled => settled.standing.cover_left[0]) == [40_000, 0, 0]
+  expect year.all(settled => settled.standing.cover_left[1] == 400_000)
+  expect year[2].paid() == [0, 0]
+}
+
+test "lost value lowers the cover, even if it wasn't paid" {
+  events = [event("pipe", [restorable("drawing", 0, 50)])]
+  year = settle_year(pictures([limit("event", 10_000)]), events)
+  expect year[0].paid() == [0, 10_000] and year[0].standing.cover_left == [100_000, 200_000]
+}
+
 fn SettledEvent.cuts(self) -> List<Amount> { @settlement.steps.map(step => step.cut) }
 
 fn SettledEvent.warnings(self) -> List<Bool> {

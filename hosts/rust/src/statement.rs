@@ -50,14 +50,16 @@ fn write_standing(out: &mut impl Write, event: &SettledEvent) -> io::Result<()> 
     let mut rows = Vec::new();
     for (i, line) in settlement.objects.iter().enumerate() {
         if line.assessed.units() > 0 {
-            rows.push(("Remaining value of", &line.object, standing.remaining_values[i]));
-            rows.push(("Paid so far for", &line.object, standing.paid_so_far[i]));
+            let id = &line.object;
+            rows.push((format!("Remaining value of {id}"), standing.remaining_values[i]));
+            rows.push((format!("Paid so far for {id}"), standing.paid_so_far[i]));
+            rows.push((format!("Cover left for {id}, before limits"), standing.cover_left[i]));
         }
     }
 
     for (step, left) in settlement.steps.iter().zip(&standing.limits_left) {
         if let Some(left) = left {
-            rows.push(("Left of", &step.clause, *left));
+            rows.push((format!("Left of {}", step.clause), *left));
         }
     }
 
@@ -65,8 +67,7 @@ fn write_standing(out: &mut impl Write, event: &SettledEvent) -> io::Result<()> 
         writeln!(out, "\nAfter this event")?;
     }
 
-    rows.into_iter()
-        .try_for_each(|(words, name, amount)| row(out, &format!("{words} {name}"), amount))
+    rows.into_iter().try_for_each(|(label, amount)| row(out, &label, amount))
 }
 
 /// Returns the clause on insured values and all that it took, which is in none of the steps.

@@ -115,6 +115,7 @@ fn twelve_events_in_the_whole_store_use_up_a_yearly_limit_to_the_cent() {
             lines().map(|line| line.loss.lost_value.units() + line.loss.set_loss.units()).sum();
         assert_eq!(standing.paid_so_far[i].units(), paid);
         assert_eq!(standing.remaining_values[i].units(), object.insured_value.units() - lost);
+        assert_eq!(standing.cover_left[i].units(), object.insured_value.units() - paid.max(lost));
         assert!(paid.max(lost) <= object.insured_value.units());
     }
 }

@@ -195,6 +195,7 @@ fn a_year_shows_each_object_with_a_loss_even_if_unpaid_and_each_yearly_limit_eve
             "After this event\n",
             "  Remaining value of oil                            900.00\n",
             "  Paid so far for oil                                 0.00\n",
+            "  Cover left for oil, before limits                 900.00\n",
             "  Left of Art. 13                                   500.00\n",
         )
     );

@@ -24,8 +24,10 @@ Whole event
 After this event
   Remaining value of left vase                        0.00
   Paid so far for left vase                       23607.14
+  Cover left for left vase, before limits             0.00
   Remaining value of right vase                   18000.00
   Paid so far for right vase                       9442.86
+  Cover left for right vase, before limits        18000.00
   Left of Art. 13 Yearly limit                    26950.00
 
 Event: Fire in October
@@ -54,6 +56,8 @@ Whole event
 After this event
   Remaining value of painting                    250000.00
   Paid so far for painting                        10780.00
+  Cover left for painting, before limits         239220.00
   Remaining value of right vase                       0.00
   Paid so far for right vase                      25612.86
+  Cover left for right vase, before limits            0.00
   Left of Art. 13 Yearly limit                        0.00
