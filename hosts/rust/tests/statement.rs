@@ -382,3 +382,31 @@ fn the_cover_that_is_shown_is_what_the_next_event_can_pay_before_any_term() {
         }
     }
 }
+
+fn only(ids: &[&str]) -> Scope {
+    Scope::Objects(ids.iter().map(|&id| id.into()).collect())
+}
+
+#[test]
+fn yearly_limits_that_share_a_clause_give_their_place_and_their_scope() {
+    let policy = pictures(&[
+        term("Art. 11", TermKind::Deductible, "1000", Scope::AllObjects),
+        term("Art. 13", TermKind::YearlyLimit, "10000", only(&["drawing"])),
+        term("Art. 13", TermKind::YearlyLimit, "15000", only(&["drawing", "painting"])),
+        term("Art. 13", TermKind::YearlyLimit, "20000", Scope::AllObjects),
+        term("Art. 14", TermKind::YearlyLimit, "50000", Scope::AllObjects),
+    ]);
+    let text = written_year(&policy, &[event("pipe", "drawing", restorable("7000", "0"))]);
+    assert_eq!(
+        rows_after(&text),
+        [
+            ("Remaining value of drawing", "400000.00"),
+            ("Paid so far for drawing", "6000.00"),
+            ("Cover left for drawing, before limits", "394000.00"),
+            ("Left of Art. 13 (term 2: drawing)", "4000.00"),
+            ("Left of Art. 13 (term 3: painting and 1 more)", "9000.00"),
+            ("Left of Art. 13 (term 4: all objects)", "14000.00"),
+            ("Left of Art. 14", "44000.00"),
+        ]
+    );
+}
