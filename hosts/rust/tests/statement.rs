@@ -410,3 +410,41 @@ fn yearly_limits_that_share_a_clause_give_their_place_and_their_scope() {
         ]
     );
 }
+
+#[test]
+fn every_yearly_limit_has_a_row_of_its_own_whatever_the_other_terms_are() {
+    let mut policy = pictures(&[]);
+    policy.objects.push(InsuredObject::with_defaults("bust".into(), "1000".parse().unwrap()));
+    let mut choices = Vec::new();
+    for (scope, words) in [
+        (Scope::AllObjects, "all objects"),
+        (only(&[]), "no objects"),
+        (only(&["bust"]), "bust"),
+        (only(&["bust", "drawing"]), "drawing and 1 more"),
+        (only(&["bust", "drawing", "painting"]), "painting and 2 more"),
+    ] {
+        choices.push((term("Art. 13", TermKind::YearlyLimit, "500", scope.clone()), words));
+        choices.push((term("ART. 13", TermKind::YearlyLimit, "600", scope.clone()), words));
+        choices.push((term("Art. 13", TermKind::Limit, "700", scope), words));
+    }
+
+    let events = [event("pipe", "bust", restorable("100", "0"))];
+    let n = choices.len();
+    for draw in 0..n.pow(3) {
+        let drawn = [draw % n, draw / n % n, draw / n / n].map(|i| &choices[i]);
+        policy.terms = drawn.iter().map(|(term, _)| term.clone()).collect();
+        let text = written_year(&policy, &events);
+        let labels: Vec<_> = rows_after(&text)[3..].iter().map(|&(label, _)| label).collect();
+        assert!((0..labels.len()).all(|i| !labels[..i].contains(&labels[i])), "\n{text}");
+
+        let yearly =
+            || (1..).zip(drawn).filter(|(_, (term, _))| term.kind == TermKind::YearlyLimit);
+        let expected = yearly().map(|(place, (Term { clause, .. }, words))| {
+            match yearly().filter(|(_, (other, _))| other.clause == *clause).count() {
+                1 => format!("Left of {clause}"),
+                _ => format!("Left of {clause} (term {place}: {words})"),
+            }
+        });
+        assert_eq!(labels, expected.collect::<Vec<_>>(), "\n{text}");
+    }
+}
