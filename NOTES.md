@@ -109,3 +109,7 @@
 - The statement gives each event under its name. It adds the remaining value, the payments so far
   and the cover left of each object with a loss in that event, and what's left of every yearly
   limit, by clause.
+- Where yearly limits have exactly the same clause, each of their rows adds the term's place among
+  all the terms, counted from 1, and its scope: "(term 2: drawing)". Several objects are given by
+  the one that comes first in the policy, as "painting and 1 more", even if they're all that it
+  insures. The other scopes are "all objects" and "no objects".

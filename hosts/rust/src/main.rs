@@ -88,7 +88,8 @@ fn main() -> Result<()> {
     statement::write(&mut std::io::stdout(), &settlement)?;
 
     println!("\n== A policy year ==\n");
-    let year = settle_year(&policy_with_yearly_limit()?, &events()?)?;
-    statement::write_year(&mut std::io::stdout(), &year)?;
+    let policy = policy_with_yearly_limit()?;
+    let year = settle_year(&policy, &events()?)?;
+    statement::write_year(&mut std::io::stdout(), &policy, &year)?;
     Ok(())
 }

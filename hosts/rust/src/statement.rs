@@ -1,6 +1,10 @@
 //! Writes out a settlement, or a year of them, for the policyholder.
+use std::collections::HashMap;
 use std::io::{self, Write};
-use stet_artclaim::{Money, ObjectSettlement, Outcome, Rounding, SettledEvent, Settlement};
+use stet_artclaim::{
+    Money, ObjectSettlement, Outcome, Policy, Rounding, Scope, SettledEvent, Settlement, Term,
+    TermKind,
+};
 
 pub fn write(out: &mut impl Write, settlement: &Settlement) -> io::Result<()> {
     for line in settlement.objects.iter().filter(|line| line.assessed.units() > 0) {
@@ -31,7 +35,9 @@ pub fn write(out: &mut impl Write, settlement: &Settlement) -> io::Result<()> {
     Ok(())
 }
 
-pub fn write_year(out: &mut impl Write, year: &[SettledEvent]) -> io::Result<()> {
+/// The policy has to be the one under which the year was settled.
+pub fn write_year(out: &mut impl Write, policy: &Policy, year: &[SettledEvent]) -> io::Result<()> {
+    let limits = yearly_limit_labels(policy);
     for (i, event) in year.iter().enumerate() {
         if i > 0 {
             writeln!(out)?;
@@ -39,13 +45,39 @@ pub fn write_year(out: &mut impl Write, year: &[SettledEvent]) -> io::Result<()>
 
         writeln!(out, "Event: {}\n", event.name)?;
         write(out, &event.settlement)?;
-        write_standing(out, event)?;
+        write_standing(out, event, &limits)?;
     }
 
     Ok(())
 }
 
-fn write_standing(out: &mut impl Write, event: &SettledEvent) -> io::Result<()> {
+/// Returns a label for each yearly limit, in order, that tells it from the others.
+fn yearly_limit_labels(policy: &Policy) -> Vec<String> {
+    let limits = (1..).zip(&policy.terms).filter(|(_, term)| term.kind == TermKind::YearlyLimit);
+    let mut uses = HashMap::new();
+    for (_, term) in limits.clone() {
+        *uses.entry(&term.clause).or_insert(0) += 1;
+    }
+
+    let positions = policy.objects.iter().map(|object| &object.id).zip(0..).collect();
+    let labels = limits.map(|(place, Term { clause, scope, .. })| match uses[clause] {
+        1 => format!("Left of {clause}"),
+        _ => format!("Left of {clause} (term {place}: {})", describe_scope(scope, &positions)),
+    });
+    labels.collect()
+}
+
+/// `positions` gives each object's place in the policy.
+fn describe_scope(scope: &Scope, positions: &HashMap<&String, usize>) -> String {
+    let Scope::Objects(ids) = scope else { return "all objects".into() };
+    match ids.iter().min_by_key(|id| positions[id]) {
+        None => "no objects".into(),
+        Some(only) if ids.len() == 1 => only.clone(),
+        Some(first) => format!("{first} and {} more", ids.len() - 1),
+    }
+}
+
+fn write_standing(out: &mut impl Write, event: &SettledEvent, limits: &[String]) -> io::Result<()> {
     let SettledEvent { settlement, standing, .. } = event;
     let mut rows = Vec::new();
     for (i, line) in settlement.objects.iter().enumerate() {
@@ -57,10 +89,8 @@ fn write_standing(out: &mut impl Write, event: &SettledEvent) -> io::Result<()> 
         }
     }
 
-    for (step, left) in settlement.steps.iter().zip(&standing.limits_left) {
-        if let Some(left) = left {
-            rows.push((format!("Left of {}", step.clause), *left));
-        }
+    for (label, left) in limits.iter().zip(standing.limits_left.iter().flatten()) {
+        rows.push((label.clone(), *left));
     }
 
     if !rows.is_empty() {

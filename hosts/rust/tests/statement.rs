@@ -163,7 +163,7 @@ fn a_warning_is_printed_for_just_the_limits_that_carry_one() {
 
 fn written_year(policy: &Policy, events: &[Event]) -> String {
     let mut text = Vec::new();
-    statement::write_year(&mut text, &settle_year(policy, events).unwrap()).unwrap();
+    statement::write_year(&mut text, policy, &settle_year(policy, events).unwrap()).unwrap();
     String::from_utf8(text).unwrap()
 }
 

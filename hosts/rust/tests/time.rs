@@ -1,5 +1,8 @@
 //! Checks that many narrow terms take about as long as one wide one, and a year as long as its
 //! events. Both are timed in the same run, so the machine's speed doesn't matter.
+#[path = "../src/statement.rs"]
+mod statement;
+
 use std::time::{Duration, Instant};
 use stet_artclaim::*;
 
@@ -141,4 +144,15 @@ fn rounding_adds_little_time_even_if_every_limit_holds_payments_down() {
         let with = time_to_settle(&policy, &findings);
         assert!(with < 6 * without, "in groups of {group_size}: {with:?} against {without:?}");
     }
+}
+
+#[test]
+fn a_statement_is_quick_even_if_a_yearly_limit_for_each_object_has_the_same_clause() {
+    let events = [Event { name: "flood".into(), findings: findings(OBJECTS) }];
+    let [wide, narrow] = [OBJECTS, 1].map(|group_size| {
+        let policy = policy(TermKind::YearlyLimit, group_size);
+        let year = settle_year(&policy, &events).unwrap();
+        best_time(|| statement::write_year(&mut Vec::new(), &policy, &year).unwrap())
+    });
+    assert!(narrow < 6 * wide, "{narrow:?} against {wide:?}");
 }
