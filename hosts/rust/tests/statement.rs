@@ -448,3 +448,17 @@ fn every_yearly_limit_has_a_row_of_its_own_whatever_the_other_terms_are() {
         assert_eq!(labels, expected.collect::<Vec<_>>(), "\n{text}");
     }
 }
+
+#[test]
+fn a_line_break_in_a_name_is_printed_as_a_space_and_returned_as_it_is() {
+    let (id, name) = ("vase\nPaid 99999.00", "pipe\r\nMarch");
+    let vase = InsuredObject::with_defaults(id.into(), "100".parse().unwrap());
+    let policy = Policy::with_defaults(vec![vase], "Art. 8".into());
+    let events = [event(name, id, Damage::Destroyed)];
+
+    let text = written(&policy, &events[0].findings);
+    assert_eq!(text.lines().next(), Some("vase Paid 99999.00: total loss, destroyed"));
+    assert_eq!(written_year(&policy, &events).lines().next(), Some("Event: pipe  March"));
+    assert_eq!(settle(&policy, &events[0].findings).unwrap().objects[0].object, id);
+    assert_eq!(settle_year(&policy, &events).unwrap()[0].name, name);
+}
