@@ -30,6 +30,7 @@
     Names are alike if they differ only in case, in white space at either end, or in whether an
     accented letter is one character or two. Accents themselves count.
 15. An object's *cover left* after an event is exactly the cap that the next event puts on it.
+16. No name can add a line to a statement.
 
 ## Other rules
 - All amounts are in one currency, and exact to the cent.
@@ -60,6 +61,9 @@
   "SS" and "ss", and the Turkish "ı" isn't alike to "I".
 - Two sets that are alike are refused with both spellings, in the policy's order, even if one of
   them has only one member.
+- In an id, a clause or an event's name, a statement prints one space for each control character,
+  and for each Unicode line or paragraph separator. Such names are accepted, and the calls return
+  them unchanged, also in a refusal and its message.
 - An insured value has to be above zero, and an object is in at most one set.
 - These contradictions are refused: an object that's listed twice, two sets whose names are alike, a
   set with only one member, a term or a finding for something that the policy doesn't list, and a

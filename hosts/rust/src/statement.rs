@@ -27,7 +27,8 @@ pub fn write(out: &mut impl Write, settlement: &Settlement) -> io::Result<()> {
     row(out, "Paid", settlement.paid)?;
 
     for step in settlement.steps.iter().filter(|step| step.has_order_warning) {
-        writeln!(out, "\nWarning about {}", step.clause)?;
+        writeln!(out)?;
+        write_line(out, &format!("Warning about {}", step.clause))?;
         writeln!(out, "  Another order of the limits might pay more.")?;
         writeln!(out, "  The order should be checked against the policy's wording.")?;
     }
@@ -43,7 +44,8 @@ pub fn write_year(out: &mut impl Write, policy: &Policy, year: &[SettledEvent]) 
             writeln!(out)?;
         }
 
-        writeln!(out, "Event: {}\n", event.name)?;
+        write_line(out, &format!("Event: {}", event.name))?;
+        writeln!(out)?;
         write(out, &event.settlement)?;
         write_standing(out, event, &limits)?;
     }
@@ -109,7 +111,7 @@ fn cut_at_insured_values(settlement: &Settlement) -> Option<(&str, Money)> {
 }
 
 fn write_object(out: &mut impl Write, line: &ObjectSettlement) -> io::Result<()> {
-    writeln!(out, "{}: {}", line.object, describe(&line.loss.outcome))?;
+    write_line(out, &format!("{}: {}", line.object, describe(&line.loss.outcome)))?;
     for (label, amount) in [
         ("Restoration", line.loss.restoration_cost),
         ("Lost value", line.loss.lost_value),
@@ -148,5 +150,12 @@ fn describe(outcome: &Outcome) -> String {
 
 /// The gap is written out, since a long label and a large amount leave no padding between them.
 fn row(out: &mut impl Write, label: &str, amount: Money) -> io::Result<()> {
-    writeln!(out, "  {label:<42}  {:>12}", amount.to_string())
+    write_line(out, &format!("  {label:<42}  {:>12}", amount.to_string()))
+}
+
+/// Every line that has an id, a clause or an event's name goes through here, so that no name can
+/// start a line of its own or move the cursor.
+fn write_line(out: &mut impl Write, text: &str) -> io::Result<()> {
+    let is_unsafe = |c: char| c.is_control() || matches!(c, '\u{2028}' | '\u{2029}');
+    writeln!(out, "{}", text.replace(is_unsafe, " "))
 }
