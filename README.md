@@ -53,6 +53,21 @@ payment.
 Input that contradicts itself, or a broken set that has survivors and no finding, comes back as
 `Error::Failed(Problem)`. A number outside its range or a blank clause comes back as `Error::Call`.
 
+### Names that look alike
+
+Two names are *alike* if they differ only in case, in white space at either end, or in whether an
+accented letter is one character or two. Both calls refuse a policy with two set names that are
+alike but not identical, and `Problem::SetsAlike` gives both spellings. A year is refused if two of
+its events' names are alike.
+
+**No other misspelling is caught this way.** Accents count, so "Stühle" and "Stuhle" are two sets,
+and "pipe" and "pipe 2" are two events that are both paid. A finding has to name its set exactly.
+Ids are compared exactly, so 12a and 12A are two objects.
+
+The calls return every name as it was entered, even one with a line break in it. The statements in
+hosts/rust print a space for each control character and each line or paragraph separator. If you
+print or log names or refusals yourself, do the same.
+
 ### Paying in steps of five centimes
 
 Set `rounding_clause: Some("Art. 20".into())`, and both calls pay each object a multiple of 0.05.
@@ -78,12 +93,17 @@ for SettledEvent { name, settlement, standing } in settle_year(&policy, &events)
 }
 ```
 
-`standing` is how things stand after the event. Its `remaining_values` and `paid_so_far` are in the
-order of the policy's objects. Its `limits_left` is in the order of the terms, and has `Some` for
-each yearly limit. If you correct an earlier event, the later ones may change too.
+`standing` is how things stand after the event. Its `remaining_values`, `paid_so_far` and
+`cover_left` are in the order of the policy's objects. Its `limits_left` is in the order of the
+terms, and has `Some` for each yearly limit. If you correct an earlier event, the later ones may
+change too.
+
+**It's `cover_left` that says how far an object is still insured,** before any limit or deductible.
+One that has been restored can keep its whole remaining value, and have no cover left.
 
 If anything is refused, the whole year is. `Error::Failed(YearProblem)` is a `Problem` in the
-policy, a name that two events share, or a `Problem` with the name of the first event that has one.
+policy, the name of the first event that repeats an earlier one's or is alike to it, or a `Problem`
+with the name of the first event that has one.
 
 ## How a claim is settled
 
@@ -107,10 +127,11 @@ policy, a name that two events share, or a `Problem` with the name of the first 
 
 **In a year,** an object's *remaining value* takes the place of its insured value in steps 1 and 2.
 It's the insured value, less the value that earlier events took, whether or not that was paid. Step
-3 cuts to the lesser of that, and the insured value less what was paid for the object. An object
-with no value left is gone, and a finding for it is refused. A *yearly limit* is a group limit of
-what the earlier events' payments left of it, and `settle` treats it as unused. Other terms start
-afresh. What was paid is the rounded amount, and remaining values aren't rounded.
+3 cuts to the object's *cover left*, which is the lesser of that, and the insured value less what
+was paid for it. An object with no value left is gone, and a finding for it is refused. A *yearly
+limit* is a group limit of what the earlier events' payments left of it, and `settle` treats it as
+unused. Other terms start afresh. What was paid is the rounded amount, and remaining values aren't
+rounded.
 
 **The order of the terms changes the payment.** Unless the policy's wording says otherwise, list
 narrow limits before the wide ones that contain them, and deductibles last. The stated order always
@@ -124,7 +145,7 @@ NOTES.md has the smaller rules.
 
 A term takes time only for the objects that it covers. A store of 100,000 damaged objects takes
 about 0.3 s, even with a limit and then a deductible for each. A rounding clause adds up to about a
-quarter.
+quarter, and comparing the names of 50,000 sets about 0.02 s.
 
 **Each deductible that comes before a limit and has something to take adds one run of the limits
 that follow it.** Other deductibles add no run, and make none longer. Among 100,000 objects, a run
@@ -174,7 +195,9 @@ For every call of `settle`:
 - A claim is refused if it has one of the contradictions listed in NOTES.md, or if a set that is
   broken and has a survivor has no finding. No other claim gets a `Problem`, so a set that the event
   didn't touch needs no finding.
-- The `Problem` is one that the input really has, and names the right object or set.
+- Nothing is settled in which two different sets have names that are alike.
+- The `Problem` is one that the input really has, and names the right object or set, or both
+  spellings.
 - The call comes to an end, and the library's own arithmetic never overflows.
 
 For every call of `settle_year`:
@@ -183,16 +206,19 @@ For every call of `settle_year`:
   values, the year's cap, and what's left of each yearly limit as its amount.
 - An object that's gone has no loss, breaks no set and isn't a survivor.
 - The figures after each event account exactly for it and all the earlier ones: each object's
-  remaining value, what it has been paid so far, and what's left of each yearly limit.
+  remaining value, what it has been paid so far, its cover left, and what's left of each yearly
+  limit.
+- An object's cover left is exactly the cap that the next event puts on it.
 - Over the whole year, no object is paid above its insured value or loses more value than it had,
   and no yearly limit is exceeded.
 - The first event's settlement is the one that `settle` returns for it. If two years that are both
   settled begin with the same events, those are settled the same in both.
-- A year is refused if the policy contradicts itself, two events have the same name, or an event's
-  findings would be refused as above or name an object that's gone. No other year gets a
-  `YearProblem`.
-- The `YearProblem` is one that the input really has. A problem in the policy names no event, and a
-  problem in the findings names the first event that has one.
+- A year is refused if the policy contradicts itself, two events have names that are the same or
+  alike, or an event's findings would be refused as above or name an object that's gone. No other
+  year gets a `YearProblem`.
+- The `YearProblem` is one that the input really has. A problem in the policy names no event, a
+  repeated name is the first to repeat an earlier one, and a problem in the findings names the first
+  event that has one.
 - The call comes to an end, and the library's own arithmetic never overflows.
 
 ## Where the proofs stop
@@ -218,14 +244,17 @@ That each number is in its range, and that no clause is blank.
 
 - Which object gets a spare cent. The shares are proved to be those of Stet's standard routine, and
   random claims compare them with a plain model.
-- That sharing out a cut never panics. The proved rules about answers and refusals are for calls
-  that don't panic, and a panic would come back as `Error::Call`.
+- Which names are alike. The proofs take them to be those to which Stet's `unicode.name_key` gives
+  the same key, and random spellings compare that with the rule.
+- That sharing out a cut or comparing names never panics. The proved rules about answers and
+  refusals are for calls that don't panic, and a panic would come back as `Error::Call`.
 - Which payments are rounded up if a limit has room for only some of them.
 - That the same claim has the same losses, reductions and steps with and without a rounding clause.
   Both are proved to keep the same rules for those, but only tests compare the two calls.
-- The wording of each `Problem` and `YearProblem`, and that a repeated name is reported before a
-  problem in the findings.
+- The wording of each `Problem` and `YearProblem`, that a repeated name is reported before a problem
+  in the findings, and that sets which are alike are reported before a set with only one member.
 - That a policy made by `Policy::with_defaults` has a `total_loss_at` of 100 and no rounding clause.
 - The time that a call takes.
 - The Rust caller in hosts/rust, with the statements that it prints, and the passing of values to
-  and from it. `sh test/hosts.sh` runs its tests.
+  and from it. That includes the rule that no name can add a line to a statement. `sh test/hosts.sh`
+  runs its tests.
