@@ -4,7 +4,7 @@ part proofs/settlement
 
 import ./loss { Loss }
 import ./money { Amount, Money }
-import ./policy { Clause, InsuredObject, Policy, max_total_cents }
+import ./policy { Clause, InsuredObject, Policy, Scope, max_total_cents }
 
 // A part of an object's loss that isn't paid, and the clause that says so.
 pub data Reduction {
@@ -254,6 +254,11 @@ pub fn Settlement.new(
   }
 
   Settlement { objects, steps, assessed, rounding, unpaid, paid }
+}
+
+// The cents that are finally paid for the objects in the scope.
+pub spec fn paid_under(lines: [ObjectSettlement], scope: Scope) -> Int {
+  lines.sum(line => if scope.covers(line.object) { line.paid.units } else { 0 })
 }
 
 // True if the sum of the losses fits in 64 bits.

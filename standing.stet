@@ -3,8 +3,8 @@
 import ./event { are_capped }
 import ./money { Amount }
 import ./policy { Policy, Term }
-import ./settlement { ObjectSettlement, have_a_total }
-import ./terms { is_left_of, is_within, limits_left, paid_under }
+import ./settlement { ObjectSettlement, have_a_total, paid_under }
+import ./terms { is_left_of, is_within, limits_left }
 
 // How things stand at some point in a policy year.
 pub data Standing {

@@ -2,26 +2,16 @@
 
 part deductible, rounding, warning, yearly, proofs/deductible, proofs/rounding, proofs/terms
 
+import ./lookup {
+  Index, are_rows_due, covers_row, covers_same_rows, dues_fit, index_of, is_index_of, is_indexed,
+  is_one_to_one, rows_due, rows_where,
+}
 import ./money {
   Amount, Money, are_ascending, exact_shares, is_shared_out, nothing_is_shared, picked,
   share_pro_rata, shares_add_up, shares_spread, sum_is_picked,
 }
 import ./policy { Clause, Policy, Scope, Term, TermKind }
-import ./settlement { ObjectSettlement, Reduction, Step, have_a_total, shows_change, still_fit }
-
-// The row of each object's line, so that a term needn't look at the lines outside its scope.
-type Index = Map<Text, Size>
-
-spec fn is_index_of(index: Index, lines: [ObjectSettlement]) -> Bool {
-  (every row, line in lines { index.get(line.object) == row })
-    and every id, row in index { row < lines.size and lines[row].object == id }
-}
-
-spec fn is_indexed(scope: Scope, index: Index) -> Bool {
-  if scope is :objects(ids) {
-    every id in ids { index.has(id) }
-  }
-}
+import ./settlement { ObjectSettlement, Reduction, Step, have_a_total, paid_under, shows_change }
 
 // Applies all the limits and one deductible, in their stated order.
 pub fn apply_terms(edit lines: [ObjectSettlement], policy: Policy) -> List<Step> {
@@ -146,76 +136,6 @@ fn apply(
   Step { clause: term.clause, due: dues.sum(), cut: cuts.sum() }
 }
 
-fn index_of(lines: [ObjectSettlement]) -> Index {
-  proved require lines.all_distinct(line => line.object)
-  claim is_index_of(result, lines)
-
-  var index = Index()
-  for row, line in lines { index[line.object] = row }
-
-  index
-}
-
-// True if these are the rows in the scope on which something is due, in order.
-spec fn are_rows_due(rows: [Size], scope: Scope, lines: [ObjectSettlement]) -> Bool {
-  are_ascending(rows, lines.size) and every i, line in lines {
-    (scope.covers(line.object) and line.paid > 0) == any row in rows { row == i }
-  }
-}
-
-fn rows_due(scope: Scope, lines: [ObjectSettlement], index: Index) -> List<Size> {
-  proved require is_index_of(index, lines) and is_indexed(scope, index)
-  claim are_rows_due(result, scope, lines)
-
-  rows_where(scope, index, lines, line => line.paid > 0)
-}
-
-spec fn covers_row(scope: Scope, index: Index, row: Int) -> Bool {
-  if scope is :objects(ids) {
-    any id in ids { index.get(id) == row }
-  }
-}
-
-// Given an item for each object, returns the rows in the scope whose items are wanted. They're in
-// the policy's order and not the scope's, since that decides who gets a spare cent.
-fn rows_where<T>(
-  scope: Scope,
-  index: Index,
-  items: [T],
-  is_wanted: pure fn(T) -> Bool,
-) -> List<Size> {
-  proved require is_one_to_one(index, items.size) and is_indexed(scope, index)
-  claim are_ascending(result, items.size)
-  claim every i, item in items {
-    (covers_row(scope, index, i) and is_wanted(item)) == any row in result { row == i }
-  }
-
-  var rows = List<Size>()
-  match scope {
-    :all_objects => {
-      for at, item in items {
-        if is_wanted(item) { rows.push(at) }
-      }
-    }
-    :objects(ids) => {
-      for id in ids {
-        invariant rows.all_distinct(row => row) and rows.all(row => row < items.size)
-        invariant every i, item in items {
-          (is_wanted(item) and any seen in ids { not _rest.has(seen) and index.get(seen) == i })
-            == any row in rows { row == i }
-        }
-
-        row = index.get(id) else never
-        if is_wanted(items[row]) { rows.push(row) }
-      }
-
-      rows.sort()
-    }
-  }
-
-  rows
-}
-
 // Returns how much the term takes from each of the amounts that are due.
 fn cuts_by(term: Term, dues: [Amount], is_chosen: Bool) -> List<Amount> {
   proved require dues.sum(due => due.units) <= Int.max_value() and dues.all(due => due > 0)
@@ -296,11 +216,7 @@ pub spec fn was_applied(
 pub spec fn is_within(lines: [ObjectSettlement], term: Term) -> Bool {
   match term.kind {
     :deductible => true
-    :limit | :yearly_limit => lines.sum(line => if term.scope.covers(line.object) {
-      line.paid.units
-    } else {
-      0
-    }) <= term.amount.units
+    :limit | :yearly_limit => paid_under(lines, term.scope) <= term.amount.units
     :limit_per_object => every line in lines {
       if term.scope.covers(line.object) { line.paid <= term.amount }
     }

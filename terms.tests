@@ -18,19 +18,21 @@ fn settle_under(terms: [Term]) -> Settlement {
   settle(Policy { ..policy_for(objects), terms }, findings)
 }
 
-fn paid_under(terms: [Term]) -> List<Amount> { settle_under(terms).objects.map(line => line.paid) }
+fn payments_under(terms: [Term]) -> List<Amount> {
+  settle_under(terms).objects.map(line => line.paid)
+}
 
 const paper = limit("paper", 200, only(["sketch", "print"]))
 const event = limit("event", 400)
 
 test "a limit's cut is shared among its objects, in proportion to what's due" {
-  expect paid_under([paper]) == [50, 150, 600, 0]
-  expect paid_under([limit("nothing", 0)]) == [0, 0, 0, 0]
+  expect payments_under([paper]) == [50, 150, 600, 0]
+  expect payments_under([limit("nothing", 0)]) == [0, 0, 0, 0]
 }
 
 test "in a tie, a spare cent is cut from the object that the policy lists first" {
   scope = each(only(["sketch", "print"]), only(["print", "sketch"]))
-  expect paid_under([limit("paper", 399.98, scope)]) == [99.99, 299.99, 600, 0]
+  expect payments_under([limit("paper", 399.98, scope)]) == [99.99, 299.99, 600, 0]
 }
 
 test "a limit that's just reached makes no reduction" {
@@ -40,18 +42,18 @@ test "a limit that's just reached makes no reduction" {
 }
 
 test "a limit per object cuts each object in its scope separately" {
-  expect paid_under([limit_per_object("each", 250)]) == [100, 250, 250, 0]
-  expect paid_under([limit_per_object("each", 250, only(["oil"]))]) == [100, 300, 250, 0]
+  expect payments_under([limit_per_object("each", 250)]) == [100, 250, 250, 0]
+  expect payments_under([limit_per_object("each", 250, only(["oil"]))]) == [100, 300, 250, 0]
 }
 
 test "nested limits apply in their stated order" {
-  expect paid_under([paper, event]) == [25, 75, 300, 0]
-  expect paid_under([event, paper]) == [40, 120, 240, 0]
+  expect payments_under([paper, event]) == [25, 75, 300, 0]
+  expect payments_under([event, paper]) == [40, 120, 240, 0]
 }
 
 test "limits that overlap are both met" {
   framed = limit("framed", 375, only(["print", "oil"]))
-  expect paid_under([paper, framed]) == [50, 75, 300, 0]
+  expect payments_under([paper, framed]) == [50, 75, 300, 0]
 }
 
 test "the working names each clause, in order" {
@@ -67,12 +69,12 @@ test "the working names each clause, in order" {
 fn cuts_under(terms: [Term]) -> List<Amount> { settle_under(terms).steps.map(step => step.cut) }
 
 test "a deductible is taken once, however many objects are damaged" {
-  expect paid_under([deductible("general", 50)]) == [95, 285, 570, 0]
+  expect payments_under([deductible("general", 50)]) == [95, 285, 570, 0]
 }
 
 test "a deductible takes no more than the loss in its scope" {
-  expect paid_under([deductible("general", 5000)]) == [0, 0, 0, 0]
-  expect paid_under([deductible("sketch", 500, only(["sketch"]))]) == [0, 300, 600, 0]
+  expect payments_under([deductible("general", 5000)]) == [0, 0, 0, 0]
+  expect payments_under([deductible("sketch", 500, only(["sketch"]))]) == [0, 300, 600, 0]
 }
 
 test "a deductible comes off the loss or off the limit, as the order says" {
@@ -119,8 +121,8 @@ test "a deductible can raise the payment, if a wide limit comes before a narrow 
   oil = only(["oil"])
   both = limit("both", 450, only(["print", "oil"]))
   narrow = limit("oil limit", 100, oil)
-  expect paid_under([both, narrow]) == [100, 150, 100, 0]
-  expect paid_under([deductible("oil", 300, oil), both, narrow]) == [100, 225, 100, 0]
+  expect payments_under([both, narrow]) == [100, 150, 100, 0]
+  expect payments_under([deductible("oil", 300, oil), both, narrow]) == [100, 225, 100, 0]
 }
 
 fn warnings_under(terms: [Term]) -> List<Bool> {
@@ -149,7 +151,7 @@ test "an object on which a limit left nothing due plays no part in its warning" 
 test "in a single event, a yearly limit is a group limit that's wholly unused" {
   yearly_event = yearly_limit("event", 400)
   yearly_oil = yearly_limit("oil", 100, only(["oil"]))
-  expect paid_under([yearly_event]) == [40, 120, 240, 0]
+  expect payments_under([yearly_event]) == [40, 120, 240, 0]
   expect warnings_under([yearly_event, yearly_oil]) == [true, false]
   expect settle_under([yearly_event, yearly_oil])
     == settle_under([event, limit("oil", 100, only(["oil"]))])

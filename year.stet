@@ -5,9 +5,9 @@ import ./findings { Findings }
 import ./name { is_first_repeat }
 import ./policy { Policy, Scope }
 import ./problem { Problem }
-import ./settlement { Settlement }
+import ./settlement { Settlement, paid_under }
 import ./standing { Standing }
-import ./terms { is_left_of, paid_under }
+import ./terms { is_left_of }
 
 pub data Event {
   // The caller's name for the event. No other in the year may have it, or one that differs only in

@@ -2,11 +2,6 @@
 
 part of terms
 
-// The cents that are finally paid for the objects in the scope.
-pub spec fn paid_under(lines: [ObjectSettlement], scope: Scope) -> Int {
-  lines.sum(line => if scope.covers(line.object) { line.paid.units } else { 0 })
-}
-
 // True if that's what is left of a yearly limit once so many cents are paid, or none for another
 // term.
 pub spec fn is_left_of(left: Amount?, term: Term, paid: Int) -> Bool {

@@ -3,19 +3,6 @@
 
 part of terms
 
-// True if each object has a row of its own in a list of that size.
-spec fn is_one_to_one(index: Index, size: Int) -> Bool {
-  every id, row in index {
-    row < size and every other, other_row in index { other == id or other_row != row }
-  }
-}
-
-proof fn covers_same_rows(scope: Scope, lines: [ObjectSettlement], index: Index) {
-  require is_index_of(index, lines)
-  claim is_one_to_one(index, lines.size)
-  claim every i, line in lines { covers_row(scope, index, i) == scope.covers(line.object) }
-}
-
 // True if `line` is `earlier` with the amount taken off by that term.
 spec fn is_cut(
   line: ObjectSettlement,
@@ -102,17 +89,6 @@ proof fn cuts_are_recorded(
   prove every i, row in rows { is_recorded(lines[row], earlier[row], position) } by {
     cut_is_recorded(lines[row], earlier[row], cuts[i], policy, position)
   }
-}
-
-proof fn dues_fit(lines: [ObjectSettlement], scope: Scope, rows: [Size], dues: [Amount]) {
-  require have_a_total(lines) and every line in lines { line.adds_up() }
-  require are_rows_due(rows, scope, lines)
-  require dues.size == rows.size and every i, row in rows { dues[i] == lines[row].paid }
-  claim dues.sum(due => due.units) == paid_under(lines, scope) <= Int.max_value()
-
-  spec all_dues = lines.map(line => if scope.covers(line.object) { line.paid.units } else { 0 })
-  sum_is_picked(all_dues, rows)
-  prove picked(all_dues, rows) == dues.map(due => due.units)
 }
 
 // A term that's applied to the rows on which something is due has been applied to all the lines.
