@@ -1,6 +1,6 @@
 // Applies a policy's terms to what's due for each object.
 
-part deductible, rounding, warning, yearly, proofs/deductible, proofs/rounding, proofs/terms
+part deductible, rounding, warning, proofs/deductible, proofs/rounding, proofs/terms
 
 import ./lookup {
   Index, are_rows_due, covers_row, covers_same_rows, dues_fit, index_of, is_index_of, is_indexed,

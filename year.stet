@@ -6,8 +6,7 @@ import ./name { is_first_repeat }
 import ./policy { Policy, Scope }
 import ./problem { Problem }
 import ./settlement { Settlement, paid_under }
-import ./standing { Standing }
-import ./terms { is_left_of }
+import ./standing { Standing, is_left_of }
 
 pub data Event {
   // The caller's name for the event. No other in the year may have it, or one that differs only in
