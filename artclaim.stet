@@ -9,15 +9,16 @@ import ./findings { Findings }
 import ./name { are_unalike, find_alike }
 import ./policy { Policy }
 import ./problem { Problem }
+import ./rounding { are_rounded }
 import ./settlement { Settlement, shows_change }
 import ./standing { Standing }
 import ./terms {
-  are_rounded, bears_a_deductible, is_within, takes_best_deductible, takes_one_deductible,
-  was_applied, is_candidate, would_pay, needs_warning,
+  bears_a_deductible, is_candidate, is_within, needs_warning, takes_best_deductible,
+  takes_one_deductible, was_applied, would_pay,
 }
 import ./year {
-  Event, SettledEvent, YearProblem, are_settled, settle_next, standing_after, stops_at, sums_up,
-  total_lost, total_paid, total_under,
+  Event, SettledEvent, YearProblem, are_settled, settle_next, standing_after, sums_up, total_lost,
+  total_paid, total_under,
 }
 
 // Settles all the damage that one event did, as if no other had come before it.

@@ -4,11 +4,12 @@ import ./assess { are_assessed, assess, covers_broken_sets }
 import ./findings { Findings }
 import ./policy { Policy, Term }
 import ./problem { Problem }
+import ./rounding { are_rounded, round_payments }
 import ./settlement { ObjectSettlement, Settlement, Step, losses_fit, shows_change, still_fit }
 import ./standing { Standing }
 import ./terms {
-  apply_terms, are_rounded, terms_stand, bears_a_deductible, is_within, needs_warning, pays_least,
-  round_payments, takes_best_deductible, takes_one_deductible, was_applied,
+  apply_terms, bears_a_deductible, is_within, needs_warning, pays_least, takes_best_deductible,
+  takes_one_deductible, terms_stand, was_applied,
 }
 
 // Settles an event that finds things standing as `before` says. It takes each yearly limit's amount

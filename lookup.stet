@@ -97,3 +97,11 @@ pub fn rows_due(scope: Scope, lines: [ObjectSettlement], index: Index) -> List<S
 
   rows_where(scope, index, lines, line => line.paid > 0)
 }
+
+// The same amounts, with zero for each line that's outside the scope.
+pub spec fn in_scope(cents: [Int], lines: [ObjectSettlement], scope: Scope) -> [Int] {
+  require cents.size == lines.size
+  claim result.size == lines.size
+
+  range_list(0, lines.size).map(i => if scope.covers(lines[i].object) { cents[i] } else { 0 })
+}

@@ -50,6 +50,12 @@ pub type TermKind =
   // event it acts as a `limit` of what the earlier events left of it.
   | yearly_limit
 
+// True if a term of that kind limits the sum that's paid for the objects in its scope.
+pub table is_group_limit(kind: TermKind) -> Bool {
+  :limit or :yearly_limit          => true
+  :deductible or :limit_per_object => false
+}
+
 // A provision that can lower what's paid for an event.
 pub data Term { clause: Clause, kind: TermKind, amount: Amount, scope: Scope }
 

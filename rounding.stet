@@ -1,6 +1,12 @@
 // Rounds each payment to a multiple of 0.05, once all the terms have been applied.
 
-part of terms
+part proofs/rounding
+
+import ./lookup { Index, covers_same_rows, in_scope, index_of, is_index_of, is_indexed, rows_where }
+import ./money { Amount, Money, are_ascending, picked, sum_is_picked }
+import ./policy { Clause, Policy, Scope, Term, is_group_limit }
+import ./settlement { ObjectSettlement, have_a_total, paid_under, shows_change }
+import ./terms { is_within }
 
 const smallest_coin: Amount = 0.05
 

@@ -1,7 +1,5 @@
 import ./artclaim { settle, settle_year }
-import ./findings { Findings, ObjectFinding }
-import ./money { Amount, Money }
-import ./policy { Policy, Term }
+import ./findings { Findings }
 import ./samples {
   deductible, destroyed, if_broken, insured, limit, limit_per_object, member, only, policy_for,
   restorable, yearly_limit,

@@ -1,17 +1,17 @@
 // Applies a policy's terms to what's due for each object.
 
-part deductible, rounding, warning, proofs/deductible, proofs/rounding, proofs/terms
+part deductible, warning, proofs/deductible, proofs/terms
 
 import ./lookup {
-  Index, are_rows_due, covers_row, covers_same_rows, dues_fit, index_of, is_index_of, is_indexed,
-  is_one_to_one, rows_due, rows_where,
+  Index, are_rows_due, covers_row, covers_same_rows, dues_fit, in_scope, index_of, is_index_of,
+  is_indexed, is_one_to_one, rows_due, rows_where,
 }
 import ./money {
-  Amount, Money, are_ascending, exact_shares, is_shared_out, nothing_is_shared, picked,
-  share_pro_rata, shares_add_up, shares_spread, sum_is_picked,
+  Amount, are_ascending, exact_shares, is_shared_out, nothing_is_shared, picked, share_pro_rata,
+  shares_add_up, shares_spread, sum_is_picked,
 }
-import ./policy { Clause, Policy, Scope, Term, TermKind }
-import ./settlement { ObjectSettlement, Reduction, Step, have_a_total, paid_under, shows_change }
+import ./policy { Policy, Scope, Term, is_group_limit }
+import ./settlement { ObjectSettlement, Reduction, Step, have_a_total, paid_under }
 
 // Applies all the limits and one deductible, in their stated order.
 pub fn apply_terms(edit lines: [ObjectSettlement], policy: Policy) -> List<Step> {
@@ -277,14 +277,6 @@ pub spec fn left_after(term: Term, left: [Int], dues: [Int], is_chosen: Bool) ->
   }
 
   range_list(0, left.size).map(i => left[i] - (cuts.get(i) else 0))
-}
-
-// The same amounts, with zero for each line that's outside the scope.
-pub spec fn in_scope(cents: [Int], lines: [ObjectSettlement], scope: Scope) -> [Int] {
-  require cents.size == lines.size
-  claim result.size == lines.size
-
-  range_list(0, lines.size).map(i => if scope.covers(lines[i].object) { cents[i] } else { 0 })
 }
 
 // The cents that the deductible at position `k` would take, if it were the policy's only one.

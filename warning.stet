@@ -38,11 +38,6 @@ pub spec fn leaves_due(term: Term, k: Int, line: ObjectSettlement) -> Bool {
   term.scope.covers(line.object) and line.due_before(k + 1) > 0
 }
 
-table is_group_limit(kind: TermKind) -> Bool {
-  :limit or :yearly_limit          => true
-  :deductible or :limit_per_object => false
-}
-
 // Returns whether each step needs a warning, once all the terms have been applied to the lines.
 fn order_warnings(
   lines: [ObjectSettlement],

@@ -1,7 +1,6 @@
-// Why rounding exceeds no limit, holds down only what it has to, and leaves true what was shown for
-// the terms.
+// Why rounding exceeds no limit, and holds down only what it has to.
 
-part of terms
+part of rounding
 
 spec fn floor_of(amount: Amount) -> Int { amount.units - amount.units % 5 }
 
@@ -330,38 +329,5 @@ proof fn tally_is_paid(
     sum_in(payments, earlier, term.scope) == paid_under(lines, term.scope)
   } by {
     sum_is_paid(earlier, lines, payments, term.scope)
-  }
-}
-
-// What was shown for the terms depends on the lines' working, which rounding leaves alone.
-pub proof fn terms_stand(
-  earlier: [ObjectSettlement],
-  lines: [ObjectSettlement],
-  terms: [Term],
-  steps: [Step],
-) {
-  require lines.size == earlier.size <= Size.max_items() and steps.size == terms.size
-  require every i, line in lines {
-    line.has_working_of(earlier[i])
-      and line.adds_up()
-      and earlier[i].adds_up()
-      and earlier[i].rounding is none
-      and if line.paid > 0 { earlier[i].paid > 0 }
-  }
-
-  require every k, term in terms { was_applied(earlier, term, k, steps[k], steps[k].cut > 0) }
-  require takes_best_deductible(earlier, terms, steps) and pays_least(earlier, terms)
-  require bears_a_deductible(earlier, terms, steps)
-  claim every k, term in terms { was_applied(lines, term, k, steps[k], steps[k].cut > 0) }
-  claim takes_best_deductible(lines, terms, steps) and pays_least(lines, terms)
-  claim bears_a_deductible(lines, terms, steps)
-  claim every k in 0..terms.size {
-    needs_warning(lines, terms, steps, k) == needs_warning(earlier, terms, steps, k)
-  }
-
-  same_trials(earlier, lines, terms)
-  prove every k, term in terms {
-    dues_before(lines, term.scope, k) == dues_before(earlier, term.scope, k)
-      and cuts_at(lines, k) == cuts_at(earlier, k)
   }
 }

@@ -400,3 +400,36 @@ proof fn warnings_change_nothing(
     }
   }
 }
+
+// What was shown for the terms depends on the lines' working, which rounding leaves alone.
+pub proof fn terms_stand(
+  earlier: [ObjectSettlement],
+  lines: [ObjectSettlement],
+  terms: [Term],
+  steps: [Step],
+) {
+  require lines.size == earlier.size <= Size.max_items() and steps.size == terms.size
+  require every i, line in lines {
+    line.has_working_of(earlier[i])
+      and line.adds_up()
+      and earlier[i].adds_up()
+      and earlier[i].rounding is none
+      and if line.paid > 0 { earlier[i].paid > 0 }
+  }
+
+  require every k, term in terms { was_applied(earlier, term, k, steps[k], steps[k].cut > 0) }
+  require takes_best_deductible(earlier, terms, steps) and pays_least(earlier, terms)
+  require bears_a_deductible(earlier, terms, steps)
+  claim every k, term in terms { was_applied(lines, term, k, steps[k], steps[k].cut > 0) }
+  claim takes_best_deductible(lines, terms, steps) and pays_least(lines, terms)
+  claim bears_a_deductible(lines, terms, steps)
+  claim every k in 0..terms.size {
+    needs_warning(lines, terms, steps, k) == needs_warning(earlier, terms, steps, k)
+  }
+
+  same_trials(earlier, lines, terms)
+  prove every k, term in terms {
+    dues_before(lines, term.scope, k) == dues_before(earlier, term.scope, k)
+      and cuts_at(lines, k) == cuts_at(earlier, k)
+  }
+}
