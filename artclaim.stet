@@ -13,9 +13,10 @@ import ./rounding { are_rounded }
 import ./settlement { Settlement, shows_change }
 import ./standing { Standing }
 import ./terms {
-  bears_a_deductible, is_candidate, is_within, needs_warning, takes_best_deductible,
-  takes_one_deductible, was_applied, would_pay,
+  bears_a_deductible, is_candidate, is_within, takes_best_deductible, takes_one_deductible,
+  was_applied, would_pay,
 }
+import ./warning { needs_warning }
 import ./year {
   Event, SettledEvent, YearProblem, are_settled, settle_next, standing_after, sums_up, total_lost,
   total_paid, total_under,

@@ -8,9 +8,10 @@ import ./rounding { are_rounded, round_payments }
 import ./settlement { ObjectSettlement, Settlement, Step, losses_fit, shows_change, still_fit }
 import ./standing { Standing }
 import ./terms {
-  apply_terms, bears_a_deductible, is_within, needs_warning, pays_least, takes_best_deductible,
+  apply_terms, bears_a_deductible, is_within, pays_least, takes_best_deductible,
   takes_one_deductible, terms_stand, was_applied,
 }
+import ./warning { needs_warning }
 
 // Settles an event that finds things standing as `before` says. It takes each yearly limit's amount
 // from the policy, so that has to be the one in force.

@@ -1,17 +1,18 @@
 // Applies a policy's terms to what's due for each object.
 
-part deductible, warning, proofs/deductible, proofs/terms
+part deductible, proofs/deductible, proofs/terms
 
 import ./lookup {
-  Index, are_rows_due, covers_row, covers_same_rows, dues_fit, in_scope, index_of, is_index_of,
-  is_indexed, is_one_to_one, rows_due, rows_where,
+  Index, are_rows_due, covers_row, dues_fit, in_scope, index_of, is_index_of, is_indexed,
+  is_one_to_one, rows_due, rows_where,
 }
 import ./money {
   Amount, are_ascending, exact_shares, is_shared_out, nothing_is_shared, picked, share_pro_rata,
   shares_add_up, shares_spread, sum_is_picked,
 }
-import ./policy { Policy, Scope, Term, is_group_limit }
+import ./policy { Policy, Scope, Term }
 import ./settlement { ObjectSettlement, Reduction, Step, have_a_total, paid_under }
+import ./warning { cuts_are_cited, holds, is_held_from, needs_warning, order_warnings }
 
 // Applies all the limits and one deductible, in their stated order.
 pub fn apply_terms(edit lines: [ObjectSettlement], policy: Policy) -> List<Step> {

@@ -1,6 +1,5 @@
 import ./artclaim { settle }
 import ./findings { Findings }
-import ./policy { Policy }
 import ./samples {
   deductible, destroyed, insured, limit, limit_per_object, only, policy_for, yearly_limit,
 }

@@ -1,6 +1,8 @@
 // Warns where the order of the limits may have cost the policyholder money.
 
-part of terms
+import ./lookup { Index, covers_same_rows, is_index_of, is_indexed, rows_where }
+import ./policy { Policy, Term, is_group_limit }
+import ./settlement { ObjectSettlement, Step }
 
 // True if the term at position `k` is a limit that holds the line's object.
 pub spec fn holds(term: Term, k: Int, step: Step, line: ObjectSettlement) -> Bool {
@@ -39,7 +41,7 @@ pub spec fn leaves_due(term: Term, k: Int, line: ObjectSettlement) -> Bool {
 }
 
 // Returns whether each step needs a warning, once all the terms have been applied to the lines.
-fn order_warnings(
+pub fn order_warnings(
   lines: [ObjectSettlement],
   index: Index,
   terms: [Term],
@@ -127,4 +129,13 @@ fn mark_held(
 
     is_held[row] = is_group_limit(term.kind) or lines[row].was_cut_by(position)
   }
+}
+
+spec fn cuts_only_in_scope(lines: [ObjectSettlement], term: Term, k: Int) -> Bool {
+  every line in lines { line.cut_by(k) == 0 or term.scope.covers(line.object) }
+}
+
+pub proof fn cuts_are_cited(lines: [ObjectSettlement], policy: Policy) {
+  require every line in lines { line.cites(policy, policy.terms.size) }
+  claim every k, term in policy.terms { cuts_only_in_scope(lines, term, k) }
 }

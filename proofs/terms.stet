@@ -359,15 +359,6 @@ proof fn unpaid_if_not_due(lines: [ObjectSettlement], scope: Scope, k: Int) {
   claim every line in lines { line.paid == 0 or not scope.covers(line.object) }
 }
 
-spec fn cuts_only_in_scope(lines: [ObjectSettlement], term: Term, k: Int) -> Bool {
-  every line in lines { line.cut_by(k) == 0 or term.scope.covers(line.object) }
-}
-
-proof fn cuts_are_cited(lines: [ObjectSettlement], policy: Policy) {
-  require every line in lines { line.cites(policy, policy.terms.size) }
-  claim every k, term in policy.terms { cuts_only_in_scope(lines, term, k) }
-}
-
 proof fn warnings_change_nothing(
   lines: [ObjectSettlement],
   terms: [Term],
