@@ -2,14 +2,12 @@
 
 part deductible, proofs/deductible, proofs/terms
 
+import ./cut { cuts_by, cuts_spread, deductible_lowers, is_right_cut, left_after, right_cut_leaves }
 import ./lookup {
   Index, are_rows_due, covers_row, dues_fit, in_scope, index_of, is_index_of, is_indexed,
   is_one_to_one, rows_due, rows_where,
 }
-import ./money {
-  Amount, are_ascending, exact_shares, is_shared_out, nothing_is_shared, picked, share_pro_rata,
-  shares_add_up, shares_spread, sum_is_picked,
-}
+import ./money { Amount, are_ascending, nothing_is_shared, picked, sum_is_picked }
 import ./policy { Policy, Scope, Term }
 import ./settlement { ObjectSettlement, Reduction, Step, have_a_total, paid_under }
 import ./warning { cuts_are_cited, holds, is_held_from, needs_warning, order_warnings }
@@ -137,24 +135,6 @@ fn apply(
   Step { clause: term.clause, due: dues.sum(), cut: cuts.sum() }
 }
 
-// Returns how much the term takes from each of the amounts that are due.
-fn cuts_by(term: Term, dues: [Amount], is_chosen: Bool) -> List<Amount> {
-  proved require dues.sum(due => due.units) <= Int.max_value() and dues.all(due => due > 0)
-  claim result.size == dues.size and every i, due in dues { result[i] <= due }
-  claim result.sum(cut => cut.units) <= dues.sum(due => due.units)
-  claim is_right_cut(term, dues.map(due => due.units), result.map(cut => cut.units), is_chosen)
-
-  match term.kind {
-    :deductible => share_pro_rata(if is_chosen { min(dues.sum(), term.amount) } else { 0 }, dues)
-    :limit | :yearly_limit => share_pro_rata(excess(dues.sum(), term.amount), dues)
-    :limit_per_object => dues.map(due => excess(due, term.amount))
-  }
-}
-
-fn excess(due: Amount, limit: Amount) -> Amount {
-  if due > limit { due - limit } else { 0 }
-}
-
 // Takes each cut off the line in its row.
 fn take_off(
   edit lines: [ObjectSettlement],
@@ -174,16 +154,6 @@ fn take_off(
     if amount > 0 {
       lines[rows[i]].reduce(Reduction { clause: term.clause, term: position, amount })
     }
-  }
-}
-
-// True if the term took what it should from these amounts, in cents. A deductible may be left out.
-pub spec fn is_right_cut(term: Term, dues: [Int], cuts: [Int], is_chosen: Bool) -> Bool {
-  amount = term.amount.units
-  cuts.size == dues.size and match term.kind {
-    :deductible => is_shared_out(if is_chosen { min(dues.sum(), amount) } else { 0 }, dues, cuts)
-    :limit | :yearly_limit => is_shared_out(max(dues.sum() - amount, 0), dues, cuts)
-    :limit_per_object => every i, due in dues { cuts[i] == max(due - amount, 0) }
   }
 }
 
@@ -262,22 +232,6 @@ pub spec fn left_with(lines: [ObjectSettlement], terms: [Term], deductible: Int?
   term = terms[k - 1]
   left = left_with(lines, terms, deductible, k - 1)
   left_after(term, left, in_scope(left, lines, term.scope), is_chosen: deductible == k - 1)
-}
-
-// The cents that one term leaves of `left`, of which `dues` are those in its scope.
-pub spec fn left_after(term: Term, left: [Int], dues: [Int], is_chosen: Bool) -> [Int] {
-  opaque
-
-  claim result.size == left.size
-
-  amount = term.amount.units
-  cuts = match term.kind {
-    :deductible => exact_shares(if is_chosen { min(dues.sum(), amount) } else { 0 }, dues)
-    :limit | :yearly_limit => exact_shares(max(dues.sum() - amount, 0), dues)
-    :limit_per_object => dues.map(due => max(due - amount, 0))
-  }
-
-  range_list(0, left.size).map(i => left[i] - (cuts.get(i) else 0))
 }
 
 // The cents that the deductible at position `k` would take, if it were the policy's only one.

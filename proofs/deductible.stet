@@ -128,20 +128,6 @@ proof fn trial_goes_on(
   right_cut_leaves(term, earlier.cents(), all_dues, all_cuts, trial.cents(), true)
 }
 
-proof fn right_cut_leaves(
-  term: Term,
-  before: [Int],
-  dues: [Int],
-  cuts: [Int],
-  after: [Int],
-  is_chosen: Bool,
-) {
-  require before.size == dues.size == after.size and is_right_cut(term, dues, cuts, is_chosen)
-  require every i, cents in after { cents == before[i] - cuts[i] }
-  claim after == left_after(term, before, dues, is_chosen)
-  claim after.sum() == before.sum() - cuts.sum()
-}
-
 proof fn limits_remain(limits: [Size], applied: Int, terms: [Term], position: Int) {
   require are_limits_from(limits, terms, 0) and 0 <= applied <= limits.size
   require 0 <= position < terms.size and terms[position].kind is :deductible
@@ -208,17 +194,4 @@ proof fn borne_in_full(lines: [ObjectSettlement], terms: [Term], k: Int) {
 
   spec left = left_with(lines, terms, none, k)
   deductible_lowers(terms[k], left, in_scope(left, lines, terms[k].scope))
-}
-
-proof fn deductible_lowers(term: Term, left: [Int], dues: [Int]) {
-  require term.kind is :deductible and left.size == dues.size <= Size.max_items()
-  require every due in dues { 0 <= due <= Int.max_value() }
-
-  spec taken = min(dues.sum(), term.amount.units)
-
-  claim left_after(term, left, dues, true).sum() == left.sum() - taken
-
-  shares_add_up(taken, dues)
-  spec cuts = exact_shares(taken, dues)
-  prove every i, cents in left_after(term, left, dues, true) { cents == left[i] - cuts[i] }
 }

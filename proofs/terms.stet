@@ -121,26 +121,6 @@ proof fn term_is_applied(
   limit_is_met(lines, term, all_dues, all_cuts, is_chosen)
 }
 
-proof fn cuts_spread(term: Term, dues: [Int], cuts: [Int], rows: [Size], is_chosen: Bool) {
-  require cuts.size == dues.size and are_ascending(rows, dues.size)
-  require every i, due in dues {
-    if any row in rows { row == i } { due > 0 } else { due == 0 and cuts[i] == 0 }
-  }
-
-  require is_right_cut(term, picked(dues, rows), picked(cuts, rows), is_chosen)
-  claim is_right_cut(term, dues, cuts, is_chosen)
-  claim dues.sum() == picked(dues, rows).sum() and cuts.sum() == picked(cuts, rows).sum()
-
-  // The rows hold all that's due and all that's cut, so the term sees the same amounts either way.
-  sum_is_picked(dues, rows)
-  sum_is_picked(cuts, rows)
-  prove every i, row in rows {
-    picked(dues, rows)[i] == dues[row] and picked(cuts, rows)[i] == cuts[row]
-  }
-
-  if term.kind is not :limit_per_object { shares_spread(cuts.sum(), dues, cuts, rows) }
-}
-
 proof fn past_is_kept(
   earlier: [ObjectSettlement],
   lines: [ObjectSettlement],
