@@ -4,6 +4,9 @@
 must only panic explicitly
 
 import ./assess { are_assessed, covers_broken_sets }
+import ./deductible {
+  bears_a_deductible, is_candidate, takes_best_deductible, takes_one_deductible, would_pay,
+}
 import ./event { settle_event }
 import ./findings { Findings }
 import ./name { are_unalike, find_alike }
@@ -12,10 +15,7 @@ import ./problem { Problem }
 import ./rounding { are_rounded }
 import ./settlement { Settlement, shows_change }
 import ./standing { Standing }
-import ./terms {
-  bears_a_deductible, is_candidate, is_within, takes_best_deductible, takes_one_deductible,
-  was_applied, would_pay,
-}
+import ./terms { is_within, was_applied }
 import ./warning { needs_warning }
 import ./year {
   Event, SettledEvent, YearProblem, are_settled, settle_next, standing_after, sums_up, total_lost,

@@ -1,16 +1,14 @@
 // Settles one event, alone or as a part of a year.
 
 import ./assess { are_assessed, assess, covers_broken_sets }
+import ./deductible { bears_a_deductible, pays_least, takes_best_deductible, takes_one_deductible }
 import ./findings { Findings }
 import ./policy { Policy, Term }
 import ./problem { Problem }
 import ./rounding { are_rounded, round_payments }
 import ./settlement { ObjectSettlement, Settlement, Step, losses_fit, shows_change, still_fit }
 import ./standing { Standing }
-import ./terms {
-  apply_terms, bears_a_deductible, is_within, pays_least, takes_best_deductible,
-  takes_one_deductible, terms_stand, was_applied,
-}
+import ./terms { apply_terms, is_within, terms_stand, was_applied }
 import ./warning { needs_warning }
 
 // Settles an event that finds things standing as `before` says. It takes each yearly limit's amount

@@ -1,13 +1,17 @@
 // Applies a policy's terms to what's due for each object.
 
-part deductible, proofs/deductible, proofs/terms
+part proofs/terms
 
-import ./cut { cuts_by, cuts_spread, deductible_lowers, is_right_cut, left_after, right_cut_leaves }
-import ./lookup {
-  Index, are_rows_due, covers_row, dues_fit, in_scope, index_of, is_index_of, is_indexed,
-  is_one_to_one, rows_due, rows_where,
+import ./cut { cuts_by, cuts_spread, is_right_cut, left_after, right_cut_leaves }
+import ./deductible {
+  bears_a_deductible, choice_stands, choose_deductible, is_best, is_right_choice, left_with,
+  pays_least, same_trials, same_until_taken, takes_best_deductible, takes_one_deductible, would_pay,
+  would_take,
 }
-import ./money { Amount, are_ascending, nothing_is_shared, picked, sum_is_picked }
+import ./lookup {
+  Index, are_rows_due, dues_fit, in_scope, index_of, is_index_of, is_indexed, rows_due,
+}
+import ./money { Amount, are_ascending, picked }
 import ./policy { Policy, Scope, Term }
 import ./settlement { ObjectSettlement, Reduction, Step, have_a_total, paid_under }
 import ./warning { cuts_are_cited, holds, is_held_from, needs_warning, order_warnings }
@@ -190,116 +194,6 @@ pub spec fn is_within(lines: [ObjectSettlement], term: Term) -> Bool {
     :limit | :yearly_limit => paid_under(lines, term.scope) <= term.amount.units
     :limit_per_object => every line in lines {
       if term.scope.covers(line.object) { line.paid <= term.amount }
-    }
-  }
-}
-
-// True if one of the deductibles, if there are any, is taken in full, and no two take anything.
-pub spec fn takes_one_deductible(terms: [Term], steps: [Step]) -> Bool {
-  steps.size == terms.size
-    and (terms.all(term => term.kind is not :deductible) or any k, term in terms {
-      term.kind is :deductible
-        and steps[k].cut == min(term.amount, steps[k].due)
-        and every j, other in terms {
-          if j != k and other.kind is :deductible { steps[j].cut == 0 }
-        }
-    })
-}
-
-// True if some deductible takes something, whenever one above zero covers an object that's paid.
-pub spec fn bears_a_deductible(lines: [ObjectSettlement], terms: [Term], steps: [Step]) -> Bool {
-  applies = any term in terms {
-    term.kind is :deductible
-      and term.amount > 0
-      and any line in lines { line.paid > 0 and term.scope.covers(line.object) }
-  }
-
-  steps.size == terms.size
-    and if applies {
-      any k, term in terms { term.kind is :deductible and steps[k].cut > 0 }
-    }
-}
-
-// The cents that would be due on each line before the term at position `k`, if the policy had only
-// its limits and the given deductible. Of the lines, this reads just the objects and what the cap
-// at the insured value left.
-pub spec fn left_with(lines: [ObjectSettlement], terms: [Term], deductible: Int?, k: Int) -> [Int] {
-  require lines.size <= Size.max_items()
-  claim result.size == lines.size
-
-  if not (0 < k <= terms.size) { return lines.map(line => line.due_before(0)) }
-
-  term = terms[k - 1]
-  left = left_with(lines, terms, deductible, k - 1)
-  left_after(term, left, in_scope(left, lines, term.scope), is_chosen: deductible == k - 1)
-}
-
-// The cents that the deductible at position `k` would take, if it were the policy's only one.
-pub spec fn would_take(lines: [ObjectSettlement], terms: [Term], k: Int) -> Int {
-  require lines.size <= Size.max_items() and 0 <= k < terms.size
-
-  min(
-    terms[k].amount.units,
-    in_scope(left_with(lines, terms, none, k), lines, terms[k].scope).sum(),
-  )
-}
-
-// The cents that the event would be paid before rounding, if the deductible at position `k` were
-// the only one.
-pub spec fn would_pay(lines: [ObjectSettlement], terms: [Term], k: Int) -> Int {
-  require lines.size <= Size.max_items()
-
-  left_with(lines, terms, k, terms.size).sum()
-}
-
-// True if the term at position `k` is a deductible that has something to take.
-pub spec fn is_candidate(lines: [ObjectSettlement], terms: [Term], k: Int) -> Bool {
-  require lines.size <= Size.max_items()
-
-  0 <= k < terms.size and terms[k].kind is :deductible and would_take(lines, terms, k) > 0
-}
-
-// True if the deductible at `j` would leave a lower payment than the one at `k`, or in a tie would
-// take more, or in another tie is listed first.
-pub spec fn outranks(lines: [ObjectSettlement], terms: [Term], j: Int, k: Int) -> Bool {
-  require lines.size <= Size.max_items() and 0 <= j < terms.size and 0 <= k < terms.size
-
-  if would_pay(lines, terms, j) != would_pay(lines, terms, k) {
-    would_pay(lines, terms, j) < would_pay(lines, terms, k)
-  } else if would_take(lines, terms, j) != would_take(lines, terms, k) {
-    would_take(lines, terms, j) > would_take(lines, terms, k)
-  } else {
-    j < k
-  }
-}
-
-// True if the deductible at position `k` has something to take, and no such other outranks it.
-pub spec fn is_best(lines: [ObjectSettlement], terms: [Term], k: Int) -> Bool {
-  require lines.size <= Size.max_items()
-
-  is_candidate(lines, terms, k) and every j in 0..terms.size {
-    if is_candidate(lines, terms, j) { not outranks(lines, terms, j, k) }
-  }
-}
-
-// True if the best deductible takes what it would as the only one, and the others take nothing.
-pub spec fn takes_best_deductible(lines: [ObjectSettlement], terms: [Term], steps: [Step]) -> Bool {
-  require lines.size <= Size.max_items()
-
-  steps.size == terms.size and every k, term in terms {
-    if term.kind is :deductible {
-      steps[k].cut.units == if is_best(lines, terms, k) { would_take(lines, terms, k) } else { 0 }
-    }
-  }
-}
-
-// True if no deductible that had something to take would have left less before rounding.
-pub spec fn pays_least(lines: [ObjectSettlement], terms: [Term]) -> Bool {
-  require lines.size <= Size.max_items()
-
-  every k in 0..terms.size {
-    if is_candidate(lines, terms, k) {
-      lines.sum(line => line.paid.units - line.rounded_by()) <= would_pay(lines, terms, k)
     }
   }
 }

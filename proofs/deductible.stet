@@ -1,6 +1,6 @@
 // Why a trial comes to what would be paid if its deductible were the policy's only one.
 
-part of terms
+part of deductible
 
 // True if no term has been applied to the lines yet, and the index finds all that the terms name.
 spec fn can_be_tried(lines: [ObjectSettlement], index: Index, terms: [Term]) -> Bool {
@@ -11,7 +11,7 @@ spec fn can_be_tried(lines: [ObjectSettlement], index: Index, terms: [Term]) -> 
     and every line in lines { line.adds_up() and line.due_before(0) == line.paid.units }
 }
 
-spec fn is_right_choice(lines: [ObjectSettlement], terms: [Term], chosen: Size?) -> Bool {
+pub spec fn is_right_choice(lines: [ObjectSettlement], terms: [Term], chosen: Size?) -> Bool {
   require lines.size <= Size.max_items()
 
   if chosen is some(k) {
@@ -136,7 +136,7 @@ proof fn limits_remain(limits: [Size], applied: Int, terms: [Term], position: In
 }
 
 // Until the deductible's turn, what's due is just what the limits leave.
-proof fn same_until_taken(lines: [ObjectSettlement], terms: [Term], deductible: Int, k: Int) {
+pub proof fn same_until_taken(lines: [ObjectSettlement], terms: [Term], deductible: Int, k: Int) {
   require lines.size <= Size.max_items() and 0 <= k <= deductible
   claim left_with(lines, terms, deductible, k) == left_with(lines, terms, none, k)
 
@@ -194,4 +194,65 @@ proof fn borne_in_full(lines: [ObjectSettlement], terms: [Term], k: Int) {
 
   spec left = left_with(lines, terms, none, k)
   deductible_lowers(terms[k], left, in_scope(left, lines, terms[k].scope))
+}
+
+// What would be due doesn't depend on which terms have been applied to the lines.
+proof fn same_start(
+  earlier: [ObjectSettlement],
+  lines: [ObjectSettlement],
+  terms: [Term],
+  deductible: Int?,
+  k: Int,
+) {
+  require lines.size == earlier.size <= Size.max_items() and 0 <= k <= terms.size
+  require every i, line in lines { line.starts_as(earlier[i]) }
+  claim left_with(lines, terms, deductible, k) == left_with(earlier, terms, deductible, k)
+
+  if k > 0 {
+    same_start(earlier, lines, terms, deductible, k - 1)
+    same_scope(earlier, lines, left_with(lines, terms, deductible, k - 1), terms[k - 1].scope)
+  }
+}
+
+proof fn same_scope(
+  earlier: [ObjectSettlement],
+  lines: [ObjectSettlement],
+  cents: [Int],
+  scope: Scope,
+) {
+  require lines.size == earlier.size == cents.size
+  require every i, line in lines { line.starts_as(earlier[i]) }
+  claim in_scope(cents, lines, scope) == in_scope(cents, earlier, scope)
+}
+
+pub proof fn choice_stands(
+  earlier: [ObjectSettlement],
+  lines: [ObjectSettlement],
+  terms: [Term],
+  chosen: Size?,
+) {
+  require lines.size == earlier.size <= Size.max_items()
+  require every i, line in lines { line.continues(earlier[i]) }
+  require is_right_choice(earlier, terms, chosen)
+  claim is_right_choice(lines, terms, chosen)
+
+  same_trials(earlier, lines, terms)
+}
+
+pub proof fn same_trials(earlier: [ObjectSettlement], lines: [ObjectSettlement], terms: [Term]) {
+  require lines.size == earlier.size <= Size.max_items()
+  require every i, line in lines { line.starts_as(earlier[i]) }
+  claim every k in 0..terms.size { would_take(lines, terms, k) == would_take(earlier, terms, k) }
+  claim every k in 0..terms.size { would_pay(lines, terms, k) == would_pay(earlier, terms, k) }
+
+  prove every k in 0..terms.size {
+    would_take(lines, terms, k) == would_take(earlier, terms, k)
+  } by {
+    same_start(earlier, lines, terms, none, k)
+    same_scope(earlier, lines, left_with(lines, terms, none, k), terms[k].scope)
+  }
+
+  prove every k in 0..terms.size { would_pay(lines, terms, k) == would_pay(earlier, terms, k) } by {
+    same_start(earlier, lines, terms, k, terms.size)
+  }
 }

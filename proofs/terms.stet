@@ -1,5 +1,5 @@
-// Why a term can skip the lines on which nothing is due, and why applying it leaves true what was
-// shown for the earlier ones.
+// Why a term can skip the lines on which nothing is due, why the steps take the deductible that was
+// chosen, and why later terms, warnings and rounding leave true what was shown for a term.
 
 part of terms
 
@@ -156,67 +156,6 @@ proof fn limit_stays_met(earlier: [ObjectSettlement], lines: [ObjectSettlement],
   require lines.size == earlier.size and is_within(earlier, term)
   require every i, line in lines { line.continues(earlier[i]) }
   claim is_within(lines, term)
-}
-
-// What would be due doesn't depend on which terms have been applied to the lines.
-proof fn same_start(
-  earlier: [ObjectSettlement],
-  lines: [ObjectSettlement],
-  terms: [Term],
-  deductible: Int?,
-  k: Int,
-) {
-  require lines.size == earlier.size <= Size.max_items() and 0 <= k <= terms.size
-  require every i, line in lines { line.starts_as(earlier[i]) }
-  claim left_with(lines, terms, deductible, k) == left_with(earlier, terms, deductible, k)
-
-  if k > 0 {
-    same_start(earlier, lines, terms, deductible, k - 1)
-    same_scope(earlier, lines, left_with(lines, terms, deductible, k - 1), terms[k - 1].scope)
-  }
-}
-
-proof fn same_scope(
-  earlier: [ObjectSettlement],
-  lines: [ObjectSettlement],
-  cents: [Int],
-  scope: Scope,
-) {
-  require lines.size == earlier.size == cents.size
-  require every i, line in lines { line.starts_as(earlier[i]) }
-  claim in_scope(cents, lines, scope) == in_scope(cents, earlier, scope)
-}
-
-proof fn choice_stands(
-  earlier: [ObjectSettlement],
-  lines: [ObjectSettlement],
-  terms: [Term],
-  chosen: Size?,
-) {
-  require lines.size == earlier.size <= Size.max_items()
-  require every i, line in lines { line.continues(earlier[i]) }
-  require is_right_choice(earlier, terms, chosen)
-  claim is_right_choice(lines, terms, chosen)
-
-  same_trials(earlier, lines, terms)
-}
-
-proof fn same_trials(earlier: [ObjectSettlement], lines: [ObjectSettlement], terms: [Term]) {
-  require lines.size == earlier.size <= Size.max_items()
-  require every i, line in lines { line.starts_as(earlier[i]) }
-  claim every k in 0..terms.size { would_take(lines, terms, k) == would_take(earlier, terms, k) }
-  claim every k in 0..terms.size { would_pay(lines, terms, k) == would_pay(earlier, terms, k) }
-
-  prove every k in 0..terms.size {
-    would_take(lines, terms, k) == would_take(earlier, terms, k)
-  } by {
-    same_start(earlier, lines, terms, none, k)
-    same_scope(earlier, lines, left_with(lines, terms, none, k), terms[k].scope)
-  }
-
-  prove every k in 0..terms.size { would_pay(lines, terms, k) == would_pay(earlier, terms, k) } by {
-    same_start(earlier, lines, terms, k, terms.size)
-  }
 }
 
 // At each step, what's due is what the limits and the chosen deductible leave.
