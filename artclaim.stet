@@ -4,9 +4,10 @@
 must only panic explicitly
 
 import ./assess { are_assessed, covers_broken_sets }
-import ./deductible {
-  bears_a_deductible, is_candidate, takes_best_deductible, takes_one_deductible, would_pay,
+import ./checks {
+  bear_out_total_losses, covers_touched_sets, restore_the_unharmed, stay_within_a_coin,
 }
+import ./deductible { bears_a_deductible, pays_least, takes_best_deductible, takes_one_deductible }
 import ./event { settle_event }
 import ./findings { Findings }
 import ./name { are_unalike, find_alike }
@@ -24,92 +25,28 @@ import ./year {
 
 // Settles all the damage that one event did, as if no other had come before it.
 export fn settle(policy: Policy, findings: Findings) -> Settlement fails Problem {
-  // The other claims would all hold of a call that never came back.
-  claim terminates
-
-  // Input is refused just if it contradicts itself, or a broken set's survivors have no finding.
-  spec is_valid = policy.is_valid() and findings.is_valid(policy)
-  spec insured_values = policy.insured_values()
-
-  claim succeeds == (is_valid and covers_broken_sets(policy, insured_values, findings))
-
-  // So a set that the event never touched doesn't hold up the claim.
-  spec covers_touched_sets = every object in policy.objects {
-    if object.set is some(name) and findings.damage_to(object) is not none {
-      findings.covers_set(name)
-    }
-  }
-
-  claim if is_valid and covers_touched_sets { succeeds }
-
-  // No set is paid in part because some of its members have it under another spelling.
-  claim if succeeds { policy.spells_sets_one_way() }
-
-  // A refusal never sends the caller looking for a mistake that isn't there.
-  claim if fails Problem(problem) {
-    problem.is_in_policy(policy) or problem.is_in_findings(policy, insured_values, findings)
-  }
-
-  // Each object's loss follows from the findings.
-  claim if succeeds {
-    are_assessed(result.objects.map(line => line.loss), policy, insured_values, findings)
-  }
-
-  // The policyholder is never given figures for a total loss that don't bear it out.
-  claim if succeeds {
-    every i, line in result.objects {
-      if line.loss.outcome is :not_worth_restoring(cost, lost_value, threshold) {
-        cost + lost_value >= threshold
-          and lost_value <= policy.objects[i].insured_value
-          and threshold <= policy.objects[i].insured_value
-      }
-    }
-  }
-
-  // An object that's found unharmed is restored, and has no loss of its own.
-  claim if succeeds {
-    every i, line in result.objects {
-      if findings.damage_to(policy.objects[i]) is some(:restorable(cost, depreciation))
-          and cost == 0
-          and depreciation == 0 {
-        line.loss.outcome is :restored and line.assessed == line.loss.set_loss
-      }
-    }
-  }
-
-  // Nor is any other written off for figures that come to nothing.
-  claim if succeeds {
-    every line in result.objects {
-      if line.loss.outcome is :not_worth_restoring(cost, lost_value, _) {
-        cost > 0 or lost_value > 0
-      }
-    }
-  }
-
-  // No object is paid above its insured value, and none loses more value than it had.
+  // The four rules in SPEC.md come first. No object is paid above its insured value.
   claim if succeeds {
     result.objects.size == policy.objects.size and every i, line in result.objects {
-      line.object == policy.objects[i].id
-        and line.paid <= policy.objects[i].insured_value
-        and line.loss.lost_value + line.loss.set_loss <= policy.objects[i].insured_value
+      line.object == policy.objects[i].id and line.paid <= policy.objects[i].insured_value
     }
   }
 
-  // The cap at the insured value takes only the excess.
+  // Loss to a set is never counted twice, so no object loses more value than it had.
   claim if succeeds {
     every i, line in result.objects {
-      line.due_before(0) == min(line.assessed, policy.objects[i].insured_value).units
+      line.loss.lost_value + line.loss.set_loss <= policy.objects[i].insured_value
     }
   }
+
+  // The deductible is taken once.
+  claim if succeeds { takes_one_deductible(policy.terms, result.steps) }
 
   // Paid and unpaid amounts add up to the assessed loss, with a clause for every reduction.
   claim if succeeds {
-    every line in result.objects { line.adds_up() and line.cites(policy, policy.terms.size) }
-  }
-
-  // The working reads in the order that it was done, and has no empty or repeated entries.
-  claim if succeeds {
-    every line in result.objects { line.is_in_order() }
+    every line in result.objects {
+      line.adds_up() and line.cites(policy, policy.terms.size) and line.is_in_order()
+    }
   }
 
   claim if succeeds {
@@ -118,79 +55,76 @@ export fn settle(policy: Policy, findings: Findings) -> Settlement fails Problem
       and result.paid.units + result.unpaid.units == result.assessed.units
   }
 
-  // Each term takes just what it has to from what the earlier ones left, and no limit is exceeded.
+  // Losses: each follows from the findings.
+  spec values = policy.insured_values()
+
   claim if succeeds {
-    result.steps.size == policy.terms.size and every k, step in result.steps {
-      was_applied(result.objects, policy.terms[k], k, step, is_chosen: step.cut > 0)
+    are_assessed(result.objects.map(line => line.loss), policy, values, findings)
+  }
+
+  // This is a plain check on `are_assessed`.
+  claim if succeeds {
+    bear_out_total_losses(result.objects, policy)
+      and restore_the_unharmed(result.objects, policy, findings)
+  }
+
+  // Limits: the cap and then each term take just what they have to, and no limit is exceeded.
+  claim if succeeds {
+    every i, line in result.objects {
+      line.due_before(0) == min(line.assessed, policy.objects[i].insured_value).units
     }
   }
 
   claim if succeeds {
-    every term in policy.terms { is_within(result.objects, term) }
+    result.steps.size == policy.terms.size and every k, step in result.steps {
+      was_applied(result.objects, policy.terms[k], k, step, is_chosen: step.cut > 0)
+        and is_within(result.objects, policy.terms[k])
+    }
   }
 
-  // A warning is on just the group limits whose objects later limits hold in part.
+  // Warnings: one is on just the group limits whose objects later limits hold in part.
   claim if succeeds {
     every k, step in result.steps {
       step.has_order_warning == needs_warning(result.objects, policy.terms, result.steps, k)
     }
   }
 
-  // The deductible is taken once.
-  claim if succeeds { takes_one_deductible(policy.terms, result.steps) }
-
-  // It's the one that leaves the lowest payment, or in a tie takes the most, or then is the first.
+  // Which deductible: the one that leaves the lowest payment, then takes the most, then is first.
   claim if succeeds {
     takes_best_deductible(result.objects, policy.terms, result.steps)
   }
 
-  // No deductible that had something to take would have left a lower payment before rounding.
+  // This is a plain check on `takes_best_deductible`.
   claim if succeeds {
-    every k in 0..policy.terms.size {
-      if is_candidate(result.objects, policy.terms, k) {
-        result.objects.sum(line => line.paid.units - line.rounded_by())
-          <= would_pay(result.objects, policy.terms, k)
-      }
-    }
+    pays_least(result.objects, policy.terms)
+      and bears_a_deductible(result.objects, policy.terms, result.steps)
   }
 
-  // However it's chosen, some deductible is borne if any one covers an object that's paid.
-  claim if succeeds {
-    bears_a_deductible(result.objects, policy.terms, result.steps)
-  }
-
-  // Under a rounding clause, each payment is a multiple of 0.05, and less than 0.05 from what the
-  // terms left. Without one, it's just what they left.
-  claim if succeeds {
-    every line in result.objects {
-      change = line.paid.units - line.due_before(policy.terms.size)
-      shows_change(line.rounding, change, policy.rounding_clause)
-        and if policy.rounding_clause is none {
-          change == 0
-        } else {
-          line.paid.units % 5 == 0 and -5 < change < 5
-        }
-    }
-  }
-
-  // It's the nearest multiple, unless that would break a rule.
+  // Rounding: each payment is the nearest multiple that breaks no rule, and the event's rounding is
+  // the sum of the objects'.
   claim if succeeds { are_rounded(result.objects, policy) }
-
-  // Rounding never pays for more than was lost.
   claim if succeeds {
-    every line in result.objects { line.paid <= line.assessed }
+    change = result.objects.sum(line => line.rounded_by())
+    shows_change(result.rounding, change, policy.rounding_clause)
   }
 
-  // The event's rounding is the sum of the objects'.
-  claim if succeeds {
-    shows_change(
-      result.rounding,
-      result.objects.sum(line => line.rounded_by()),
-      policy.rounding_clause,
-    )
+  // This is a plain check on `are_rounded`.
+  claim if succeeds { stay_within_a_coin(result.objects, policy) }
+
+  // Refusals: input is refused just if it contradicts itself, or a broken set's survivors have no
+  // finding, and the problem that's given is one that it really has.
+  spec is_valid = policy.is_valid() and findings.is_valid(policy)
+
+  claim succeeds == (is_valid and covers_broken_sets(policy, values, findings))
+  claim if fails Problem(problem) {
+    problem.is_in_policy(policy) or problem.is_in_findings(policy, values, findings)
   }
 
-  // It's the same working as for a year's first event.
+  // This is a plain check on `covers_broken_sets`.
+  claim if is_valid and covers_touched_sets(policy, findings) { succeeds }
+
+  // The call comes back, with the same working as for a year's first event.
+  claim terminates
   claim if succeeds {
     settle_event(policy, Standing(policy), findings) returns same and identical(same, result)
   }
@@ -202,46 +136,32 @@ export fn settle(policy: Policy, findings: Findings) -> Settlement fails Problem
 // Settles each of a year's events under the policy as it's written. They have to be in the order
 // that they happened.
 export fn settle_year(policy: Policy, events: [Event]) -> List<SettledEvent> fails YearProblem {
-  claim terminates
-
-  // A year is refused just if it has a problem, and the refusal says truly where that is.
-  claim if succeeds {
-    policy.is_valid() and events.all_distinct(event => event.name)
-  }
-
-  claim if fails YearProblem(problem) { problem.is_true_of(policy, events) }
-
-  // No set is paid in part because some of its members have it under another spelling.
-  claim if succeeds { policy.spells_sets_one_way() }
-
-  // No event is paid twice because it was entered again under another spelling.
-  claim if succeeds { are_unalike(events.map(event => event.name)) }
-
   // Each event keeps every rule for an event, from what the one before it left.
   claim if succeeds {
     result.size == events.size and are_settled(result, policy, events)
   }
 
-  // The first is worked out just as `settle` does it.
-  claim if succeeds and events.size > 0 {
-    settle_event(policy, Standing(policy), events[0].findings) returns same
-      and identical(same, result[0].settlement)
-  }
-
-  // Nothing else goes into an event's settlement, and so no later event does.
+  // Over the whole year, no object is paid above its insured value or loses more value than it had,
+  // and no yearly limit is exceeded. These are plain checks on `sums_up`, below.
   claim if succeeds {
-    every e, settled in result {
-      settle_next(policy, standing_after(result, e, policy), events[e]) returns same
-        and identical(same, settled)
+    every i, object in policy.objects {
+      total_paid(result, i) <= object.insured_value.units
+        and total_lost(result, i) <= object.insured_value.units
     }
   }
 
-  // The figures after each event account for it and all the earlier ones, as the policy is written.
+  claim if succeeds {
+    every term in policy.terms {
+      if term.kind is :yearly_limit { total_under(result, term.scope) <= term.amount.units }
+    }
+  }
+
+  // Standing: the figures after each event account for it and all the earlier ones, and an object's
+  // cover left is exactly the cap that the next event puts on it.
   claim if succeeds {
     every e, settled in result { sums_up(settled.standing, result[..e + 1], policy) }
   }
 
-  // An object's cover left is exactly the cap that the next event puts on it.
   claim if succeeds {
     every e in 1..result.size {
       every i, line in result[e].settlement.objects {
@@ -250,20 +170,30 @@ export fn settle_year(policy: Policy, events: [Event]) -> List<SettledEvent> fai
     }
   }
 
-  // Over the whole year, no object is paid above its insured value or loses more value than it had.
+  // Order: the first event is worked out just as `settle` does it, and each from only the standing
+  // before it. proved.stet shows from these that no event changes an earlier one.
+  claim if succeeds and events.size > 0 {
+    settle_event(policy, Standing(policy), events[0].findings) returns same
+      and identical(same, result[0].settlement)
+  }
+
   claim if succeeds {
-    every i, object in policy.objects {
-      total_paid(result, i) <= object.insured_value.units
-        and total_lost(result, i) <= object.insured_value.units
+    every e, settled in result {
+      settle_next(policy, standing_after(result, e, policy), events[e]) returns same
+        and identical(same, settled)
     }
   }
 
-  // No yearly limit is exceeded.
+  // Refusals: a year is refused just if it has a problem, and the refusal says truly where that is.
+  // So no event is paid twice because it was entered again under a name that's alike.
   claim if succeeds {
-    every term in policy.terms {
-      if term.kind is :yearly_limit { total_under(result, term.scope) <= term.amount.units }
-    }
+    policy.is_valid() and are_unalike(events.map(event => event.name))
   }
+
+  claim if fails YearProblem(problem) { problem.is_true_of(policy, events) }
+
+  // The other claims would all hold of a call that never came back.
+  claim terminates
 
   policy.check() catch problem { fail YearProblem.in_policy(problem) }
   if find_alike(events.map(event => event.name)) is some((_, later)) {
