@@ -8,8 +8,17 @@ pub fn money(amount: impl ToString) -> Money {
     amount.to_string().parse().unwrap()
 }
 
+pub fn cents(units: i64) -> Money {
+    Money::from_units(units)
+}
+
 pub fn percent(rate: impl ToString) -> Percent {
     rate.to_string().parse().unwrap()
+}
+
+/// The id of an object in a large collection.
+pub fn inventory_id(i: usize) -> String {
+    format!("inv. {i}")
 }
 
 pub fn insured(id: &str, value: impl ToString) -> InsuredObject {
@@ -27,6 +36,11 @@ pub fn term(clause: &str, kind: TermKind, amount: impl ToString, scope: Scope) -
 /// Its clause on insured values is "Art. 8".
 pub fn policy_for(objects: impl IntoIterator<Item = InsuredObject>) -> Policy {
     Policy::with_defaults(objects.into_iter().collect(), "Art. 8".into())
+}
+
+/// Adds the rounding clause "Art. 20".
+pub fn with_rounding(policy: Policy) -> Policy {
+    Policy { rounding_clause: Some("Art. 20".into()), ..policy }
 }
 
 pub fn destroyed(object: &str) -> ObjectFinding {
