@@ -1,14 +1,8 @@
-//! Checks that the policyholder can read the right amounts off a statement.
-#[path = "../src/statement.rs"]
-mod statement;
+//! Checks that the policyholder can read the right amounts off the statement for one event.
+mod common;
 
+use common::written::*;
 use stet_artclaim::*;
-
-fn written(policy: &Policy, findings: &Findings) -> String {
-    let mut text = Vec::new();
-    statement::write(&mut text, &settle(policy, findings).unwrap()).unwrap();
-    String::from_utf8(text).unwrap()
-}
 
 /// Returns the statement for a painting that's destroyed under one limit.
 fn statement_for(insured_value: Money, clause: &str, limit: Money) -> String {
@@ -72,12 +66,6 @@ fn statement_for_set(costs: &[&str], terms: &[Term]) -> String {
 
     let sets = vec![SetFinding { set: "vases".into(), depreciation: "50".parse().unwrap() }];
     written(&policy, &Findings { objects, sets })
-}
-
-/// Adds up the cents in the rows whose labels start with those words.
-fn total(section: &str, words: &str) -> i64 {
-    let rows = section.lines().filter(|line| line.trim_start().starts_with(words));
-    rows.map(|row| row.rsplit(' ').next().unwrap().parse::<Money>().unwrap().units()).sum()
 }
 
 #[test]
@@ -161,55 +149,6 @@ fn a_warning_is_printed_for_just_the_limits_that_carry_one() {
     assert!(!under(&[&paper, &event]).contains("Warning"));
 }
 
-fn written_year(policy: &Policy, events: &[Event]) -> String {
-    let mut text = Vec::new();
-    statement::write_year(&mut text, policy, &settle_year(policy, events).unwrap()).unwrap();
-    String::from_utf8(text).unwrap()
-}
-
-#[test]
-fn a_year_shows_each_object_with_a_loss_even_if_unpaid_and_each_yearly_limit_even_if_unused() {
-    let object = |id: &str| InsuredObject::with_defaults(id.into(), "1000".parse().unwrap());
-    let term = |clause: &str, kind, amount: &str, id: &str| Term {
-        clause: clause.into(),
-        kind,
-        amount: amount.parse().unwrap(),
-        scope: Scope::Objects([id.into()].into()),
-    };
-    let policy = Policy {
-        terms: vec![
-            term("Art. 9", TermKind::Limit, "0", "oil"),
-            term("Art. 13", TermKind::YearlyLimit, "500", "bust"),
-        ],
-        ..Policy::with_defaults(vec![object("bust"), object("oil")], "Art. 8".into())
-    };
-    let damage =
-        Damage::Restorable { cost: "50".parse().unwrap(), depreciation: "10".parse().unwrap() };
-    let findings = Findings::with_defaults(vec![ObjectFinding { object: "oil".into(), damage }]);
-
-    let text = written_year(&policy, &[Event { name: "pipe".into(), findings: findings.clone() }]);
-    let as_alone = format!("Event: pipe\n\n{}\n", written(&policy, &findings));
-    assert_eq!(
-        text.strip_prefix(&as_alone).unwrap(),
-        concat!(
-            "After this event\n",
-            "  Remaining value of oil                            900.00\n",
-            "  Paid so far for oil                                 0.00\n",
-            "  Cover left for oil, before limits                 900.00\n",
-            "  Left of Art. 13                                   500.00\n",
-        )
-    );
-}
-
-#[test]
-fn a_year_with_no_loss_and_no_yearly_limit_adds_no_figures() {
-    let policy = Policy::with_defaults(vec![], "Art. 8".into());
-    let findings = Findings::with_defaults(vec![]);
-    let expected = format!("Event: alarm\n\n{}", written(&policy, &findings));
-    assert_eq!(written_year(&policy, &[Event { name: "alarm".into(), findings }]), expected);
-    assert_eq!(written_year(&policy, &[]), "");
-}
-
 /// Objects that are restored at these costs, under a deductible and the rounding clause "Art. 20".
 fn rounded_claim(deductible: &str, costs: &[(&str, &str)]) -> (Policy, Findings) {
     let objects = costs
@@ -289,226 +228,5 @@ fn rounding_has_a_row_unless_it_comes_to_nothing_even_if_nothing_is_paid() {
     assert!(!rounded_statement("700", &[("painting", "700.05")]).contains("Art. 20"));
     for section in rounded_statement("700", &[("painting", "700.02")]).split("\n\n") {
         assert_eq!((total(section, "Less Art. 20"), total(section, "Paid")), (2, 0), "\n{section}");
-    }
-}
-
-#[test]
-fn a_year_shows_the_rounding_and_goes_by_the_rounded_payment() {
-    let (policy, findings) = rounded_claim("700", &[("painting", "1234.53")]);
-    let text = written_year(&policy, &[Event { name: "pipe".into(), findings }]);
-    let (object, rest) = text.split_once("Whole event").unwrap();
-    assert_eq!([object, rest].map(|part| total(part, "Plus Art. 20")), [2, 2], "\n{text}");
-    assert_eq!(total(rest, "Paid so far for painting"), 534_55, "\n{text}");
-}
-
-/// The painting is insured for 100,000, and the drawing after it for 400,000.
-fn pictures(terms: &[Term]) -> Policy {
-    let objects = [("painting", "100000"), ("drawing", "400000")]
-        .map(|(id, value)| InsuredObject::with_defaults(id.into(), value.parse().unwrap()));
-    Policy { terms: terms.into(), ..Policy::with_defaults(objects.into(), "Art. 8".into()) }
-}
-
-fn restorable(cost: &str, depreciation: &str) -> Damage {
-    Damage::Restorable { cost: cost.parse().unwrap(), depreciation: depreciation.parse().unwrap() }
-}
-
-fn event(name: &str, object: &str, damage: Damage) -> Event {
-    let findings = Findings::with_defaults(vec![ObjectFinding { object: object.into(), damage }]);
-    Event { name: name.into(), findings }
-}
-
-/// Returns the label and the amount of each row that follows the year's last event.
-fn rows_after(text: &str) -> Vec<(&str, &str)> {
-    let rows = text.rsplit_once("After this event\n").unwrap().1.lines();
-    rows.map(|row| row.rsplit_once(' ').unwrap())
-        .map(|(label, amount)| (label.trim(), amount))
-        .collect()
-}
-
-#[test]
-fn an_object_that_keeps_its_value_can_have_no_cover_left() {
-    let events = [("pipe", "60000"), ("fire", "40000")]
-        .map(|(name, cost)| event(name, "painting", restorable(cost, "0")));
-    assert_eq!(
-        rows_after(&written_year(&pictures(&[]), &events)),
-        [
-            ("Remaining value of painting", "100000.00"),
-            ("Paid so far for painting", "100000.00"),
-            ("Cover left for painting, before limits", "0.00"),
-        ]
-    );
-}
-
-fn term(clause: &str, kind: TermKind, amount: &str, scope: Scope) -> Term {
-    Term { clause: clause.into(), kind, amount: amount.parse().unwrap(), scope }
-}
-
-/// Returns what the cap would leave of the painting's loss, if one more event destroyed it.
-fn next_cap(policy: &Policy, events: &[Event]) -> Money {
-    let events = [events, &[event("last", "painting", Damage::Destroyed)]].concat();
-    let year = match settle_year(policy, &events) {
-        Err(stet::Error::Failed(YearProblem::InEvent {
-            problem: Problem::ObjectIsGone(_),
-            ..
-        })) => return Money::from_units(0),
-        result => result.unwrap(),
-    };
-
-    let line = &year.last().unwrap().settlement.objects[0];
-    let caps = line.reductions.iter().filter(|reduction| reduction.term.is_none());
-    Money::from_units(line.assessed.units() - caps.map(|cap| cap.amount.units()).sum::<i64>())
-}
-
-#[test]
-fn the_cover_that_is_shown_is_what_the_next_event_can_pay_before_any_term() {
-    let repairs = [("1234.53", "0"), ("60000", "0"), ("0", "50"), ("40000", "10")]
-        .map(|(cost, depreciation)| restorable(cost, depreciation));
-    for kind in [TermKind::Deductible, TermKind::Limit, TermKind::YearlyLimit] {
-        for rounding_clause in [None, Some("Art. 20".into())] {
-            let terms = [term("Art. 9", kind, "10000.01", Scope::AllObjects)];
-            let policy = Policy { rounding_clause, ..pictures(&terms) };
-            for first in &repairs {
-                for second in repairs.iter().chain([&Damage::Destroyed]) {
-                    let events = [("pipe", first), ("fire", second)]
-                        .map(|(name, damage)| event(name, "painting", damage.clone()));
-                    for so_far in [&events[..1], &events] {
-                        let text = written_year(&policy, so_far);
-                        let cap = next_cap(&policy, so_far).to_string();
-                        let row = ("Cover left for painting, before limits", cap.as_str());
-                        assert_eq!(rows_after(&text).get(2), Some(&row), "\n{text}");
-                    }
-                }
-            }
-        }
-    }
-}
-
-fn only(ids: &[&str]) -> Scope {
-    Scope::Objects(ids.iter().map(|&id| id.into()).collect())
-}
-
-#[test]
-fn yearly_limits_that_share_a_clause_give_their_place_and_their_scope() {
-    let policy = pictures(&[
-        term("Art. 11", TermKind::Deductible, "1000", Scope::AllObjects),
-        term("Art. 13", TermKind::YearlyLimit, "10000", only(&["drawing"])),
-        term("Art. 13", TermKind::YearlyLimit, "15000", only(&["drawing", "painting"])),
-        term("Art. 13", TermKind::YearlyLimit, "20000", Scope::AllObjects),
-        term("Art. 14", TermKind::YearlyLimit, "50000", Scope::AllObjects),
-    ]);
-    let text = written_year(&policy, &[event("pipe", "drawing", restorable("7000", "0"))]);
-    assert_eq!(
-        rows_after(&text),
-        [
-            ("Remaining value of drawing", "400000.00"),
-            ("Paid so far for drawing", "6000.00"),
-            ("Cover left for drawing, before limits", "394000.00"),
-            ("Left of Art. 13 (term 2: drawing)", "4000.00"),
-            ("Left of Art. 13 (term 3: painting and 1 more)", "9000.00"),
-            ("Left of Art. 13 (term 4: all objects)", "14000.00"),
-            ("Left of Art. 14", "44000.00"),
-        ]
-    );
-}
-
-#[test]
-fn every_yearly_limit_has_a_row_of_its_own_whatever_the_other_terms_are() {
-    let mut policy = pictures(&[]);
-    policy.objects.push(InsuredObject::with_defaults("bust".into(), "1000".parse().unwrap()));
-    let mut choices = Vec::new();
-    for (scope, words) in [
-        (Scope::AllObjects, "all objects"),
-        (only(&[]), "no objects"),
-        (only(&["bust"]), "bust"),
-        (only(&["bust", "drawing"]), "drawing and 1 more"),
-        (only(&["bust", "drawing", "painting"]), "painting and 2 more"),
-    ] {
-        choices.push((term("Art. 13", TermKind::YearlyLimit, "500", scope.clone()), words));
-        choices.push((term("ART. 13", TermKind::YearlyLimit, "600", scope.clone()), words));
-        choices.push((term("Art. 13", TermKind::Limit, "700", scope), words));
-    }
-
-    let events = [event("pipe", "bust", restorable("100", "0"))];
-    let n = choices.len();
-    for draw in 0..n.pow(3) {
-        let drawn = [draw % n, draw / n % n, draw / n / n].map(|i| &choices[i]);
-        policy.terms = drawn.iter().map(|(term, _)| term.clone()).collect();
-        let text = written_year(&policy, &events);
-        let labels: Vec<_> = rows_after(&text)[3..].iter().map(|&(label, _)| label).collect();
-        assert!((0..labels.len()).all(|i| !labels[..i].contains(&labels[i])), "\n{text}");
-
-        let yearly =
-            || (1..).zip(drawn).filter(|(_, (term, _))| term.kind == TermKind::YearlyLimit);
-        let expected = yearly().map(|(place, (Term { clause, .. }, words))| {
-            match yearly().filter(|(_, (other, _))| other.clause == *clause).count() {
-                1 => format!("Left of {clause}"),
-                _ => format!("Left of {clause} (term {place}: {words})"),
-            }
-        });
-        assert_eq!(labels, expected.collect::<Vec<_>>(), "\n{text}");
-    }
-}
-
-#[test]
-fn a_line_break_in_a_name_is_printed_as_a_space_and_returned_as_it_is() {
-    let (id, name) = ("vase\nPaid 99999.00", "pipe\r\nMarch");
-    let vase = InsuredObject::with_defaults(id.into(), "100".parse().unwrap());
-    let policy = Policy::with_defaults(vec![vase], "Art. 8".into());
-    let events = [event(name, id, Damage::Destroyed)];
-
-    let text = written(&policy, &events[0].findings);
-    assert_eq!(text.lines().next(), Some("vase Paid 99999.00: total loss, destroyed"));
-    assert_eq!(written_year(&policy, &events).lines().next(), Some("Event: pipe  March"));
-    assert_eq!(settle(&policy, &events[0].findings).unwrap().objects[0].object, id);
-    assert_eq!(settle_year(&policy, &events).unwrap()[0].name, name);
-}
-
-/// Returns both statements for a claim that has every kind of row, with this in every name.
-fn statements_with(infix: &str) -> String {
-    let name = |start: &str| format!("{start}<{infix}>");
-    let [left, right] = ["left", "right"].map(name);
-    let vase = |id: &String| InsuredObject {
-        set: Some(name("vases")),
-        ..InsuredObject::with_defaults(id.clone(), "1000".parse().unwrap())
-    };
-    let policy = Policy {
-        terms: vec![
-            term(&name("wide"), TermKind::Limit, "1500", Scope::AllObjects),
-            term(&name("shared"), TermKind::YearlyLimit, "100.02", only(&[&left])),
-            term(&name("shared"), TermKind::YearlyLimit, "5000", only(&[&left, &right])),
-            term(&name("alone"), TermKind::YearlyLimit, "5000", Scope::AllObjects),
-        ],
-        rounding_clause: Some(name("coins")),
-        ..Policy::with_defaults(vec![vase(&left), vase(&right)], name("value"))
-    };
-
-    let mut pipe = event(&name("pipe"), &left, Damage::Destroyed);
-    pipe.findings.objects.push(ObjectFinding { object: right, damage: restorable("650", "10") });
-    pipe.findings.sets.push(SetFinding { set: name("vases"), depreciation: "50".parse().unwrap() });
-    written(&policy, &pipe.findings) + &written_year(&policy, &[pipe])
-}
-
-#[test]
-fn no_character_in_any_name_can_add_a_line() {
-    let plain = statements_with("_");
-    for words in [
-        "Event: pipe<_>",
-        "left<_>: total loss",
-        "Less value<_>",
-        "Less wide<_>, on",
-        "Less coins<_>",
-        "Warning about wide<_>",
-        "Cover left for right<_>",
-        "Left of shared<_> (term 3: left<_> and 1 more)",
-        "Left of alone<_>",
-    ] {
-        assert!(plain.contains(words), "{words} isn't in\n{plain}");
-    }
-
-    for c in ('\0'..='\u{ff}').chain('\u{2000}'..='\u{206f}').chain(['\u{308}', '\u{1f3fa}']) {
-        let is_blanked =
-            matches!(c, '\0'..='\u{1f}' | '\u{7f}'..='\u{9f}' | '\u{2028}' | '\u{2029}');
-        let shown = if is_blanked { ' ' } else { c }.to_string();
-        assert!(statements_with(&c.to_string()) == plain.replace('_', &shown), "with {c:?}");
     }
 }

@@ -1,10 +1,8 @@
 //! Checks that many narrow terms take about as long as one wide one, and a year as long as its
 //! events. Both are timed in the same run, so the machine's speed doesn't matter.
 mod common;
-#[path = "../src/statement.rs"]
-mod statement;
 
-use common::*;
+use common::{written::statement, *};
 use std::time::{Duration, Instant};
 use stet_artclaim::*;
 

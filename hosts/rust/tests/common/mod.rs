@@ -2,6 +2,8 @@
 //! the library's samples.tests. An amount or a rate can be given as 700, as "700.05" or as itself.
 #![allow(dead_code)] // Each file of tests uses only some of them.
 
+pub mod written;
+
 use stet_artclaim::*;
 
 pub fn money(amount: impl ToString) -> Money {
@@ -33,9 +35,19 @@ pub fn term(clause: &str, kind: TermKind, amount: impl ToString, scope: Scope) -
     Term { clause: clause.into(), kind, amount: money(amount), scope }
 }
 
+pub fn only(ids: &[&str]) -> Scope {
+    Scope::Objects(ids.iter().map(|&id| id.into()).collect())
+}
+
 /// Its clause on insured values is "Art. 8".
 pub fn policy_for(objects: impl IntoIterator<Item = InsuredObject>) -> Policy {
     Policy::with_defaults(objects.into_iter().collect(), "Art. 8".into())
+}
+
+/// The painting is insured for 100,000, and the drawing after it for 400,000.
+pub fn pictures(terms: &[Term]) -> Policy {
+    let objects = [insured("painting", 100_000), insured("drawing", 400_000)];
+    Policy { terms: terms.into(), ..policy_for(objects) }
 }
 
 /// Adds the rounding clause "Art. 20".
