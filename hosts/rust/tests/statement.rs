@@ -1,28 +1,41 @@
 //! Checks that the policyholder can read the right amounts off the statement for one event.
 mod common;
 
-use common::written::*;
+use common::{written::*, *};
 use stet_artclaim::*;
 
 /// Returns the statement for a painting that's destroyed under one limit.
-fn statement_for(insured_value: Money, clause: &str, limit: Money) -> String {
-    let painting = InsuredObject::with_defaults("painting".into(), insured_value);
-    let mut policy = Policy::with_defaults(vec![painting], "Art. 8".into());
-    policy.terms.push(Term {
-        clause: clause.into(),
-        kind: TermKind::Limit,
-        amount: limit,
-        scope: Scope::AllObjects,
-    });
+fn limited_statement(insured_value: Money, clause: &str, limit: Money) -> String {
+    let terms = vec![term(clause, TermKind::Limit, limit, Scope::AllObjects)];
+    let policy = Policy { terms, ..policy_for([insured("painting", insured_value)]) };
+    written(&policy, &found([destroyed("painting")]))
+}
 
-    let finding = ObjectFinding { object: "painting".into(), damage: Damage::Destroyed };
-    written(&policy, &Findings::with_defaults(vec![finding]))
+/// Returns the statement for a set of vases worth 1000 each. One is destroyed, and the others are
+/// restored at these costs, and lose half of their value with the set.
+fn broken_set_statement(costs: &[&str], terms: &[Term]) -> String {
+    let id = |i| format!("vase {i}");
+    let vases = (0..=costs.len()).map(|i| member(&id(i), 1000, "vases"));
+    let mut objects = vec![destroyed(&id(costs.len()))];
+    objects.extend(costs.iter().enumerate().map(|(i, cost)| restorable(&id(i), cost, 0)));
+
+    let findings = Findings { objects, sets: vec![if_broken("vases", 50)] };
+    written(&Policy { terms: terms.into(), ..policy_for(vases) }, &findings)
+}
+
+/// Returns the statement for objects that are restored at these costs, under a deductible and a
+/// rounding clause.
+fn rounded_statement(deductible: i32, costs: &[(&str, &str)]) -> String {
+    let terms = vec![term("Art. 11", TermKind::Deductible, deductible, Scope::AllObjects)];
+    let policy = Policy { terms, ..policy_for(costs.iter().map(|(id, _)| insured(id, 100_000))) };
+    let findings = found(costs.iter().map(|(id, cost)| restorable(id, cost, 0)));
+    written(&with_rounding(policy), &findings)
 }
 
 #[test]
 fn a_large_cut_does_not_run_into_the_number_of_its_clause() {
     let clause = "Water damage in storage, Art. 12 para. 3";
-    let text = statement_for("250000000".parse().unwrap(), clause, "100000000".parse().unwrap());
+    let text = limited_statement(money(250_000_000), clause, money(100_000_000));
     assert!(text.contains("para. 3  150000000.00\n"), "{text}");
     assert!(text.contains("on 250000000.00  150000000.00\n"), "{text}");
 }
@@ -30,10 +43,10 @@ fn a_large_cut_does_not_run_into_the_number_of_its_clause() {
 #[test]
 fn every_amount_stands_apart_whatever_its_size_and_its_label() {
     for digits in 0..=18 {
-        let cents = 10_i64.pow(digits);
-        let [paid, cut, value] = [cents, 2 * cents, 3 * cents].map(Money::from_units);
+        let third = 10_i64.pow(digits);
+        let [paid, cut, value] = [third, 2 * third, 3 * third].map(cents);
         for length in 1..=60 {
-            let text = statement_for(value, &"7".repeat(length), paid);
+            let text = limited_statement(value, &"7".repeat(length), paid);
             let amounts: Vec<Option<Money>> = text
                 .lines()
                 .filter_map(|line| line.rsplit_once("  "))
@@ -45,32 +58,9 @@ fn every_amount_stands_apart_whatever_its_size_and_its_label() {
     }
 }
 
-/// Returns the statement for a set of vases worth 1000 each. One is destroyed, and the others are
-/// restored at these costs, and lose half of their value with the set.
-fn statement_for_set(costs: &[&str], terms: &[Term]) -> String {
-    let id = |i| format!("vase {i}");
-    let vases = (0..=costs.len()).map(|i| InsuredObject {
-        id: id(i),
-        insured_value: "1000".parse().unwrap(),
-        set: Some("vases".into()),
-    });
-    let policy =
-        Policy { terms: terms.into(), ..Policy::with_defaults(vases.collect(), "Art. 8".into()) };
-
-    let mut objects = vec![ObjectFinding { object: id(costs.len()), damage: Damage::Destroyed }];
-    for (i, cost) in costs.iter().enumerate() {
-        let damage =
-            Damage::Restorable { cost: cost.parse().unwrap(), depreciation: "0".parse().unwrap() };
-        objects.push(ObjectFinding { object: id(i), damage });
-    }
-
-    let sets = vec![SetFinding { set: "vases".into(), depreciation: "50".parse().unwrap() }];
-    written(&policy, &Findings { objects, sets })
-}
-
 #[test]
 fn the_whole_event_names_the_cap_at_the_insured_value() {
-    let text = statement_for_set(&["650"], &[]);
+    let text = broken_set_statement(&["650"], &[]);
     let (_, summary) = text.split_once("Whole event").unwrap();
     assert_eq!(total(summary, "Less Art. 8"), 150_00, "\n{text}");
 }
@@ -78,19 +68,15 @@ fn the_whole_event_names_the_cap_at_the_insured_value() {
 #[test]
 fn in_every_section_the_loss_less_the_deductions_shown_is_what_is_paid() {
     let kinds = [TermKind::Deductible, TermKind::Limit, TermKind::LimitPerObject];
-    let term = |kind, amount: &str| Term {
-        clause: "Art. 9".into(),
-        kind,
-        amount: amount.parse().unwrap(),
-        scope: Scope::AllObjects,
-    };
-    let terms: Vec<Term> =
-        kinds.into_iter().flat_map(|kind| ["0", "700", "5000"].map(|at| term(kind, at))).collect();
+    let terms: Vec<Term> = kinds
+        .into_iter()
+        .flat_map(|kind| [0, 700, 5000].map(|at| term("Art. 9", kind, at, Scope::AllObjects)))
+        .collect();
 
     for costs in [&["0"][..], &["500"], &["650"], &["650", "0", "999.99"]] {
         for first in &terms {
             for second in &terms {
-                let text = statement_for_set(costs, &[first.clone(), second.clone()]);
+                let text = broken_set_statement(costs, &[first.clone(), second.clone()]);
                 for section in text.split("\n\n") {
                     let left = total(section, "Assessed loss") - total(section, "Less");
                     assert_eq!(left, total(section, "Paid"), "\n{section}");
@@ -102,13 +88,12 @@ fn in_every_section_the_loss_less_the_deductions_shown_is_what_is_paid() {
 
 #[test]
 fn each_warning_names_its_own_clause() {
-    let terms = [(3, "1000"), (2, "200"), (1, "10")].map(|(vases, amount)| Term {
-        clause: format!("Art. {vases}"),
-        kind: TermKind::Limit,
-        amount: amount.parse().unwrap(),
-        scope: Scope::Objects((0..vases).map(|i| format!("vase {i}")).collect()),
-    });
-    let text = statement_for_set(&["0", "0"], &terms);
+    let terms = [
+        term("Art. 3", TermKind::Limit, 1000, only(&["vase 0", "vase 1", "vase 2"])),
+        term("Art. 2", TermKind::Limit, 200, only(&["vase 0", "vase 1"])),
+        term("Art. 1", TermKind::Limit, 10, only(&["vase 0"])),
+    ];
+    let text = broken_set_statement(&["0", "0"], &terms);
     let warned: Vec<_> =
         text.lines().filter_map(|row| row.strip_prefix("Warning about ")).collect();
     assert_eq!(warned, ["Art. 3", "Art. 2"], "\n{text}");
@@ -116,28 +101,11 @@ fn each_warning_names_its_own_clause() {
 
 #[test]
 fn a_warning_is_printed_for_just_the_limits_that_carry_one() {
-    let object =
-        |id: &str, value: &str| InsuredObject::with_defaults(id.into(), value.parse().unwrap());
-    let objects = vec![object("painting", "100000"), object("drawing", "400000")];
-    let destroyed = |id: &str| ObjectFinding { object: id.into(), damage: Damage::Destroyed };
-    let findings = Findings::with_defaults(vec![destroyed("painting"), destroyed("drawing")]);
-    let policy = Policy::with_defaults(objects, "Art. 8".into());
-    let under = |terms: &[&Term]| {
-        let terms = terms.iter().copied().cloned().collect();
-        written(&Policy { terms, ..policy.clone() }, &findings)
-    };
+    let findings = found([destroyed("painting"), destroyed("drawing")]);
+    let wide = term("Art. 12 Event", TermKind::Limit, 100_000, Scope::AllObjects);
+    let narrow = term("Art. 9 Paper", TermKind::Limit, 10_000, only(&["drawing"]));
 
-    let limit = |clause: &str, amount: &str, scope| Term {
-        clause: clause.into(),
-        kind: TermKind::Limit,
-        amount: amount.parse().unwrap(),
-        scope,
-    };
-    let event = limit("Art. 12 Event", "100000", Scope::AllObjects);
-    let drawing = Scope::Objects(["drawing".into()].into_iter().collect());
-    let paper = limit("Art. 9 Paper", "10000", drawing);
-
-    let text = under(&[&event, &paper]);
+    let text = written(&pictures(&[wide.clone(), narrow.clone()]), &findings);
     assert_eq!(
         text.split_once(" 30000.00\n\n").unwrap().1,
         concat!(
@@ -146,44 +114,13 @@ fn a_warning_is_printed_for_just_the_limits_that_carry_one() {
             "  The order should be checked against the policy's wording.\n",
         )
     );
-    assert!(!under(&[&paper, &event]).contains("Warning"));
-}
-
-/// Objects that are restored at these costs, under a deductible and the rounding clause "Art. 20".
-fn rounded_claim(deductible: &str, costs: &[(&str, &str)]) -> (Policy, Findings) {
-    let objects = costs
-        .iter()
-        .map(|&(id, _)| InsuredObject::with_defaults(id.into(), "100000".parse().unwrap()));
-    let policy = Policy {
-        terms: vec![Term {
-            clause: "Art. 11".into(),
-            kind: TermKind::Deductible,
-            amount: deductible.parse().unwrap(),
-            scope: Scope::AllObjects,
-        }],
-        rounding_clause: Some("Art. 20".into()),
-        ..Policy::with_defaults(objects.collect(), "Art. 8".into())
-    };
-
-    let found = costs.iter().map(|&(id, cost)| ObjectFinding {
-        object: id.into(),
-        damage: Damage::Restorable {
-            cost: cost.parse().unwrap(),
-            depreciation: "0".parse().unwrap(),
-        },
-    });
-    (policy, Findings::with_defaults(found.collect()))
-}
-
-fn rounded_statement(deductible: &str, costs: &[(&str, &str)]) -> String {
-    let (policy, findings) = rounded_claim(deductible, costs);
-    written(&policy, &findings)
+    assert!(!written(&pictures(&[narrow, wide]), &findings).contains("Warning"));
 }
 
 #[test]
 fn rounding_follows_the_cuts_and_says_whether_it_added_or_took() {
     assert_eq!(
-        rounded_statement("1000", &[("painting", "10000"), ("drawing", "20000")]),
+        rounded_statement(1000, &[("painting", "10000"), ("drawing", "20000")]),
         concat!(
             "painting: restored\n",
             "  Restoration                                     10000.00\n",
@@ -210,7 +147,7 @@ fn rounding_follows_the_cuts_and_says_whether_it_added_or_took() {
 
 #[test]
 fn the_whole_event_shows_the_sum_of_the_roundings() {
-    let text = rounded_statement("1000", &[("A", "2000"), ("B", "2000"), ("C", "2000")]);
+    let text = rounded_statement(1000, &[("A", "2000"), ("B", "2000"), ("C", "2000")]);
     assert_eq!(
         text.split_once("Whole event\n").unwrap().1,
         concat!(
@@ -225,8 +162,8 @@ fn the_whole_event_shows_the_sum_of_the_roundings() {
 
 #[test]
 fn rounding_has_a_row_unless_it_comes_to_nothing_even_if_nothing_is_paid() {
-    assert!(!rounded_statement("700", &[("painting", "700.05")]).contains("Art. 20"));
-    for section in rounded_statement("700", &[("painting", "700.02")]).split("\n\n") {
+    assert!(!rounded_statement(700, &[("painting", "700.05")]).contains("Art. 20"));
+    for section in rounded_statement(700, &[("painting", "700.02")]).split("\n\n") {
         assert_eq!((total(section, "Less Art. 20"), total(section, "Paid")), (2, 0), "\n{section}");
     }
 }
