@@ -1,8 +1,8 @@
 import ./findings { ObjectFinding }
 import ./policy { Term }
 import ./samples {
-  deductible, destroyed, if_broken, insured, limit, limit_per_object, member, only, policy_for,
-  restorable,
+  cuts, deductible, destroyed, if_broken, insured, limit, limit_per_object, member, only, payments,
+  pictures, policy_for, restorable, vases, warnings,
 }
 import ./settlement { Reduction }
 
@@ -11,7 +11,7 @@ test "every insured object is settled, in the policy's order" {
   findings = Findings { objects: [restorable("painting", 50, 10), destroyed("drawing")] }
   settlement = settle(policy, findings)
   expect settlement.objects.map(line => line.object) == ["drawing", "bust", "painting"]
-  expect settlement.objects.map(line => line.paid) == [400, 0, 150]
+  expect payments(settlement) == [400, 0, 150]
   expect settlement.assessed == 550 and settlement.paid == 550
 }
 
@@ -52,15 +52,13 @@ test "values are refused only when their sum could overflow" {
   expect settle(policy_for([largest, insured("b", 0.01)]), findings) fails :values_too_large
 }
 
-const vases = policy_for([member("left", 1000, "vases"), member("right", 1000, "vases")])
-
 test "a survivor's restoration and lost value are paid only up to its insured value" {
   findings = Findings {
     objects: [destroyed("left"), restorable("right", 600, 10)],
     sets: [if_broken("vases", 50)],
   }
 
-  settlement = settle(vases, findings)
+  settlement = settle(vases(1000), findings)
   survivor = settlement.objects[1]
   expect survivor.assessed == 1150 and survivor.paid == 1000 and survivor.unpaid == 150
   expect survivor.reductions == [Reduction { clause: "value", term: none, amount: 150 }]
@@ -105,12 +103,12 @@ test "a sharp s is alike to its capitals" {
 
 test "a set that's spelled in one way is paid as a whole" {
   settlement = settle(chairs_with("St\u{fc}hle"), broken_chair)
-  expect settlement.objects.map(line => line.paid) == [10_000, 4000, 4000, 4000]
+  expect payments(settlement) == [10_000, 4000, 4000, 4000]
 }
 
 test "an accent tells two sets apart" {
   settlement = settle(chairs_with("Stuhle"), broken_chair)
-  expect settlement.objects.map(line => line.paid) == [10_000, 4000, 0, 0]
+  expect payments(settlement) == [10_000, 4000, 0, 0]
 }
 
 test "a finding has to name its set exactly" {
@@ -122,29 +120,34 @@ test "a finding has to name its set exactly" {
 test "ids that are alike are two objects" {
   policy = policy_for([insured("12a", 1000), insured("12A", 1000)])
   settlement = settle(policy, Findings { objects: [destroyed("12a"), destroyed("12A")] })
-  expect settlement.objects.map(line => line.paid) == [1000, 1000]
+  expect payments(settlement) == [1000, 1000]
 }
 
 test "a finding for an unknown set is refused" {
-  expect settle(vases, Findings { objects: [], sets: [if_broken("urns", 5)] }) fails :unknown_set(
-    "urns"
-  )
+  expect settle(vases(1000), Findings {
+    objects: [],
+    sets: [if_broken("urns", 5)],
+  }) fails :unknown_set("urns")
 }
 
 test "a second finding for a set is refused" {
-  expect settle(vases, Findings {
+  expect settle(vases(1000), Findings {
     objects: [],
     sets: [if_broken("vases", 5), if_broken("vases", 5)],
   }) fails :set_assessed_twice("vases")
 }
 
 test "a term for an unknown object is refused" {
-  policy = Policy { ..vases, terms: [limit("all", 5), limit("some", 5, only(["left", "rihgt"]))] }
+  policy = Policy {
+    ..vases(1000),
+    terms: [limit("all", 5), limit("some", 5, only(["left", "rihgt"]))],
+  }
+
   expect settle(policy, Findings { objects: [] }) fails :unknown_object("rihgt")
 }
 
 test "a set needs no finding unless it's broken, even beside one that is" {
-  objects = vases.objects + [member("cup", 10, "tea"), member("pot", 90, "tea")]
+  objects = vases(1000).objects + [member("cup", 10, "tea"), member("pot", 90, "tea")]
   policy = policy_for(objects + [insured("print", 50)])
   expect settle(policy, Findings { objects: [destroyed("print")] }).paid == 50
   expect settle(policy, Findings { objects: [restorable("left", 20, 0)] }).paid == 20
@@ -169,10 +172,6 @@ fn settle_gallery(damage: [ObjectFinding], terms: [Term]) -> Settlement {
   settle(Policy { ..gallery, terms }, Findings { objects: damage })
 }
 
-fn warned_clauses(settlement: Settlement) -> List<Text> {
-  settlement.steps.filter(step => step.has_order_warning).map(step => Text(step.clause))
-}
-
 test "a deductible that a limit would absorb gives way to one that is borne" {
   oil = only(["oil"])
   terms = [
@@ -182,9 +181,9 @@ test "a deductible that a limit would absorb gives way to one that is borne" {
   ]
   settlement = settle_gallery([destroyed("oil"), destroyed("print")], terms)
   expect settlement.paid == 118_000
-  expect settlement.steps.map(step => step.cut) == [0, 400_000, 2000]
-  expect settlement.objects.map(line => line.paid) == [98_333.33, 19_666.67, 0, 0, 0]
-  expect warned_clauses(settlement) == []
+  expect cuts(settlement) == [0, 400_000, 2000]
+  expect payments(settlement) == [98_333.33, 19_666.67, 0, 0, 0]
+  expect warnings(settlement) == [false, false, false]
 }
 
 test "of two deductibles that leave the same payment, the larger is taken" {
@@ -194,9 +193,9 @@ test "of two deductibles that leave the same payment, the larger is taken" {
     limit("event", 100_000),
   ]
   settlement = settle_gallery([destroyed("oil"), destroyed("print")], terms)
-  expect settlement.steps.map(step => step.cut) == [0, 5000, 415_000]
-  expect settlement.objects.map(line => line.paid) == [96_116.50, 3883.50, 0, 0, 0]
-  expect warned_clauses(settlement) == []
+  expect cuts(settlement) == [0, 5000, 415_000]
+  expect payments(settlement) == [96_116.50, 3883.50, 0, 0, 0]
+  expect warnings(settlement) == [false, false, false]
 }
 
 test "a deductible with nothing to take isn't chosen, even if it would leave a lower payment" {
@@ -208,36 +207,36 @@ test "a deductible with nothing to take isn't chosen, even if it would leave a l
     limit("oil limit", 50_000, oil),
   ]
   settlement = settle_gallery([restorable("oil", 120_000, 0), destroyed("print")], terms)
-  expect settlement.steps.map(step => step.cut) == [0, 10_000, 30_000, 34_615.38]
+  expect cuts(settlement) == [0, 10_000, 30_000, 34_615.38]
   expect settlement.paid == 65_384.62
-  expect warned_clauses(settlement) == ["event"]
+  expect warnings(settlement) == [false, false, true, false]
 }
 
 test "a wide limit that's listed before a narrow one carries a warning" {
   damage = [destroyed("painting"), destroyed("drawing")]
-  event = limit("event", 100_000)
-  paper = limit("paper", 10_000, only(["drawing"]))
+  wide = limit("event", 100_000)
+  narrow = limit("paper", 10_000, only(["drawing"]))
 
-  wide_first = settle_gallery(damage, [event, paper])
-  expect wide_first.objects.map(line => line.paid) == [0, 0, 0, 20_000, 10_000]
-  expect warned_clauses(wide_first) == ["event"]
+  wide_first = settle_gallery(damage, [wide, narrow])
+  expect payments(wide_first) == [0, 0, 0, 20_000, 10_000]
+  expect warnings(wide_first) == [true, false]
 
-  narrow_first = settle_gallery(damage, [paper, event])
-  expect narrow_first.objects.map(line => line.paid) == [0, 0, 0, 90_909.09, 9090.91]
-  expect warned_clauses(narrow_first) == []
+  narrow_first = settle_gallery(damage, [narrow, wide])
+  expect payments(narrow_first) == [0, 0, 0, 90_909.09, 9090.91]
+  expect warnings(narrow_first) == [false, false]
 }
 
 test "a later limit per object causes a warning only if it leaves some object uncut" {
   damage = [destroyed("painting"), destroyed("drawing")]
-  event = limit("event", 100_000)
+  wide = limit("event", 100_000)
 
-  one_cut = settle_gallery(damage, [event, limit_per_object("each", 60_000)])
-  expect one_cut.objects.map(line => line.paid) == [0, 0, 0, 20_000, 60_000]
-  expect warned_clauses(one_cut) == ["event"]
+  one_cut = settle_gallery(damage, [wide, limit_per_object("each", 60_000)])
+  expect payments(one_cut) == [0, 0, 0, 20_000, 60_000]
+  expect warnings(one_cut) == [true, false]
 
-  both_cut = settle_gallery(damage, [event, limit_per_object("each", 15_000)])
-  expect both_cut.objects.map(line => line.paid) == [0, 0, 0, 15_000, 15_000]
-  expect warned_clauses(both_cut) == []
+  both_cut = settle_gallery(damage, [wide, limit_per_object("each", 15_000)])
+  expect payments(both_cut) == [0, 0, 0, 15_000, 15_000]
+  expect warnings(both_cut) == [false, false]
 }
 
 test "an unharmed object is restored, even if its threshold rounds to nothing" {
@@ -257,24 +256,23 @@ test "an unharmed member breaks no set, even if its threshold rounds to nothing"
 
 // The rest may surprise, but are as the insurer has decided.
 test "more damage can lower the payment" {
-  objects = [insured("painting", 100_000), insured("drawing", 400_000)]
-  event = limit("event", 100_000)
-  paper = limit("paper", 10_000, only(["drawing"]))
+  wide = limit("event", 100_000)
+  narrow = limit("paper", 10_000, only(["drawing"]))
   one = Findings { objects: [destroyed("painting")] }
   both = Findings { objects: [destroyed("painting"), destroyed("drawing")] }
 
-  wide_first = Policy { ..policy_for(objects), terms: [event, paper] }
+  wide_first = pictures([wide, narrow])
   expect settle(wide_first, one).paid == 100_000 and settle(wide_first, both).paid == 30_000
-  expect settle(Policy { ..wide_first, terms: [paper, event] }, both).paid == 100_000
+  expect settle(pictures([narrow, wide]), both).paid == 100_000
 
-  scoped = Policy { ..wide_first, terms: [event, deductible("paper", 20_000, only(["drawing"]))] }
+  scoped = pictures([wide, deductible("paper", 20_000, only(["drawing"]))])
   expect settle(scoped, one).paid == 100_000 and settle(scoped, both).paid == 80_000
 }
 
 test "an excluded object still breaks its set, and the survivor is paid" {
-  policy = Policy { ..vases, terms: [limit("excluded", 0, only(["left"]))] }
+  policy = Policy { ..vases(1000), terms: [limit("excluded", 0, only(["left"]))] }
   findings = Findings { objects: [destroyed("left")], sets: [if_broken("vases", 40)] }
-  expect settle(policy, findings).objects.map(line => line.paid) == [0, 400]
+  expect payments(settle(policy, findings)) == [0, 400]
 }
 
 test "a term that lists no objects takes nothing" {

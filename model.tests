@@ -8,6 +8,7 @@ import ./loss { Damage }
 import ./money { Money, Percent }
 import ./policy { InsuredObject, Policy, Term, TermKind }
 import ./problem { Problem }
+import ./samples { with_rounding }
 import ./settlement { Rounding, Settlement }
 import ./standing { Standing }
 import ./year { Event, YearProblem }
@@ -55,8 +56,6 @@ fn random_policy(edit rng: random.Rng, scale: Int) -> Policy {
   total_loss_at: Percent = if rng.below(2) == 0 { 100 } else { max(random_rate(edit rng), 0.01) }
   Policy { objects, insured_value_clause: "value", terms, total_loss_at }
 }
-
-fn with_rounding(policy: Policy) -> Policy { Policy { ..policy, rounding_clause: "coins" } }
 
 fn random_findings(edit rng: random.Rng, scale: Int, objects: [InsuredObject]) -> Findings {
   is_small_event = rng.below(3) == 0
@@ -260,7 +259,7 @@ fn can_pay(policy: Policy, past: Past, capped: [Int], paid: [Int]) -> Bool {
 }
 
 fn rounding_by(cents: Int) -> Rounding? {
-  if cents == 0 { none } else { Rounding { clause: "coins", change: Money.units(cents) } }
+  if cents == 0 { none } else { Rounding { clause: "Art. 20", change: Money.units(cents) } }
 }
 
 fn problem_with(policy: Policy, findings: Findings) -> Problem? {

@@ -1,19 +1,15 @@
 import ./artclaim { settle, settle_year }
 import ./findings { Findings }
 import ./samples {
-  deductible, destroyed, if_broken, insured, limit, limit_per_object, member, only, policy_for,
-  restorable, yearly_limit,
+  deductible, destroyed, event, if_broken, insured, limit, limit_per_object, member, only, payments,
+  pictures, policy_for, restorable, with_rounding, yearly_limit,
 }
 import ./settlement { Rounding, Settlement }
-import ./year { Event, SettledEvent }
+import ./year { SettledEvent }
 
-fn pictures(terms: [Term]) -> Policy {
-  objects = [insured("painting", 100_000), insured("drawing", 400_000)]
-  Policy { ..policy_for(objects), terms, rounding_clause: "Art. 20" }
-}
-
-fn chairs(terms: [Term]) -> Policy {
-  Policy { ..pictures(terms), objects: ["A", "B", "C"].map(id => insured(id, 10_000)) }
+// A, B and C, which are in no set.
+fn three_objects(terms: [Term]) -> Policy {
+  Policy { ..policy_for(["A", "B", "C"].map(id => insured(id, 10_000))), terms }
 }
 
 // Finds that the policy's first objects can be restored at these costs.
@@ -23,14 +19,21 @@ fn costing(policy: Policy, costs: [Amount]) -> Findings {
   }
 }
 
-fn restore(policy: Policy, costs: [Amount]) -> Settlement { settle(policy, costing(policy, costs)) }
+// Adds a rounding clause, and settles an event in which the first objects cost these amounts.
+fn settle_rounded(policy: Policy, costs: [Amount]) -> Settlement {
+  settle(with_rounding(policy), costing(policy, costs))
+}
 
-fn Settlement.payments(self) -> List<Amount> { @objects.map(line => line.paid) }
+// Adds a rounding clause, and settles a year in which the first object costs each amount in turn.
+fn settle_rounded_year(policy: Policy, costs: [Amount]) -> List<SettledEvent> {
+  events = List.filled_by(costs.size, e => event("{e}", costing(policy, [costs[e]]).objects))
+  settle_year(with_rounding(policy), events)
+}
 
 fn by(change: Money) -> Rounding? { Rounding { clause: "Art. 20", change } }
 
 test "rounding takes the odd cents from the payment, and not from the assessed loss" {
-  settlement = restore(pictures([]), [1234.52])
+  settlement = settle_rounded(pictures([]), [1234.52])
   line = settlement.objects[0]
   expect line.assessed == 1234.52 and line.reductions == [] and line.rounding == by(-0.02)
   expect line.paid == 1234.50 and line.unpaid == 0.02
@@ -38,14 +41,14 @@ test "rounding takes the odd cents from the payment, and not from the assessed l
 }
 
 test "nothing is rounded without a rounding clause" {
-  settlement = restore(Policy { ..pictures([]), rounding_clause: none }, [1234.52])
+  settlement = settle(pictures([]), costing(pictures([]), [1234.52]))
   expect settlement.paid == 1234.52
   expect settlement.rounding is none and settlement.objects[0].rounding is none
 }
 
 test "the event's payment is the sum of the rounded ones" {
-  settlement = restore(chairs([deductible("general", 1000)]), [2000, 2000, 2000])
-  expect settlement.payments() == [1666.65, 1666.65, 1666.65]
+  settlement = settle_rounded(three_objects([deductible("general", 1000)]), [2000, 2000, 2000])
+  expect payments(settlement) == [1666.65, 1666.65, 1666.65]
   expect settlement.objects.map(line => line.rounding) == [by(-0.01), by(-0.02), by(-0.02)]
   expect settlement.rounding == by(-0.05)
   expect settlement.paid == 4999.95 and settlement.unpaid == 1000.05
@@ -53,21 +56,21 @@ test "the event's payment is the sum of the rounded ones" {
 
 test "rounding can take all that's left, and leaves a multiple of 0.05 alone" {
   policy = pictures([deductible("general", 700)])
-  nothing = restore(policy, [700.02])
+  nothing = settle_rounded(policy, [700.02])
   expect nothing.paid == 0 and nothing.objects[0].rounding == by(-0.02)
 
-  coin = restore(policy, [700.05])
+  coin = settle_rounded(policy, [700.05])
   expect coin.paid == 0.05 and coin.objects[0].rounding is none and coin.rounding is none
 }
 
 test "a payment goes to the nearest multiple of 0.05" {
   (cost, paid): (Amount, Amount) =
     each((710.01, 10), (710.02, 10), (710.03, 10.05), (710.04, 10.05), (710.08, 10.10))
-  expect restore(pictures([deductible("general", 700)]), [cost]).paid == paid
+  expect settle_rounded(pictures([deductible("general", 700)]), [cost]).paid == paid
 }
 
 test "what rounding adds is no longer unpaid" {
-  settlement = restore(pictures([deductible("general", 700)]), [1234.53])
+  settlement = settle_rounded(pictures([deductible("general", 700)]), [1234.53])
   line = settlement.objects[0]
   expect line.reductions.map(reduction => reduction.amount) == [700] and line.rounding == by(0.02)
   expect line.paid == 534.55 and line.unpaid == 699.98
@@ -75,15 +78,15 @@ test "what rounding adds is no longer unpaid" {
 }
 
 test "roundings that cancel out come to nothing for the event" {
-  settlement = restore(pictures([deductible("general", 1000)]), [10_000, 20_000])
+  settlement = settle_rounded(pictures([deductible("general", 1000)]), [10_000, 20_000])
   expect settlement.objects.map(line => line.reductions[0].amount) == [333.33, 666.67]
   expect settlement.objects.map(line => line.rounding) == [by(-0.02), by(0.02)]
-  expect settlement.payments() == [9666.65, 19_333.35]
+  expect payments(settlement) == [9666.65, 19_333.35]
   expect settlement.paid == 29_000 and settlement.rounding is none
 }
 
 test "rounding never pays more than the assessed loss" {
-  settlement = restore(pictures([]), [1234.53])
+  settlement = settle_rounded(pictures([]), [1234.53])
   expect settlement.paid == 1234.50 and settlement.rounding == by(-0.03)
 }
 
@@ -94,26 +97,27 @@ test "rounding never pays more than the insured value" {
     sets: [if_broken("vases", 50)],
   }
 
-  survivor = settle(Policy { ..pictures([]), objects }, findings).objects[1]
+  survivor = settle(with_rounding(policy_for(objects)), findings).objects[1]
   expect survivor.assessed == 1100.02 and survivor.paid == 1000 and survivor.rounding == by(-0.04)
 }
 
 test "rounding never exceeds a limit, even one that cut nothing" {
   term = each(limit("l", 500.04), limit_per_object("l", 500.04), yearly_limit("l", 500.04))
-  expect restore(pictures([term]), [900]).paid == 500
-  expect restore(pictures([deductible("general", 700), term]), [1200.03]).paid == 500
+  expect settle_rounded(pictures([term]), [900]).paid == 500
+  expect settle_rounded(pictures([deductible("general", 700), term]), [1200.03]).paid == 500
 }
 
 test "rounding can reach a limit, and use the room that a later term made" {
   terms = [deductible("general", 700), each(limit("l", 500.05), limit_per_object("l", 500.05))]
-  expect restore(pictures(terms), [1200.03]).paid == 500.05
-  expect restore(pictures([limit("l", 900.03), deductible("general", 700)]), [5000]).paid == 200.05
+  expect settle_rounded(pictures(terms), [1200.03]).paid == 500.05
+  expect settle_rounded(pictures([limit("l", 900.03), deductible("general", 700)]), [5000]).paid
+    == 200.05
 }
 
 test "under a group limit, those that need least go up first, and then those listed first" {
-  settlement = restore(chairs([limit("event", 100)]), [2000, 2000, 2000])
+  settlement = settle_rounded(three_objects([limit("event", 100)]), [2000, 2000, 2000])
   expect settlement.objects.map(line => line.reductions[0].amount) == [1966.67, 1966.67, 1966.66]
-  expect settlement.payments() == [33.35, 33.30, 33.35] and settlement.rounding is none
+  expect payments(settlement) == [33.35, 33.30, 33.35] and settlement.rounding is none
 }
 
 test "a payment that a narrow limit holds down leaves its room under a wide one to the others" {
@@ -122,38 +126,31 @@ test "a payment that a narrow limit holds down leaves its room under a wide one 
     deductible("B", 1, only(["B"])),
     limit("event", 20.07),
   ]
-  expect restore(chairs(terms), [50, 11.03]).payments() == [10, 10.05, 0]
+  expect payments(settle_rounded(three_objects(terms), [50, 11.03])) == [10, 10.05, 0]
 }
 
 test "no payment goes up from 0.02 over, even if a limit then isn't reached" {
-  expect restore(chairs([limit("event", 30.05)]), [50, 50, 50]).payments() == [10, 10, 10]
+  expect payments(settle_rounded(three_objects([limit("event", 30.05)]), [50, 50, 50]))
+    == [10, 10, 10]
 }
 
 test "the deductible is chosen by the payments before rounding" {
   terms = [deductible("A", 700.01, only(["A"])), deductible("B", 700, only(["B"]))]
-  expect restore(chairs(terms), [1000.04, 1000]).payments() == [300.05, 1000, 0]
-  expect restore(chairs(terms[1..]), [1000.04, 1000]).payments() == [1000, 300, 0]
+  expect payments(settle_rounded(three_objects(terms), [1000.04, 1000])) == [300.05, 1000, 0]
+  expect payments(settle_rounded(three_objects(terms[1..]), [1000.04, 1000])) == [1000, 300, 0]
 }
 
 test "the largest value can be rounded" {
   objects = [insured("hoard", 46_116_860_184_273_879.03)]
   terms = [limit("event", 92_233_720_368_547_758.07), deductible("general", 0.05)]
-  settlement =
-    settle(Policy { ..pictures(terms), objects }, Findings { objects: [destroyed("hoard")] })
+  policy = with_rounding(Policy { ..policy_for(objects), terms })
+  settlement = settle(policy, Findings { objects: [destroyed("hoard")] })
   expect settlement.paid == 46_116_860_184_273_879 and settlement.rounding == by(0.02)
-}
-
-// Settles a year in which the policy's first object is restored at each of these costs.
-fn restore_in_turn(policy: Policy, costs: [Amount]) -> List<SettledEvent> {
-  settle_year(policy, List.filled_by(costs.size, e => Event {
-    name: "{e}",
-    findings: costing(policy, [costs[e]]),
-  }))
 }
 
 test "a year goes by the rounded payments" {
   policy = pictures([deductible("general", 700), yearly_limit("year", 100_000)])
-  year = restore_in_turn(policy, [1234.53, 2000.01])
+  year = settle_rounded_year(policy, [1234.53, 2000.01])
   expect year.map(settled => settled.settlement.paid) == [534.55, 1300]
   expect year.map(settled => settled.standing.paid_so_far[0]) == [534.55, 1834.55]
   expect year.map(settled => settled.standing.limits_left[1]) == [99_465.45, 98_165.45]
@@ -162,19 +159,16 @@ test "a year goes by the rounded payments" {
 }
 
 test "rounding never pays more than is left of a yearly limit or an insured value" {
-  limited = restore_in_turn(pictures([yearly_limit("year", 1000.04)]), [600, 600, 600])
+  limited = settle_rounded_year(pictures([yearly_limit("year", 1000.04)]), [600, 600, 600])
   expect limited.map(settled => settled.settlement.paid) == [600, 400, 0]
   expect limited[2].standing.limits_left == [0.04]
 
-  capped = restore_in_turn(Policy { ..pictures([]), objects: [insured("print", 1000.04)] }, [
-    600, 600, 600,
-  ])
+  capped = settle_rounded_year(policy_for([insured("print", 1000.04)]), [600, 600, 600])
   expect capped.map(settled => settled.settlement.paid) == [600, 400, 0]
 }
 
 test "a remaining value isn't rounded" {
-  findings = Findings { objects: [restorable("print", 0, 10)] }
-  policy = Policy { ..pictures([]), objects: [insured("print", 100.20)] }
-  year = settle_year(policy, [Event { name: "damp", findings }])
+  policy = with_rounding(policy_for([insured("print", 100.20)]))
+  year = settle_year(policy, [event("damp", [restorable("print", 0, 10)])])
   expect year[0].settlement.paid == 10 and year[0].standing.remaining_values == [90.18]
 }

@@ -1,8 +1,10 @@
-// Short ways to write the policies and findings that tests need.
+// Short ways to write the policies and findings that tests need, and to read a settlement.
 
-import ./findings { ObjectFinding, SetFinding }
+import ./findings { Findings, ObjectFinding, SetFinding }
 import ./money { Amount, Rate }
 import ./policy { InsuredObject, InsuredValue, Policy, Scope, Term }
+import ./settlement { Settlement }
+import ./year { Event }
 
 pub fn insured(id: Str, insured_value: InsuredValue) -> InsuredObject {
   InsuredObject { id, insured_value }
@@ -24,6 +26,10 @@ pub fn restorable(object: Str, cost: Amount, depreciation: Rate) -> ObjectFindin
 
 pub fn if_broken(set: Str, depreciation: Rate) -> SetFinding { SetFinding { set, depreciation } }
 
+pub fn event(name: Str, objects: [ObjectFinding], sets: [SetFinding] = []) -> Event {
+  Event { name, findings: Findings { objects, sets } }
+}
+
 pub fn only(ids: [Text]) -> Scope { :objects(Set.of(ids)) }
 
 pub fn deductible(clause: Str, amount: Amount, scope: Scope = :all_objects) -> Term {
@@ -40,4 +46,32 @@ pub fn limit_per_object(clause: Str, amount: Amount, scope: Scope = :all_objects
 
 pub fn yearly_limit(clause: Str, amount: Amount, scope: Scope = :all_objects) -> Term {
   Term { clause, kind: :yearly_limit, amount, scope }
+}
+
+pub fn with_rounding(policy: Policy) -> Policy { Policy { ..policy, rounding_clause: "Art. 20" } }
+
+// Two objects that are in no set.
+pub fn pictures(terms: [Term]) -> Policy {
+  Policy { ..policy_for([insured("painting", 100_000), insured("drawing", 400_000)]), terms }
+}
+
+// A set of two, each of which is insured for that much.
+pub fn vases(value: InsuredValue) -> Policy {
+  policy_for([member("left", value, "vases"), member("right", value, "vases")])
+}
+
+// A set of four.
+pub const chairs = policy_for(["A", "B", "C", "D"].map(id => member(id, 10_000, "chairs")))
+
+// What each object is paid.
+pub fn payments(settlement: Settlement) -> List<Amount> {
+  settlement.objects.map(line => line.paid)
+}
+
+// What each term took.
+pub fn cuts(settlement: Settlement) -> List<Amount> { settlement.steps.map(step => step.cut) }
+
+// Whether each term has a warning about the order of the limits.
+pub fn warnings(settlement: Settlement) -> List<Bool> {
+  settlement.steps.map(step => step.has_order_warning)
 }

@@ -1,35 +1,21 @@
 import ./artclaim { settle_year }
-import ./findings { ObjectFinding, SetFinding }
-import ./money { Amount }
-import ./policy { Term }
 import ./samples {
-  deductible, destroyed, if_broken, insured, limit, member, only, policy_for, restorable,
-  yearly_limit,
+  chairs, cuts, deductible, destroyed, event, if_broken, limit, only, payments, pictures,
+  restorable, vases, warnings, yearly_limit,
 }
 import ./settlement { Reduction }
 
-const vases = policy_for([member("left", 30_000, "vases"), member("right", 30_000, "vases")])
-const chairs = policy_for(["A", "B", "C", "D"].map(id => member(id, 10_000, "chairs")))
-
-fn pictures(terms: [Term]) -> Policy {
-  Policy { ..policy_for([insured("painting", 100_000), insured("drawing", 400_000)]), terms }
-}
-
-fn event(name: Str, objects: [ObjectFinding], sets: [SetFinding] = []) -> Event {
-  Event { name, findings: Findings { objects, sets } }
-}
-
-fn SettledEvent.paid(self) -> List<Amount> { @settlement.objects.map(line => line.paid) }
-
 test "the second vase is worth only what the broken set left, and each event bears a deductible" {
-  year = settle_year(Policy { ..vases, terms: [deductible("general", 700)] }, [
+  year = settle_year(Policy { ..vases(30_000), terms: [deductible("general", 700)] }, [
     event("pipe", [destroyed("left")], [if_broken("vases", 40)]),
     event("fire", [destroyed("right")]),
   ])
   expect year.map(settled => settled.name) == ["pipe", "fire"]
-  expect year[0].paid() == [29_500, 11_800] and year[0].standing.remaining_values == [0, 18_000]
+  expect payments(year[0].settlement) == [29_500, 11_800]
+  expect year[0].standing.remaining_values == [0, 18_000]
   expect year[1].settlement.objects.map(line => line.assessed) == [0, 18_000]
-  expect year[1].paid() == [0, 17_300] and year[1].standing.paid_so_far == [29_500, 29_100]
+  expect payments(year[1].settlement) == [0, 17_300]
+  expect year[1].standing.paid_so_far == [29_500, 29_100]
 }
 
 test "a set loses value again only when another member is lost" {
@@ -39,9 +25,9 @@ test "a set loses value again only when another member is lost" {
   ]
   year =
     settle_year(chairs, earlier + [event("third", [destroyed("C")], [if_broken("chairs", 25)])])
-  expect year[0].paid() == [10_000, 2000, 2000, 2000]
-  expect year[1].paid() == [0, 500, 0, 0]
-  expect year[2].paid() == [0, 2000, 8000, 2000]
+  expect payments(year[0].settlement) == [10_000, 2000, 2000, 2000]
+  expect payments(year[1].settlement) == [0, 500, 0, 0]
+  expect payments(year[2].settlement) == [0, 2000, 8000, 2000]
   expect year[2].standing.remaining_values == [0, 6000, 0, 6000]
 
   unassessed = earlier + [event("third", [destroyed("C")])]
@@ -54,7 +40,8 @@ test "earlier payments lower the cap, and the remaining value lowers the thresho
     event("second", [restorable("painting", 45_000, 50)]),
   ]
   year = settle_year(pictures([]), events)
-  expect year[0].paid() == [50_000, 0] and year[0].standing.remaining_values == [90_000, 400_000]
+  expect payments(year[0].settlement) == [50_000, 0]
+  expect year[0].standing.remaining_values == [90_000, 400_000]
 
   line = year[1].settlement.objects[0]
   expect line.loss.outcome == :not_worth_restoring(45_000, 45_000, 90_000)
@@ -79,8 +66,8 @@ test "value that was lost is lost even if it wasn't paid, and a limit starts afr
 }
 
 test "a loss above both the remaining value and what's left to pay has one reduction" {
-  excluded = Policy { ..chairs, terms: [limit("low", 1000, only(["B"]))] }
-  year = settle_year(excluded, [
+  policy = Policy { ..chairs, terms: [limit("low", 1000, only(["B"]))] }
+  year = settle_year(policy, [
     event("first", [restorable("B", 0, 50)]),
     event("second", [destroyed("A"), restorable("B", 4500, 0)], [if_broken("chairs", 100)]),
   ])
@@ -99,19 +86,14 @@ test "restoring an object uses up its cover, and not its value" {
   expect year.map(settled => settled.standing.remaining_values[0]) == [100_000, 100_000, 0]
   expect year.map(settled => settled.standing.cover_left[0]) == [40_000, 0, 0]
   expect year.all(settled => settled.standing.cover_left[1] == 400_000)
-  expect year[2].paid() == [0, 0]
+  expect payments(year[2].settlement) == [0, 0]
 }
 
 test "lost value lowers the cover, even if it wasn't paid" {
   events = [event("pipe", [restorable("drawing", 0, 50)])]
   year = settle_year(pictures([limit("event", 10_000)]), events)
-  expect year[0].paid() == [0, 10_000] and year[0].standing.cover_left == [100_000, 200_000]
-}
-
-fn SettledEvent.cuts(self) -> List<Amount> { @settlement.steps.map(step => step.cut) }
-
-fn SettledEvent.warnings(self) -> List<Bool> {
-  @settlement.steps.map(step => step.has_order_warning)
+  expect payments(year[0].settlement) == [0, 10_000]
+  expect year[0].standing.cover_left == [100_000, 200_000]
 }
 
 test "a yearly limit is used up by what's paid after all of the terms" {
@@ -119,9 +101,11 @@ test "a yearly limit is used up by what's paid after all of the terms" {
     event("first", [restorable("painting", 60_000, 0)]),
     event("second", [restorable("painting", 10_000, 0), restorable("drawing", 40_000, 0)]),
   ])
-  expect year[0].paid() == [58_000, 0] and year[0].standing.limits_left == [42_000, none]
-  expect year[1].cuts() == [8000, 2000]
-  expect year[1].paid() == [8000, 32_000] and year[1].standing.limits_left == [2000, none]
+  expect payments(year[0].settlement) == [58_000, 0]
+  expect year[0].standing.limits_left == [42_000, none]
+  expect cuts(year[1].settlement) == [8000, 2000]
+  expect payments(year[1].settlement) == [8000, 32_000]
+  expect year[1].standing.limits_left == [2000, none]
 }
 
 test "what's left of a yearly limit decides which deductible is taken" {
@@ -135,9 +119,11 @@ test "what's left of a yearly limit decides which deductible is taken" {
     event("first", [restorable("drawing", 80_000, 0)]),
     event("second", [restorable("painting", 25_000, 0), restorable("drawing", 80_000, 0)]),
   ])
-  expect year[0].cuts() == [5000, 0, 0] and year[0].standing.limits_left == [none, 25_000, none]
-  expect year[1].cuts() == [0, 55_000, 2000]
-  expect year[1].paid() == [24_000, 24_000] and year[1].standing.limits_left == [none, 1000, none]
+  expect cuts(year[0].settlement) == [5000, 0, 0]
+  expect year[0].standing.limits_left == [none, 25_000, none]
+  expect cuts(year[1].settlement) == [0, 55_000, 2000]
+  expect payments(year[1].settlement) == [24_000, 24_000]
+  expect year[1].standing.limits_left == [none, 1000, none]
 }
 
 test "a yearly limit that's listed before a narrow limit carries a warning once it cuts" {
@@ -146,40 +132,44 @@ test "a yearly limit that's listed before a narrow limit carries a warning once 
     event("first", [restorable("painting", 50_000, 0)]),
     event("second", [destroyed("painting"), destroyed("drawing")]),
   ])
-  expect year[0].paid() == [50_000, 0]
+  expect payments(year[0].settlement) == [50_000, 0]
   expect year[1].settlement.objects[0].reductions[0]
     == Reduction { clause: "value", term: none, amount: 50_000 }
-  expect year[1].cuts() == [350_000, 78_888.89]
-  expect year[1].paid() == [11_111.11, 10_000] and year[1].standing.limits_left == [78_888.89, none]
-  expect year.map(settled => settled.warnings()) == [[false, false], [true, false]]
+  expect cuts(year[1].settlement) == [350_000, 78_888.89]
+  expect payments(year[1].settlement) == [11_111.11, 10_000]
+  expect year[1].standing.limits_left == [78_888.89, none]
+  expect year.map(settled => warnings(settled.settlement)) == [[false, false], [true, false]]
 }
 
 test "a yearly limit that's used up pays nothing more, even beside another with the same clause" {
   terms = [yearly_limit("year", 1000, only(["painting"])), yearly_limit("year", 9000)]
   both = [restorable("painting", 3000, 0), restorable("drawing", 3000, 0)]
   year = settle_year(pictures(terms), ["1", "2", "3", "4"].map(name => event(name, both)))
-  expect year.map(settled => settled.paid()) == [[1000, 3000], [0, 3000], [0, 2000], [0, 0]]
+  expect year.map(settled => payments(settled.settlement))
+    == [[1000, 3000], [0, 3000], [0, 2000], [0, 0]]
   expect year.map(settled => settled.standing.limits_left) == [[0, 5000], [0, 2000], [0, 0], [0, 0]]
 }
 
 test "a survivor that loses all of its value to the set is gone" {
   pipe = event("pipe", [destroyed("left")], [if_broken("vases", 100)])
-  year = settle_year(vases, [pipe, event("fire", [], [if_broken("vases", 50)])])
-  expect year[0].paid() == [30_000, 30_000] and year[0].standing.remaining_values == [0, 0]
+  year = settle_year(vases(30_000), [pipe, event("fire", [], [if_broken("vases", 50)])])
+  expect payments(year[0].settlement) == [30_000, 30_000]
+  expect year[0].standing.remaining_values == [0, 0]
   expect year[1].settlement.assessed == 0 and year[1].standing == year[0].standing
 
   fire = event("fire", [destroyed("right")])
-  expect settle_year(vases, [pipe, fire]) fails :in_event("fire", :object_is_gone("right"))
+  expect settle_year(vases(30_000), [pipe, fire]) fails :in_event("fire", :object_is_gone("right"))
 }
 
-test "a year may have no events" { expect settle_year(vases, []) == [] }
+test "a year may have no events" { expect settle_year(vases(30_000), []) == [] }
 
 test "two events can't have exactly the same name" {
-  expect settle_year(vases, [event("pipe", []), event("pipe", [])]) fails :event_listed_twice(
-    "pipe"
-  )
+  expect settle_year(vases(30_000), [
+    event("pipe", []),
+    event("pipe", []),
+  ]) fails :event_listed_twice("pipe")
   expect settle_year(
-    vases,
+    vases(30_000),
     ["pipe", "pipe 2", "pip\u{e9}", ""].map(name => event(name, [])),
   ) succeeds
 }
@@ -203,11 +193,11 @@ test "events whose names differ in more than that are each paid" {
 
 test "a repeated name is refused before any findings, so the event that's named is never in doubt" {
   events = [event("pipe", [destroyed("urn")]), event("fire", []), event("pipe", [])]
-  expect settle_year(vases, events) fails :event_listed_twice("pipe")
+  expect settle_year(vases(30_000), events) fails :event_listed_twice("pipe")
 }
 
 test "a problem in the policy names no event" {
-  policy = Policy { ..vases, terms: [limit("some", 5, only(["urn"]))] }
+  policy = Policy { ..vases(30_000), terms: [limit("some", 5, only(["urn"]))] }
   expect settle_year(policy, []) fails :in_policy(:unknown_object("urn"))
   expect settle_year(policy, [event("pipe", [destroyed("urn")])]) fails :in_policy(
     :unknown_object("urn")
@@ -216,13 +206,16 @@ test "a problem in the policy names no event" {
 
 test "the first event that has a problem is named, whatever kind a later one has" {
   events = [event("pipe", [destroyed("left")]), event("fire", [destroyed("urn")])]
-  expect settle_year(vases, events) fails :in_event("pipe", :set_not_assessed("vases"))
-  expect settle_year(vases, events.reversed()) fails :in_event("fire", :unknown_object("urn"))
+  expect settle_year(vases(30_000), events) fails :in_event("pipe", :set_not_assessed("vases"))
+  expect settle_year(vases(30_000), events.reversed()) fails :in_event(
+    "fire",
+    :unknown_object("urn"),
+  )
 }
 
-fn message(problem: YearProblem) -> Text { "{problem}" }
+fn year_message(problem: YearProblem) -> Text { "{problem}" }
 
-test message {
+test year_message {
   :in_policy(:set_of_one("s"))      => `the set "s" has only one member`
   :event_listed_twice("e")          => `more than one event is named "e"`
   :in_event("e", :unknown_set("s")) => `in the event "e", the policy doesn't have the set "s"`
