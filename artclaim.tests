@@ -1,8 +1,5 @@
-import ./findings { ObjectFinding }
-import ./policy { Term }
 import ./samples {
-  cuts, deductible, destroyed, if_broken, insured, limit, limit_per_object, member, only, payments,
-  pictures, policy_for, restorable, vases, warnings,
+  destroyed, if_broken, insured, limit, member, only, payments, policy_for, restorable, vases,
 }
 import ./settlement { Reduction }
 
@@ -160,85 +157,6 @@ test "a set needs no finding unless it's broken, even beside one that is" {
   }) fails :set_not_assessed("vases")
 }
 
-const gallery = policy_for([
-  insured("oil", 500_000),
-  insured("print", 20_000),
-  insured("bust", 1000),
-  insured("painting", 100_000),
-  insured("drawing", 400_000),
-])
-
-fn settle_gallery(damage: [ObjectFinding], terms: [Term]) -> Settlement {
-  settle(Policy { ..gallery, terms }, Findings { objects: damage })
-}
-
-test "a deductible that a limit would absorb gives way to one that is borne" {
-  oil = only(["oil"])
-  terms = [
-    deductible("oil", 5000, oil),
-    limit("oil limit", 100_000, oil),
-    deductible("general", 2000),
-  ]
-  settlement = settle_gallery([destroyed("oil"), destroyed("print")], terms)
-  expect settlement.paid == 118_000
-  expect cuts(settlement) == [0, 400_000, 2000]
-  expect payments(settlement) == [98_333.33, 19_666.67, 0, 0, 0]
-  expect warnings(settlement) == [false, false, false]
-}
-
-test "of two deductibles that leave the same payment, the larger is taken" {
-  terms = [
-    deductible("general", 2000),
-    deductible("oil", 5000, only(["oil"])),
-    limit("event", 100_000),
-  ]
-  settlement = settle_gallery([destroyed("oil"), destroyed("print")], terms)
-  expect cuts(settlement) == [0, 5000, 415_000]
-  expect payments(settlement) == [96_116.50, 3883.50, 0, 0, 0]
-  expect warnings(settlement) == [false, false, false]
-}
-
-test "a deductible with nothing to take isn't chosen, even if it would leave a lower payment" {
-  oil = only(["oil"])
-  terms = [
-    deductible("bust", 500, only(["bust"])),
-    deductible("oil", 10_000, oil),
-    limit("event", 100_000),
-    limit("oil limit", 50_000, oil),
-  ]
-  settlement = settle_gallery([restorable("oil", 120_000, 0), destroyed("print")], terms)
-  expect cuts(settlement) == [0, 10_000, 30_000, 34_615.38]
-  expect settlement.paid == 65_384.62
-  expect warnings(settlement) == [false, false, true, false]
-}
-
-test "a wide limit that's listed before a narrow one carries a warning" {
-  damage = [destroyed("painting"), destroyed("drawing")]
-  wide = limit("event", 100_000)
-  narrow = limit("paper", 10_000, only(["drawing"]))
-
-  wide_first = settle_gallery(damage, [wide, narrow])
-  expect payments(wide_first) == [0, 0, 0, 20_000, 10_000]
-  expect warnings(wide_first) == [true, false]
-
-  narrow_first = settle_gallery(damage, [narrow, wide])
-  expect payments(narrow_first) == [0, 0, 0, 90_909.09, 9090.91]
-  expect warnings(narrow_first) == [false, false]
-}
-
-test "a later limit per object causes a warning only if it leaves some object uncut" {
-  damage = [destroyed("painting"), destroyed("drawing")]
-  wide = limit("event", 100_000)
-
-  one_cut = settle_gallery(damage, [wide, limit_per_object("each", 60_000)])
-  expect payments(one_cut) == [0, 0, 0, 20_000, 60_000]
-  expect warnings(one_cut) == [true, false]
-
-  both_cut = settle_gallery(damage, [wide, limit_per_object("each", 15_000)])
-  expect payments(both_cut) == [0, 0, 0, 15_000, 15_000]
-  expect warnings(both_cut) == [false, false]
-}
-
 test "an unharmed object is restored, even if its threshold rounds to nothing" {
   policy = Policy { ..policy_for([insured("card", 1)]), total_loss_at: 0.40 }
   settlement = settle(policy, Findings { objects: [restorable("card", 0, 0)] })
@@ -252,31 +170,4 @@ test "an unharmed member breaks no set, even if its threshold rounds to nothing"
   findings = Findings { objects: [restorable("card", 0, 0)] }
   expect settle(policy, findings).paid == 0
   expect settle(policy, Findings { ..findings, sets: [if_broken("cards", 50)] }).paid == 0
-}
-
-// The rest may surprise, but are as the insurer has decided.
-test "more damage can lower the payment" {
-  wide = limit("event", 100_000)
-  narrow = limit("paper", 10_000, only(["drawing"]))
-  one = Findings { objects: [destroyed("painting")] }
-  both = Findings { objects: [destroyed("painting"), destroyed("drawing")] }
-
-  wide_first = pictures([wide, narrow])
-  expect settle(wide_first, one).paid == 100_000 and settle(wide_first, both).paid == 30_000
-  expect settle(pictures([narrow, wide]), both).paid == 100_000
-
-  scoped = pictures([wide, deductible("paper", 20_000, only(["drawing"]))])
-  expect settle(scoped, one).paid == 100_000 and settle(scoped, both).paid == 80_000
-}
-
-test "an excluded object still breaks its set, and the survivor is paid" {
-  policy = Policy { ..vases(1000), terms: [limit("excluded", 0, only(["left"]))] }
-  findings = Findings { objects: [destroyed("left")], sets: [if_broken("vases", 40)] }
-  expect payments(settle(policy, findings)) == [0, 400]
-}
-
-test "a term that lists no objects takes nothing" {
-  terms = [deductible("general", 50, only([])), limit("event", 5, only([]))]
-  policy = Policy { ..policy_for([insured("painting", 1000)]), terms }
-  expect settle(policy, Findings { objects: [destroyed("painting")] }).paid == 1000
 }

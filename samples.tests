@@ -1,5 +1,6 @@
 // Short ways to write the policies and findings that tests need, and to read a settlement.
 
+import ./artclaim { settle }
 import ./findings { Findings, ObjectFinding, SetFinding }
 import ./money { Amount, Rate }
 import ./policy { InsuredObject, InsuredValue, Policy, Scope, Term }
@@ -62,6 +63,34 @@ pub fn vases(value: InsuredValue) -> Policy {
 
 // A set of four.
 pub const chairs = policy_for(["A", "B", "C", "D"].map(id => member(id, 10_000, "chairs")))
+
+// Settles an event that destroys a sketch, a print and an oil. The bust isn't damaged.
+pub fn settle_studio(terms: [Term]) -> Settlement {
+  objects = [
+    insured("sketch", 100),
+    insured("print", 300),
+    insured("oil", 600),
+    insured("bust", 900),
+  ]
+  findings = Findings { objects: [destroyed("sketch"), destroyed("print"), destroyed("oil")] }
+  settle(Policy { ..policy_for(objects), terms }, findings)
+}
+
+// Two limits for the studio.
+pub const paper_limit = limit("paper", 200, only(["sketch", "print"]))
+pub const event_limit = limit("event", 400)
+
+const gallery = policy_for([
+  insured("oil", 500_000),
+  insured("print", 20_000),
+  insured("bust", 1000),
+  insured("painting", 100_000),
+  insured("drawing", 400_000),
+])
+
+pub fn settle_gallery(damage: [ObjectFinding], terms: [Term]) -> Settlement {
+  settle(Policy { ..gallery, terms }, Findings { objects: damage })
+}
 
 // What each object is paid.
 pub fn payments(settlement: Settlement) -> List<Amount> {

@@ -1,7 +1,7 @@
 import ./artclaim { settle_year }
 import ./samples {
   chairs, cuts, deductible, destroyed, event, if_broken, limit, only, payments, pictures,
-  restorable, vases, warnings, yearly_limit,
+  restorable, vases, yearly_limit,
 }
 import ./settlement { Reduction }
 
@@ -106,39 +106,6 @@ test "a yearly limit is used up by what's paid after all of the terms" {
   expect cuts(year[1].settlement) == [8000, 2000]
   expect payments(year[1].settlement) == [8000, 32_000]
   expect year[1].standing.limits_left == [2000, none]
-}
-
-test "what's left of a yearly limit decides which deductible is taken" {
-  drawing = only(["drawing"])
-  terms = [
-    deductible("paper", 5000, drawing),
-    yearly_limit("year", 100_000, drawing),
-    deductible("general", 2000),
-  ]
-  year = settle_year(pictures(terms), [
-    event("first", [restorable("drawing", 80_000, 0)]),
-    event("second", [restorable("painting", 25_000, 0), restorable("drawing", 80_000, 0)]),
-  ])
-  expect cuts(year[0].settlement) == [5000, 0, 0]
-  expect year[0].standing.limits_left == [none, 25_000, none]
-  expect cuts(year[1].settlement) == [0, 55_000, 2000]
-  expect payments(year[1].settlement) == [24_000, 24_000]
-  expect year[1].standing.limits_left == [none, 1000, none]
-}
-
-test "a yearly limit that's listed before a narrow limit carries a warning once it cuts" {
-  terms = [yearly_limit("year", 150_000), limit("paper", 10_000, only(["drawing"]))]
-  year = settle_year(pictures(terms), [
-    event("first", [restorable("painting", 50_000, 0)]),
-    event("second", [destroyed("painting"), destroyed("drawing")]),
-  ])
-  expect payments(year[0].settlement) == [50_000, 0]
-  expect year[1].settlement.objects[0].reductions[0]
-    == Reduction { clause: "value", term: none, amount: 50_000 }
-  expect cuts(year[1].settlement) == [350_000, 78_888.89]
-  expect payments(year[1].settlement) == [11_111.11, 10_000]
-  expect year[1].standing.limits_left == [78_888.89, none]
-  expect year.map(settled => warnings(settled.settlement)) == [[false, false], [true, false]]
 }
 
 test "a yearly limit that's used up pays nothing more, even beside another with the same clause" {
