@@ -67,59 +67,6 @@ test "a set with one member is refused" {
   expect settle(policy, Findings { objects: [] }) fails :set_of_one("vases")
 }
 
-// Chairs A and B are in "Stühle", with the ü as one character. C and D are in the set that's given.
-fn chairs_with(set: Str) -> Policy {
-  policy_for(
-    ["A", "B"].map(id => member(id, 10_000, "St\u{fc}hle"))
-      + ["C", "D"].map(id => member(id, 10_000, set))
-  )
-}
-
-const broken_chair = Findings { objects: [destroyed("A")], sets: [if_broken("St\u{fc}hle", 40)] }
-
-test "a set that's spelled in two ways is refused by both calls, whatever the findings are" {
-  spelling = each("Stu\u{308}hle", "ST\u{dc}HLE", "St\u{fc}hle ")
-  findings = each(broken_chair, Findings { objects: [] }, Findings { objects: [destroyed("E")] })
-  policy = chairs_with(spelling)
-  both = Problem.sets_alike("St\u{fc}hle", spelling)
-  events = [Event { name: "pipe", findings }]
-  expect settle(policy, findings) fails Problem(problem) and problem == both
-  expect settle_year(policy, events) fails :in_policy(problem) and problem == both
-  expect settle_year(policy, []) fails :in_policy(problem) and problem == both
-}
-
-test "both spellings are given, even if one of them has only one member" {
-  policy = policy_for([member("left", 1, "vases"), member("right", 1, "Vases")])
-  expect settle(policy, Findings { objects: [] }) fails :sets_alike("vases", "Vases")
-}
-
-test "a sharp s is alike to its capitals" {
-  policy = policy_for([member("left", 1, "Gefäße"), member("right", 1, "GEFÄSSE")])
-  expect settle(policy, Findings { objects: [] }) fails :sets_alike("Gefäße", "GEFÄSSE")
-}
-
-test "a set that's spelled in one way is paid as a whole" {
-  settlement = settle(chairs_with("St\u{fc}hle"), broken_chair)
-  expect payments(settlement) == [10_000, 4000, 4000, 4000]
-}
-
-test "an accent tells two sets apart" {
-  settlement = settle(chairs_with("Stuhle"), broken_chair)
-  expect payments(settlement) == [10_000, 4000, 0, 0]
-}
-
-test "a finding has to name its set exactly" {
-  spelling = each("Stu\u{308}hle", "ST\u{dc}HLE", "St\u{fc}hle ")
-  findings = Findings { ..broken_chair, sets: [if_broken(spelling, 40)] }
-  expect settle(chairs_with("St\u{fc}hle"), findings) fails :unknown_set(name) and name == spelling
-}
-
-test "ids that are alike are two objects" {
-  policy = policy_for([insured("12a", 1000), insured("12A", 1000)])
-  settlement = settle(policy, Findings { objects: [destroyed("12a"), destroyed("12A")] })
-  expect payments(settlement) == [1000, 1000]
-}
-
 test "a finding for an unknown set is refused" {
   expect settle(vases(1000), Findings {
     objects: [],

@@ -1,11 +1,103 @@
-// Draws names, and types each in many ways. Which of them are alike follows from how they were
-// made, so these tests ask nothing of the unicode library.
-
 import random
 import ./artclaim { settle, settle_year }
 import ./findings { Findings }
-import ./samples { member, policy_for }
-import ./year { Event }
+import ./policy { Policy }
+import ./problem { Problem }
+import ./samples {
+  deductible, destroyed, event, if_broken, insured, member, payments, pictures, policy_for,
+  restorable, vases,
+}
+import ./year { SettledEvent }
+
+// Chairs A and B are in "Stühle", with the ü as one character. C and D are in the set that's given.
+fn chairs_with(set: Str) -> Policy {
+  policy_for(
+    ["A", "B"].map(id => member(id, 10_000, "St\u{fc}hle"))
+      + ["C", "D"].map(id => member(id, 10_000, set))
+  )
+}
+
+const broken_chair = Findings { objects: [destroyed("A")], sets: [if_broken("St\u{fc}hle", 40)] }
+
+test "a set that's spelled in two ways is refused by both calls, whatever the findings are" {
+  spelling = each("Stu\u{308}hle", "ST\u{dc}HLE", "St\u{fc}hle ")
+  findings = each(broken_chair, Findings { objects: [] }, Findings { objects: [destroyed("E")] })
+  policy = chairs_with(spelling)
+  both = Problem.sets_alike("St\u{fc}hle", spelling)
+  events = [event("pipe", findings.objects, findings.sets)]
+  expect settle(policy, findings) fails Problem(problem) and problem == both
+  expect settle_year(policy, events) fails :in_policy(problem) and problem == both
+  expect settle_year(policy, []) fails :in_policy(problem) and problem == both
+}
+
+test "both spellings are given, even if one of them has only one member" {
+  policy = policy_for([member("left", 1, "vases"), member("right", 1, "Vases")])
+  expect settle(policy, Findings { objects: [] }) fails :sets_alike("vases", "Vases")
+}
+
+test "a sharp s is alike to its capitals" {
+  policy = policy_for([member("left", 1, "Gefäße"), member("right", 1, "GEFÄSSE")])
+  expect settle(policy, Findings { objects: [] }) fails :sets_alike("Gefäße", "GEFÄSSE")
+}
+
+test "a set that's spelled in one way is paid as a whole" {
+  settlement = settle(chairs_with("St\u{fc}hle"), broken_chair)
+  expect payments(settlement) == [10_000, 4000, 4000, 4000]
+}
+
+test "an accent tells two sets apart" {
+  settlement = settle(chairs_with("Stuhle"), broken_chair)
+  expect payments(settlement) == [10_000, 4000, 0, 0]
+}
+
+test "a finding has to name its set exactly" {
+  spelling = each("Stu\u{308}hle", "ST\u{dc}HLE", "St\u{fc}hle ")
+  findings = Findings { ..broken_chair, sets: [if_broken(spelling, 40)] }
+  expect settle(chairs_with("St\u{fc}hle"), findings) fails :unknown_set(name) and name == spelling
+}
+
+test "ids that are alike are two objects" {
+  policy = policy_for([insured("12a", 1000), insured("12A", 1000)])
+  settlement = settle(policy, Findings { objects: [destroyed("12a"), destroyed("12A")] })
+  expect payments(settlement) == [1000, 1000]
+}
+
+test "two events can't have exactly the same name" {
+  expect settle_year(vases(30_000), [
+    event("pipe", []),
+    event("pipe", []),
+  ]) fails :event_listed_twice("pipe")
+  expect settle_year(
+    vases(30_000),
+    ["pipe", "pipe 2", "pip\u{e9}", ""].map(name => event(name, [])),
+  ) succeeds
+}
+
+// In each event the painting costs 20,000 to restore, under a deductible of 700.
+fn settle_events_named(names: [Text]) -> List<SettledEvent> {
+  events = names.map(name => event(name, [restorable("painting", 20_000, 0)]))
+  settle_year(pictures([deductible("general", 700)]), events)
+}
+
+test "an event whose name is alike to an earlier one's is refused, and named as it was entered" {
+  expect settle_events_named(["pipe", "fire", "Pipe"]) fails :event_listed_twice("Pipe")
+  expect settle_events_named(["pipe", "pipe "]) fails :event_listed_twice("pipe ")
+  expect settle_events_named(["pipe", "fire", "FIRE", "pipe"]) fails :event_listed_twice("FIRE")
+  expect settle_events_named(["", " "]) fails :event_listed_twice(" ")
+}
+
+test "events whose names differ in more than that are each paid" {
+  expect settle_events_named(["pipe", "pipe 2"]).map(settled => settled.settlement.paid)
+    == [19_300, 19_300]
+}
+
+test "a repeated name is refused before any findings, so the event that's named is never in doubt" {
+  events = [event("pipe", [destroyed("urn")]), event("fire", []), event("pipe", [])]
+  expect settle_year(vases(30_000), events) fails :event_listed_twice("pipe")
+}
+
+// The rest draws names, and types each in many ways. Which of them are alike follows from how they
+// were made, so these tests ask nothing of the unicode library.
 
 // Each row has the ways to type one part of a name.
 const parts: List<List<Text>> = [
@@ -65,7 +157,7 @@ test "a policy is refused just if two of its sets are alike, with both spellings
   }
 }
 
-fn first_repeated(names: [Name]) -> Text? {
+fn first_alike(names: [Name]) -> Text? {
   for i, name in names {
     if names[..i].any(earlier => earlier.rows == name.rows) { return name.typed }
   }
@@ -77,8 +169,8 @@ test "a year is refused just if two of its events are alike, at the first repeat
   var rng = random.new(seed)
   for _ in 0..30 {
     names = random_names(edit rng)
-    events = names.map(name => Event { name: name.typed, findings: Findings { objects: [] } })
-    if first_repeated(names) is some(repeated) {
+    events = names.map(name => event(name.typed, []))
+    if first_alike(names) is some(repeated) {
       expect settle_year(policy_for([]), events) fails :event_listed_twice(name)
         and name == repeated
     } else {

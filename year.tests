@@ -130,39 +130,6 @@ test "a survivor that loses all of its value to the set is gone" {
 
 test "a year may have no events" { expect settle_year(vases(30_000), []) == [] }
 
-test "two events can't have exactly the same name" {
-  expect settle_year(vases(30_000), [
-    event("pipe", []),
-    event("pipe", []),
-  ]) fails :event_listed_twice("pipe")
-  expect settle_year(
-    vases(30_000),
-    ["pipe", "pipe 2", "pip\u{e9}", ""].map(name => event(name, [])),
-  ) succeeds
-}
-
-// In each event the painting costs 20,000 to restore, under a deductible of 700.
-fn restore_in(names: [Text]) -> List<SettledEvent> {
-  events = names.map(name => event(name, [restorable("painting", 20_000, 0)]))
-  settle_year(pictures([deductible("general", 700)]), events)
-}
-
-test "an event whose name is alike to an earlier one's is refused, and named as it was entered" {
-  expect restore_in(["pipe", "fire", "Pipe"]) fails :event_listed_twice("Pipe")
-  expect restore_in(["pipe", "pipe "]) fails :event_listed_twice("pipe ")
-  expect restore_in(["pipe", "fire", "FIRE", "pipe"]) fails :event_listed_twice("FIRE")
-  expect restore_in(["", " "]) fails :event_listed_twice(" ")
-}
-
-test "events whose names differ in more than that are each paid" {
-  expect restore_in(["pipe", "pipe 2"]).map(settled => settled.settlement.paid) == [19_300, 19_300]
-}
-
-test "a repeated name is refused before any findings, so the event that's named is never in doubt" {
-  events = [event("pipe", [destroyed("urn")]), event("fire", []), event("pipe", [])]
-  expect settle_year(vases(30_000), events) fails :event_listed_twice("pipe")
-}
-
 test "a problem in the policy names no event" {
   policy = Policy { ..vases(30_000), terms: [limit("some", 5, only(["urn"]))] }
   expect settle_year(policy, []) fails :in_policy(:unknown_object("urn"))
