@@ -36,8 +36,8 @@ pub spec fn bears_a_deductible(lines: [ObjectSettlement], terms: [Term], steps: 
 }
 
 // The cents that would be due on each line before the term at position `k`, if the policy had only
-// its limits and the given deductible. Of the lines, this reads just the objects and what the cap
-// at the insured value left.
+// its limits and the given deductible. Of the lines, this reads just the objects and their losses
+// as cut to their cover left.
 pub spec fn left_with(lines: [ObjectSettlement], terms: [Term], deductible: Int?, k: Int) -> [Int] {
   require lines.size <= Size.max_items()
   claim result.size == lines.size

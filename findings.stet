@@ -2,7 +2,8 @@
 
 import ./loss { Damage }
 import ./money { Amount, Rate }
-import ./policy { InsuredObject, Policy, first_repeat }
+import ./name { first_exact_repeat }
+import ./policy { InsuredObject, Policy }
 import ./problem { Problem }
 
 pub data ObjectFinding { object: Text, damage: Damage }
@@ -55,7 +56,7 @@ pub fn Findings.check(self, policy: Policy, values: [Amount]) fails Problem {
   insured = Set.of(policy.objects.map(object => object.id))
   assessed = @objects.map(finding => finding.object)
   if assessed.first_where(id => not insured.has(id)) is some(id) { fail :unknown_object(id) }
-  if first_repeat(assessed) is some(id) { fail :object_assessed_twice(id) }
+  if first_exact_repeat(assessed) is some(id) { fail :object_assessed_twice(id) }
   if @first_gone(policy, values) is some(id) { fail :object_is_gone(id) }
 
   insured_sets = Set.of(policy.objects.filter_map(object => object.set))
@@ -64,7 +65,7 @@ pub fn Findings.check(self, policy: Policy, values: [Amount]) fails Problem {
     fail :unknown_set(name)
   }
 
-  if first_repeat(assessed_sets) is some(name) { fail :set_assessed_twice(name) }
+  if first_exact_repeat(assessed_sets) is some(name) { fail :set_assessed_twice(name) }
 }
 
 // Returns an object that has a finding, but no remaining value.

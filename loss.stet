@@ -2,7 +2,8 @@
 
 import ./money { Amount, Money, Percent, Rate, exact_percent, percent_of }
 
-// The percentage of its insured value at which damage makes an object a total loss.
+// The percentage of its remaining value at which damage makes an object a total loss. That value is
+// the insured value, less any that the year's earlier events took.
 pub type Threshold = Percent where 0 < it <= 100, "a threshold has to be above 0 and at most 100"
 
 // What the assessor found on one object.

@@ -1,6 +1,22 @@
-// Compares the names that people type for sets and events.
+// Finds names that repeat: exactly, as for ids, or just alike, as for sets and events.
 
 import unicode
+
+// Returns the first name that's exactly the same as an earlier one.
+pub fn first_exact_repeat(names: [Text]) -> Text? {
+  claim (result is none) == names.all_distinct(name => name)
+  claim if result is some(repeated) { names.count(name => name == repeated) > 1 }
+
+  var seen = Set<Text>()
+  for at, name in names {
+    invariant every other: Text { seen.has(other) == names[..at].has(other) }
+
+    if seen.has(name) { return name }
+    seen.add(name)
+  }
+
+  none
+}
 
 // True if they differ only in case, in white space at either end, or in whether an accented letter
 // is one character or two. A name is alike to itself.
@@ -16,7 +32,7 @@ pub spec fn are_unalike(names: [Text]) -> Bool {
 }
 
 // True if the name at `at` is the first that's alike to an earlier one.
-pub spec fn is_first_repeat(names: [Text], at: Int) -> Bool {
+pub spec fn is_first_alike(names: [Text], at: Int) -> Bool {
   0 <= at < names.size
     and are_unalike(names[..at])
     and any j in 0..at { are_alike(names[j], names[at]) }
@@ -26,7 +42,7 @@ pub spec fn is_first_repeat(names: [Text], at: Int) -> Bool {
 pub fn find_alike(names: [Text]) -> (Size, Size)? {
   claim (result is none) == are_unalike(names)
   claim if result is some((earlier, later)) {
-    earlier < later and is_first_repeat(names, later) and are_alike(names[earlier], names[later])
+    earlier < later and is_first_alike(names, later) and are_alike(names[earlier], names[later])
   }
 
   var seen = Map<Text, Size>()

@@ -2,7 +2,7 @@
 
 import ./loss { Threshold }
 import ./money { Amount, Money }
-import ./name { are_alike, find_alike }
+import ./name { are_alike, find_alike, first_exact_repeat }
 import ./problem { Problem }
 
 pub type InsuredValue = Money where it > 0, "an insured value has to be above zero"
@@ -61,12 +61,14 @@ pub data Term { clause: Clause, kind: TermKind, amount: Amount, scope: Scope }
 
 pub data Policy {
   objects: List<InsuredObject>,
-  // The clause which says that no object is paid above its insured value.
+  // The clause which says that no object is paid above its insured value. In a year, it's the one
+  // that cuts a loss to the object's cover left.
   insured_value_clause: Clause,
   // These are applied in order, each to what the earlier ones left.
   terms: List<Term> = [],
   // An object is a total loss if its restoration cost and its depreciation together reach this
-  // percentage of its insured value, unless both are zero.
+  // percentage of its remaining value, unless both are zero. That value is the insured value, less
+  // any that the year's earlier events took.
   total_loss_at: Threshold = 100,
   // The clause, if there is one, which says that each object is paid in steps of 0.05.
   rounding_clause: Clause? = none,
@@ -129,7 +131,10 @@ pub fn Policy.check(self) fails Problem {
   claim succeeds == @is_valid()
   claim if fails Problem(problem) { problem.is_in_policy(self) }
 
-  if first_repeat(@objects.map(object => object.id)) is some(id) { fail :object_listed_twice(id) }
+  if first_exact_repeat(@objects.map(object => object.id)) is some(id) {
+    fail :object_listed_twice(id)
+  }
+
   if @unknown_in_terms() is some(id) { fail :unknown_object(id) }
 
   // This comes before a set of one, which the other spelling would explain.
@@ -190,22 +195,6 @@ fn Policy.set_of_one(self) -> Text? {
 
   for object in @objects {
     if object.set is some(name) and members.get(name) == 1 { return name }
-  }
-
-  none
-}
-
-// Returns the first name that appears for a second time.
-pub fn first_repeat(names: [Text]) -> Text? {
-  claim (result is none) == names.all_distinct(name => name)
-  claim if result is some(repeated) { names.count(name => name == repeated) > 1 }
-
-  var seen = Set<Text>()
-  for at, name in names {
-    invariant every other: Text { seen.has(other) == names[..at].has(other) }
-
-    if seen.has(name) { return name }
-    seen.add(name)
   }
 
   none

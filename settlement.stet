@@ -1,4 +1,5 @@
-// The worked answer to a claim.
+// The worked answer to a claim. Before any term, each object's loss is cut to its *cap*. That's its
+// cover left, which is its insured value until an earlier event in the year has lowered it.
 
 part proofs/settlement
 
@@ -10,7 +11,7 @@ import ./policy { Clause, InsuredObject, Policy, Scope, max_total_cents }
 pub data Reduction {
   clause: Clause,
   // The position of the term that made it, in the policy's `terms` and the settlement's `steps`.
-  // It's none for the cap at the insured value, or at what a year's earlier events left of it.
+  // It's none for the cap at the object's cover left, which for one event is its insured value.
   term: Size?,
   amount: Amount,
 }
@@ -52,7 +53,7 @@ pub data ObjectSettlement {
 pub data Settlement {
   // One for each insured object, damaged or not, in the policy's order.
   objects: List<ObjectSettlement>,
-  // One for each of the policy's terms, in the same order. The cap at the insured value isn't a
+  // One for each of the policy's terms, in the same order. The cap at the cover left isn't a
   // term, so what it takes is in `unpaid` and the objects' reductions, but in no step.
   steps: List<Step>,
   assessed: Amount,
@@ -87,8 +88,8 @@ pub spec fn ObjectSettlement.cites(self, policy: Policy, applied: Int) -> Bool {
   }
 }
 
-// True if each reduction takes something, and they're in the policy's order, with the cap at the
-// insured value first and at most one for each term.
+// True if each reduction takes something, and they're in the policy's order, with the cap first
+// and at most one for each term.
 pub spec fn ObjectSettlement.is_in_order(self) -> Bool {
   every i, reduction in @reductions {
     reduction.amount > 0
@@ -105,7 +106,7 @@ pub spec fn ObjectSettlement.cut_by(self, k: Int) -> Int {
   })
 }
 
-// The cents that were due after the cap at the insured value and the terms before position `k`.
+// The cents that were due after the cap and the terms before position `k`.
 pub spec fn ObjectSettlement.due_before(self, k: Int) -> Int {
   @assessed.units - @reductions.sum(reduction => if reduction.term is some(j) and j >= k {
     0
@@ -183,7 +184,7 @@ pub fn ObjectSettlement.reduce(edit self, take reduction: Reduction) {
   @reductions.push(reduction)
 }
 
-// The assessed loss, as far as the cap at the insured value goes.
+// The assessed loss, as far as the cap goes.
 pub fn ObjectSettlement.capped_loss(self) -> Amount {
   proved require @adds_up() and @rounding is none
   claim result.units == @due_before(0) and @paid <= result <= @assessed

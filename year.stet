@@ -2,7 +2,7 @@
 
 import ./event { can_be_settled, is_settled, settle_event }
 import ./findings { Findings }
-import ./name { is_first_repeat }
+import ./name { is_first_alike }
 import ./policy { Policy, Scope }
 import ./problem { Problem }
 import ./settlement { Settlement, paid_under }
@@ -96,7 +96,7 @@ pub spec fn YearProblem.is_true_of(self, policy: Policy, events: [Event]) -> Boo
   match self {
     :in_policy(problem) => problem.is_in_policy(policy)
     :event_listed_twice(name) => policy.is_valid() and any e, event in events {
-      event.name == name and is_first_repeat(events.map(other => other.name), e)
+      event.name == name and is_first_alike(events.map(other => other.name), e)
     }
     :in_event(name, problem) => policy.is_valid()
       and any earlier: List<SettledEvent> { stops_at(earlier, policy, events, name, problem) }
