@@ -1,11 +1,24 @@
-import ./artclaim { settle_year }
+import ./artclaim { settle, settle_year }
+import ./findings { Findings }
+import ./policy { Policy }
 import ./samples {
-  cuts, deductible, destroyed, event, event_limit, limit, only, payments, pictures, restorable,
-  settle_gallery, settle_studio, warnings, yearly_limit,
+  chairs, cuts, deductible, destroyed, event, event_limit, if_broken, limit, only, payments,
+  pictures, policy_for, restorable, settle_gallery, settle_studio, vases, warnings, yearly_limit,
 }
 
 test "a deductible is taken once, however many objects are damaged" {
   expect payments(settle_studio([deductible("general", 50)])) == [95, 285, 570, 0]
+}
+
+test "one deductible is shared by two broken sets" {
+  objects = vases(30_000).objects + chairs.objects
+  policy = Policy { ..policy_for(objects), terms: [deductible("general", 1190)] }
+  findings = Findings {
+    objects: [destroyed("left"), destroyed("A")],
+    sets: [if_broken("vases", 40), if_broken("chairs", 25)],
+  }
+
+  expect payments(settle(policy, findings)) == [29_400, 11_760, 9800, 2450, 2450, 2450]
 }
 
 test "a deductible takes no more than the loss in its scope" {

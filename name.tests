@@ -91,6 +91,12 @@ test "events whose names differ in more than that are each paid" {
     == [19_300, 19_300]
 }
 
+test "case is as Unicode has it, for no language in particular" {
+  expect settle_events_named(["KIR", "k\u{131}r"]).map(settled => settled.settlement.paid)
+    == [19_300, 19_300]
+  expect settle_events_named(["Straße", "STRASSE"]) fails :event_listed_twice("STRASSE")
+}
+
 test "a repeated name is refused before any findings, so the event that's named is never in doubt" {
   events = [event("pipe", [destroyed("urn")]), event("fire", []), event("pipe", [])]
   expect settle_year(vases(30_000), events) fails :event_listed_twice("pipe")

@@ -1,7 +1,7 @@
 import ./artclaim { settle_year }
 import ./samples {
-  chairs, cuts, deductible, destroyed, event, if_broken, limit, only, payments, pictures,
-  restorable, vases, yearly_limit,
+  chairs, cuts, deductible, destroyed, event, if_broken, limit, limit_per_object, only, payments,
+  pictures, restorable, vases, yearly_limit,
 }
 import ./settlement { Reduction }
 
@@ -55,6 +55,19 @@ test "earlier payments lower the cap, and the remaining value lowers the thresho
   )
 }
 
+test "the policy's threshold is a percentage of the remaining value" {
+  policy = Policy { ..pictures([]), total_loss_at: 60 }
+  first = event("first", [restorable("painting", 0, 50)])
+
+  lost = settle_year(policy, [first, event("second", [restorable("painting", 30_000, 0)])])
+  expect lost.map(settled => settled.settlement.paid) == [50_000, 50_000]
+  expect lost[1].settlement.objects[0].loss.outcome == :not_worth_restoring(30_000, 0, 30_000)
+
+  kept = settle_year(policy, [first, event("second", [restorable("painting", 29_999.99, 0)])])
+  expect kept[1].settlement.objects[0].loss.outcome == :restored
+  expect kept[1].settlement.paid == 29_999.99 and kept[1].standing.cover_left[0] == 20_000.01
+}
+
 test "value that was lost is lost even if it wasn't paid, and a limit starts afresh" {
   year = settle_year(pictures([limit("event", 10_000)]), [
     event("first", [restorable("drawing", 0, 50)]),
@@ -63,6 +76,14 @@ test "value that was lost is lost even if it wasn't paid, and a limit starts afr
   expect year.map(settled => settled.settlement.assessed) == [200_000, 200_000]
   expect year.map(settled => settled.settlement.paid) == [10_000, 10_000]
   expect year.map(settled => settled.standing.remaining_values[1]) == [200_000, 0]
+}
+
+test "a limit per object starts afresh, and only what it pays uses up the cover" {
+  both = [restorable("painting", 15_000, 0), restorable("drawing", 4000, 0)]
+  events = [event("first", both), event("second", both)]
+  year = settle_year(pictures([limit_per_object("each", 10_000)]), events)
+  expect year.map(settled => payments(settled.settlement)) == [[10_000, 4000], [10_000, 4000]]
+  expect year[1].standing.cover_left == [80_000, 392_000]
 }
 
 test "a loss above both the remaining value and what's left to pay has one reduction" {
@@ -87,6 +108,17 @@ test "restoring an object uses up its cover, and not its value" {
   expect year.map(settled => settled.standing.cover_left[0]) == [40_000, 0, 0]
   expect year.all(settled => settled.standing.cover_left[1] == 400_000)
   expect payments(year[2].settlement) == [0, 0]
+}
+
+test "a member with no cover left is paid nothing, and still breaks its set" {
+  year = settle_year(vases(30_000), [
+    event("first", [restorable("left", 20_000, 0)]),
+    event("second", [restorable("left", 10_000, 0)]),
+    event("third", [destroyed("left")], [if_broken("vases", 40)]),
+  ])
+  expect payments(year[2].settlement) == [0, 12_000]
+  expect year[2].settlement.objects[0].reductions
+    == [Reduction { clause: "value", term: none, amount: 30_000 }]
 }
 
 test "lost value lowers the cover, even if it wasn't paid" {
@@ -115,6 +147,12 @@ test "a yearly limit that's used up pays nothing more, even beside another with 
   expect year.map(settled => payments(settled.settlement))
     == [[1000, 3000], [0, 3000], [0, 2000], [0, 0]]
   expect year.map(settled => settled.standing.limits_left) == [[0, 5000], [0, 2000], [0, 0], [0, 0]]
+}
+
+test "a yearly limit that lists no objects is never used" {
+  policy = pictures([yearly_limit("year", 5000, only([]))])
+  year = settle_year(policy, [event("fire", [destroyed("painting")])])
+  expect payments(year[0].settlement) == [100_000, 0] and year[0].standing.limits_left == [5000]
 }
 
 test "a survivor that loses all of its value to the set is gone" {

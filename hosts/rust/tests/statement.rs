@@ -87,6 +87,20 @@ fn in_every_section_the_loss_less_the_deductions_shown_is_what_is_paid() {
 }
 
 #[test]
+fn an_event_with_no_findings_shows_only_its_totals() {
+    let policy = pictures(&[term("Art. 11", TermKind::Deductible, 700, Scope::AllObjects)]);
+    assert_eq!(
+        written(&with_rounding(policy), &found([])),
+        concat!(
+            "Whole event\n",
+            "  Assessed loss                                       0.00\n",
+            "  Unpaid                                              0.00\n",
+            "  Paid                                                0.00\n",
+        )
+    );
+}
+
+#[test]
 fn each_warning_names_its_own_clause() {
     let terms = [
         term("Art. 3", TermKind::Limit, 1000, only(&["vase 0", "vase 1", "vase 2"])),

@@ -60,6 +60,28 @@ fn a_year_with_no_loss_and_no_yearly_limit_adds_no_figures() {
 }
 
 #[test]
+fn a_warning_comes_between_the_totals_and_the_standing_of_just_its_own_event() {
+    let policy = pictures(&[
+        term("Art. 13", TermKind::YearlyLimit, 100_000, Scope::AllObjects),
+        term("Art. 9", TermKind::Limit, 10_000, only(&["drawing"])),
+    ]);
+    let both = found([destroyed("painting"), destroyed("drawing")]);
+    let text = written_year(&policy, &[event("fire", both), event("alarm", found([]))]);
+    let (fire, alarm) = text.split_once("Event: alarm\n").unwrap();
+
+    let sections: Vec<_> = fire.trim_end().split("\n\n").collect();
+    let [_, painting, drawing, whole, warning, after] = sections[..] else { panic!("\n{text}") };
+    assert_eq!([painting, drawing].map(|object| total(object, "Paid")), [20_000_00, 10_000_00]);
+    assert_eq!(
+        [whole, warning, after].map(|section| section.lines().next().unwrap()),
+        ["Whole event", "Warning about Art. 13", "After this event"]
+    );
+
+    assert!(!alarm.contains("Warning"), "\n{text}");
+    assert_eq!(rows_after(alarm), [("Left of Art. 13", "70000.00")]);
+}
+
+#[test]
 fn a_year_shows_the_rounding_and_goes_by_the_rounded_payment() {
     let deductible = term("Art. 11", TermKind::Deductible, 700, Scope::AllObjects);
     let policy = Policy { terms: vec![deductible], ..policy_for([insured("painting", 100_000)]) };
