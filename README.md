@@ -143,16 +143,17 @@ NOTES.md has the smaller rules.
 
 ## How long it takes
 
-A term takes time only for the objects that it covers. A store of 100,000 damaged objects takes
-about 0.3 s, even with a limit and then a deductible for each. A rounding clause adds up to about a
-quarter, and comparing the names of 50,000 sets about 0.02 s.
+A store of 100,000 damaged objects takes about 0.3 s, even with a limit and then a deductible for
+each. A rounding clause adds about a quarter to that, but under 20 equal limits it can nearly double
+the time. Comparing the names of 50,000 sets takes about 0.02 s.
 
 **Each deductible that comes before a limit and has something to take adds one run of the limits
 that follow it.** Other deductibles add no run, and make none longer. Among 100,000 objects, a run
 takes 0.3 ms under one event limit if 1,000 of them are damaged, and 15 ms if all are. Under a limit
 for each object, it takes 10 to 25 ms. So with a deductible for each object and then an event limit,
 a claim takes 0.2 s if three are destroyed, and 7 s if 10,000 are. If all are, its 100,000 runs
-would come to some 25 minutes.
+would come to some 25 minutes. Every run takes some time for every object, so even a limit on no
+object, after those deductibles, raises 0.2 s to 3.4 s.
 
 A year takes about as long as its events would separately. Twelve events that each damage 100,000
 objects take 1.2 s with no terms, and under 4 s with a yearly limit and a deductible for each

@@ -58,7 +58,7 @@ fn one_broken_vase_is_settled_quickly_under_a_limit_for_each_pair() {
 }
 
 #[test]
-fn a_term_of_any_kind_takes_time_only_for_the_objects_that_it_covers() {
+fn many_narrow_terms_of_one_kind_take_about_as_long_as_one_wide_one() {
     for kind in
         [TermKind::Deductible, TermKind::Limit, TermKind::LimitPerObject, TermKind::YearlyLimit]
     {
