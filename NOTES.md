@@ -72,9 +72,9 @@ These are the ones that neither SPEC.md nor README.md gives.
   particular. So "ß" is alike to "SS" and "ss", and the Turkish "ı" isn't alike to "I".
 - Two sets that are alike are refused with both spellings, in the policy's order, even if one of
   them has only one member.
-- In a year, a problem in the policy comes first, then a repeated name, and then a problem in the
-  findings. The message for a number outside its range gives the positions of the event and the
-  finding, and not their names.
+- In a year, a problem in the policy comes first, and names no event. Next comes a repeated name,
+  and then a problem in the findings. The message for a number outside its range gives the positions
+  of the event and the finding, and not their names.
 
 ### The statement
 - For each warning, it names the limit's clause, and says that another order of the limits might pay
